@@ -1,0 +1,10 @@
+// The stored data. Only this module can change it, and every change has to pass `State.rules`.
+part people, invariants
+
+import server/saved_state
+import server/store
+
+pub type State { pub readonly members: store.Table<Text, Member> = store.Table() }
+pub State is store.Tables
+
+pub const database = saved_state.Database<State>.new()
