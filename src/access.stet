@@ -1,7 +1,11 @@
 // Who is calling, and what they may do.
+import codec
+import error
 import server/auth
 import server/config
-import server/http
+import server/http { SignedIn }
+import server/verbs { NoDatabase }
+import ./state { database }
 
 // The rank is what the server library calls a role. It only tells the roles apart, and a higher one
 // doesn't include the lower ones.
@@ -11,9 +15,28 @@ pub table Role | rank: Int {
   dispatcher   | 2
 }
 
-// The first parameter of a route that's only for dispatchers.
+pub fn sign_in(request: http.SignInRequest, dispatchers: config.Tokens) -> auth.SignIn<Text> {
+  if auth.verify_token(request.bearer(), dispatchers) is some(proof) {
+    return auth.by_proof(proof, Role.dispatcher.rank)
+  }
+
+  auth.by_hash(request.bearer(), hash => {
+    (id, role) = database.state().token_holder(codec.hex(hash)) else return :unknown
+    :found(id, role.rank)
+  })
+}
+
+// ## Callers
+// A route that's for one role takes one of these as its first parameter. Other roles get 403.
+
 pub type AsDispatcher = http.Staff<Text>
 
-pub fn sign_in(request: http.SignInRequest, dispatchers: config.Tokens) -> auth.SignIn<Text> {
-  auth.by_proof(auth.verify_token(request.bearer(), dispatchers), Role.dispatcher.rank)
+pub check AsMember { pub signed_in: SignedIn<Text> }
+
+pub AsMember is verbs.Caller<Text> {
+  checks = ["member"]
+  fn admit(take by: SignedIn<Text>, _given: (), edit _tx: NoDatabase) -> AsMember {
+    if by.role != Role.member.rank { fail error.forbidden("only a member may do this") }
+    AsMember { signed_in: by }
+  }
 }

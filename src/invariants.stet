@@ -2,14 +2,22 @@
 // saved. state.tests breaks each of them on purpose.
 part of state
 
+import error
 import server/saved_state { Tx }
 import ./access { Role }
 
 pub State is saved_state.Stored {
+  // A token may be revoked while a request that used it is on its way.
+  fn check_caller(self, user: saved_state.AppUser, _now: Moment) {
+    hash = user.key_hash else return
+    if @token_holder(hash) is none { fail error.new(401, code: "token_revoked") }
+  }
+
   fn rules(before: State, after: State, edit tx: Tx) {
-    State { members } = after  // A new table won't compile until it's listed here.
+    State { members, tokens } = after  // A new table won't compile until it's listed here.
 
     same_people = members.all_changes(before.members, (_, _, _) => false)
+      and tokens.all_changes(before.tokens, (_, _, _) => false)
     by_dispatcher = tx.role == Role.dispatcher.rank
     tx.guard_rule("only a dispatcher changes people's records", by_dispatcher or same_people)
   }

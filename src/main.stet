@@ -12,10 +12,12 @@ import server/http
 import server/saved_state
 import ./access { Role }
 import ./routes/members
+import ./routes/tokens
 import ./state { database }
 
 fn add_routes(edit router: http.Router<Text>) {
   members.add_routes(edit router)
+  tokens.add_routes(edit router)
   router.health("/healthz", () => true)
 }
 

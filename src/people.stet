@@ -1,7 +1,12 @@
-// The people whom the club knows.
+// The people whom the club knows, and the tokens that they sign in with. Dispatchers aren't here,
+// since they come from a setting.
 part of state
 
+import codec
+import error
 import server/saved_state { Tx }
+import server/store
+import ./access { Role }
 
 pub type Name = Text
   where not it.is_blank() and it.char_count() <= 200, "must have 1 to 200 characters"
@@ -19,4 +24,39 @@ pub fn State.add_member(edit self, edit tx: Tx, take member: Member) -> Text {
   id = tx.new_id()
   @members.insert(id, member)
   id
+}
+
+pub fn State.change_member(edit self, id: Str, take member: Member) {
+  if not @members.has(id) { fail error.not_found() }
+  @members.put(id, member)
+}
+
+// ## Tokens
+
+// Only a token's SHA-256 hash is stored, in hex.
+pub data Token { hash: Text, role: Role }
+pub data TokenIndexes { hash: store.Index<Text> }
+
+pub TokenIndexes is store.Indexes<Text, Token> {
+  fn add_keys(edit self, _id: Text, token: Token) { @hash.add_unique(token.hash) }
+}
+
+// Returns the id and the role of whoever has the token with this hash.
+pub fn State.token_holder(self, hash: Str) -> (Text, Role)? {
+  (id, token) = try @tokens.find(it => it.hash, hash)
+  (id, token.role)
+}
+
+fn State.role_of(self, id: Str) -> Role? {
+  if @members.has(id) { :member } else { none }
+}
+
+// A person has one token at a time, so this ends the one that they had.
+pub fn State.set_token(edit self, id: Str, hash: [u8; 32]) {
+  @tokens.put(id, Token { hash: codec.hex(hash), role: error.found(@role_of(id)) })
+}
+
+pub fn State.revoke_token(edit self, id: Str) {
+  _ = error.found(@role_of(id))
+  @tokens.remove(id)
 }

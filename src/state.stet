@@ -4,7 +4,13 @@ part people, invariants
 import server/saved_state
 import server/store
 
-pub type State { pub readonly members: store.Table<Text, Member> = store.Table() }
+pub type State {
+  pub readonly members: store.Table<Text, Member> = store.Table(),
+
+  // By member's id.
+  tokens: store.Table<Text, Token, store.InMemory, TokenIndexes> = store.Table(),
+}
+
 pub State is store.Tables
 
 pub const database = saved_state.Database<State>.new()

@@ -3,11 +3,11 @@
 
 const noon = Moment.from_seconds(1_803_902_400)  // 2027-03-01
 
-fn as_role(id: Str, role: Role) -> Tx { saved_state.fake_tx(id, noon, role.rank) }
+data Editor { id: Text, role: Role, now: Moment = noon }
 
 // Returns the name of the rule that the edit breaks, or "" if there's none.
-fn broken_by(before: State, take tx: Tx, make_edit: fn(edit State)) -> Text {
-  var after = copy before
+fn broken_by(before: State, by: Editor, make_edit: fn(edit State)) -> Text {
+  var after = copy before, tx = saved_state.fake_tx(by.id, by.now, by.role.rank)
   make_edit(edit after)
   saved_state.run_rules(before, after, edit tx)
   if tx.broken_rule is some(rule) { "{rule.text()}" } else { "" }
@@ -16,9 +16,10 @@ fn broken_by(before: State, take tx: Tx, make_edit: fn(edit State)) -> Text {
 const ann = Member { name: "Ann", phone: "555-0100", allowance: 1 }
 
 test "only a dispatcher changes people's records" {
-  for role in Role.all {
-    broken = broken_by(State {}, as_role("ann", role), state => state.members.put("ann", ann))
-    expect broken
-      == if role is :dispatcher { "" } else { "only a dispatcher changes people's records" }
-  }
+  role = each(Role.all)
+  rule = if role is :dispatcher { "" } else { "only a dispatcher changes people's records" }
+  by = Editor { id: "ann", role }
+  expect broken_by(State {}, by, state => state.members.put("ann", ann)) == rule
+  expect broken_by(State {}, by, state => state.tokens.put("ann", Token { hash: "a", role }))
+    == rule
 }

@@ -1,6 +1,6 @@
 // Enrolling people, and signing them in.
-import server/scenarios { anonymous }
-import ./club { dispatcher, with_server }
+import server/scenarios { anonymous, count_writes_containing }
+import ./club { dispatcher, member, signed_in, with_server }
 
 with scenarios
 
@@ -11,5 +11,45 @@ test "a dispatcher enrolls a member, who has four callouts a year unless told ot
     expect dispatcher().post("/members", ann).int_at("allowance") == 4
     expect dispatcher().post("/members", `{"name":" ","phone":"1"}`).status() == 400
     expect dispatcher().post("/members", `{"name":"A","phone":"1","allowance":-1}`).status() == 400
+  })
+}
+
+test "a member sees their own record, and only a dispatcher changes it" {
+  with_server(() => {
+    ann = member("ann")
+    expect ann.client.patch("/members/{ann.id}", `{"allowance":9}`).status() == 403
+    expect dispatcher().patch("/members/{ann.id}", `{"allowance":6}`).status() == 200
+    expect dispatcher().patch("/members/{ann.id}", `{"phone":"555-0199"}`).status() == 200
+
+    own = ann.client.get("/me/membership")
+    expect own.int_at("allowance") == 6 and own.text_at("phone") == "555-0199"
+    expect dispatcher().get("/members/{ann.id}").body == own.body
+    expect dispatcher().get("/me/membership").status() == 403
+    expect dispatcher().patch("/members/nobody", "\{}").status() == 404
+  })
+}
+
+test "members are listed in pages" {
+  with_server(() => {
+    for name in ["ann", "bo", "cy"] { _ = member(name) }
+    first = dispatcher().get("/members?limit=2")
+    expect first.int_at("items.size") == 2
+
+    last = dispatcher().get("/members?limit=2&from={first.text_at("next")}")
+    expect last.text_at("items.0.name") == "cy" and last.json_at("next") == "null"
+  })
+}
+
+test "a token stops working when it's replaced or revoked, and is never stored" {
+  with_server(() => {
+    ann = member("ann")
+    issued = dispatcher().post("/tokens/{ann.id}", "")
+    expect ann.client.get("/me/membership").status() == 401
+    expect signed_in("ann", issued).get("/me/membership").status() == 200
+    expect count_writes_containing(issued.text_at("token")) == 0
+
+    expect dispatcher().delete("/tokens/{ann.id}").status() == 204
+    expect signed_in("ann", issued).get("/me/membership").status() == 401
+    expect dispatcher().post("/tokens/nobody", "").status() == 404
   })
 }

@@ -1,0 +1,28 @@
+// The routes by which a dispatcher replaces or revokes someone's token. `id` is that person's.
+import server/auth
+import server/http { Request, Response }
+import server/verbs { Verbs }
+import ../access { AsDispatcher }
+import ../state { database }
+
+pub fn add_routes(edit router: http.Router<Text>) {
+  router.write("POST /tokens/:id", issue)
+  router.write("DELETE /tokens/:id", revoke)
+}
+
+fn issue(caller: AsDispatcher, request: Request, id: Str) -> Response {
+  token = auth.new_token()
+  response = database.write(request, caller, (state, _) => {
+    state.set_token(id, token.hash)
+    http.empty(201)
+  })
+
+  response.with_token("token", token)
+}
+
+fn revoke(caller: AsDispatcher, request: Request, id: Str) -> Response {
+  database.write(request, caller, (state, _) => {
+    state.revoke_token(id)
+    http.empty(204)
+  })
+}
