@@ -14,9 +14,10 @@ pub State is saved_state.Stored {
   }
 
   fn rules(before: State, after: State, edit tx: Tx) {
-    State { members, tokens } = after  // A new table won't compile until it's listed here.
+    State { members, drivers, tokens } = after  // A new table won't compile until it's listed here.
 
     same_people = members.all_changes(before.members, (_, _, _) => false)
+      and drivers.all_changes(before.drivers, (_, _, _) => false)
       and tokens.all_changes(before.tokens, (_, _, _) => false)
     by_dispatcher = tx.role == Role.dispatcher.rank
     tx.guard_rule("only a dispatcher changes people's records", by_dispatcher or same_people)

@@ -11,12 +11,14 @@ import server/config
 import server/http
 import server/saved_state
 import ./access { Role }
+import ./routes/drivers
 import ./routes/members
 import ./routes/tokens
 import ./state { database }
 
 fn add_routes(edit router: http.Router<Text>) {
   members.add_routes(edit router)
+  drivers.add_routes(edit router)
   tokens.add_routes(edit router)
   router.health("/healthz", () => true)
 }

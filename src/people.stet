@@ -18,6 +18,7 @@ pub type Phone = Text
 pub type Allowance = Int where 0 <= it <= 1_000_000
 
 pub data Member { name: Name, phone: Phone, allowance: Allowance }
+pub data Driver { name: Name, phone: Phone }
 
 // Returns the new member's id.
 pub fn State.add_member(edit self, edit tx: Tx, take member: Member) -> Text {
@@ -29,6 +30,18 @@ pub fn State.add_member(edit self, edit tx: Tx, take member: Member) -> Text {
 pub fn State.change_member(edit self, id: Str, take member: Member) {
   if not @members.has(id) { fail error.not_found() }
   @members.put(id, member)
+}
+
+// Returns the new driver's id.
+pub fn State.add_driver(edit self, edit tx: Tx, take driver: Driver) -> Text {
+  id = tx.new_id()
+  @drivers.insert(id, driver)
+  id
+}
+
+pub fn State.change_driver(edit self, id: Str, take driver: Driver) {
+  if not @drivers.has(id) { fail error.not_found() }
+  @drivers.put(id, driver)
 }
 
 // ## Tokens
@@ -48,7 +61,7 @@ pub fn State.token_holder(self, hash: Str) -> (Text, Role)? {
 }
 
 fn State.role_of(self, id: Str) -> Role? {
-  if @members.has(id) { :member } else { none }
+  if @members.has(id) { :member } else if @drivers.has(id) { :driver } else { none }
 }
 
 // A person has one token at a time, so this ends the one that they had.

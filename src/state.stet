@@ -6,8 +6,9 @@ import server/store
 
 pub type State {
   pub readonly members: store.Table<Text, Member> = store.Table(),
+  pub readonly drivers: store.Table<Text, Driver> = store.Table(),
 
-  // By member's id.
+  // By member's or driver's id.
   tokens: store.Table<Text, Token, store.InMemory, TokenIndexes> = store.Table(),
 }
 

@@ -14,12 +14,14 @@ fn broken_by(before: State, by: Editor, make_edit: fn(edit State)) -> Text {
 }
 
 const ann = Member { name: "Ann", phone: "555-0100", allowance: 1 }
+const tom = Driver { name: "Tom", phone: "555-0101" }
 
 test "only a dispatcher changes people's records" {
   role = each(Role.all)
   rule = if role is :dispatcher { "" } else { "only a dispatcher changes people's records" }
   by = Editor { id: "ann", role }
   expect broken_by(State {}, by, state => state.members.put("ann", ann)) == rule
+  expect broken_by(State {}, by, state => state.drivers.put("tom", tom)) == rule
   expect broken_by(State {}, by, state => state.tokens.put("ann", Token { hash: "a", role }))
     == rule
 }

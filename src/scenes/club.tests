@@ -27,3 +27,9 @@ pub fn member(name: Str, allowance: Int = 4) -> Person {
   enrolled = dispatcher().post("/members", fields.finish())
   Person { id: enrolled.text_at("id"), client: signed_in(name, enrolled) }
 }
+
+pub fn driver(name: Str) -> Person {
+  fields = json.object().put("name", name).put("phone", "{name}'s phone")
+  enrolled = dispatcher().post("/drivers", fields.finish())
+  Person { id: enrolled.text_at("id"), client: signed_in(name, enrolled) }
+}

@@ -1,6 +1,6 @@
 // Enrolling people, and signing them in.
 import server/scenarios { anonymous, count_writes_containing }
-import ./club { dispatcher, member, signed_in, with_server }
+import ./club { dispatcher, driver, member, signed_in, with_server }
 
 with scenarios
 
@@ -51,5 +51,19 @@ test "a token stops working when it's replaced or revoked, and is never stored" 
     expect dispatcher().delete("/tokens/{ann.id}").status() == 204
     expect signed_in("ann", issued).get("/me/membership").status() == 401
     expect dispatcher().post("/tokens/nobody", "").status() == 404
+  })
+}
+
+test "a dispatcher keeps a driver's record, and a driver's token is never a member's" {
+  with_server(() => {
+    tom = driver("tom")
+    expect tom.client.patch("/drivers/{tom.id}", `{"name":"Thomas"}`).status() == 403
+    expect dispatcher().patch("/drivers/{tom.id}", `{"name":"Thomas"}`).status() == 200
+    expect dispatcher().get("/drivers/{tom.id}").text_at("name") == "Thomas"
+    expect dispatcher().get("/drivers").text_at("items.0.phone") == "tom's phone"
+
+    expect tom.client.get("/me/membership").status() == 403
+    reissued = signed_in("tom", dispatcher().post("/tokens/{tom.id}", ""))
+    expect reissued.get("/me/membership").status() == 403
   })
 }
