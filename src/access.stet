@@ -40,3 +40,13 @@ pub AsMember is verbs.Caller<Text> {
     AsMember { signed_in: by }
   }
 }
+
+pub check AsDriver { pub signed_in: SignedIn<Text> }
+
+pub AsDriver is verbs.Caller<Text> {
+  checks = ["driver"]
+  fn admit(take by: SignedIn<Text>, _given: (), edit _tx: NoDatabase) -> AsDriver {
+    if by.role != Role.driver.rank { fail error.forbidden("only a driver may do this") }
+    AsDriver { signed_in: by }
+  }
+}

@@ -14,12 +14,25 @@ pub State is saved_state.Stored {
   }
 
   fn rules(before: State, after: State, edit tx: Tx) {
-    State { members, drivers, tokens } = after  // A new table won't compile until it's listed here.
+    // A new table won't compile until it's listed here.
+    State { members, drivers, trucks, tokens } = after
 
     same_people = members.all_changes(before.members, (_, _, _) => false)
       and drivers.all_changes(before.drivers, (_, _, _) => false)
       and tokens.all_changes(before.tokens, (_, _, _) => false)
     by_dispatcher = tx.role == Role.dispatcher.rank
     tx.guard_rule("only a dispatcher changes people's records", by_dispatcher or same_people)
+
+    only_moved_own = trucks.all_changes(before.trucks, (_, was, now) => {
+      was is some(old_truck)
+        and now is some(truck)
+        and truck.driver == tx.user_id
+        and truck == Truck { ..old_truck, location: truck.location, on_duty: truck.on_duty }
+    })
+
+    tx.guard_rule(
+      "a driver changes only their own truck's place and duty",
+      by_dispatcher or only_moved_own,
+    )
   }
 }

@@ -14,12 +14,14 @@ import ./access { Role }
 import ./routes/drivers
 import ./routes/members
 import ./routes/tokens
+import ./routes/trucks
 import ./state { database }
 
 fn add_routes(edit router: http.Router<Text>) {
   members.add_routes(edit router)
   drivers.add_routes(edit router)
   tokens.add_routes(edit router)
+  trucks.add_routes(edit router)
   router.health("/healthz", () => true)
 }
 

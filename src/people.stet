@@ -69,7 +69,8 @@ pub fn State.set_token(edit self, id: Str, hash: [u8; 32]) {
   @tokens.put(id, Token { hash: codec.hex(hash), role: error.found(@role_of(id)) })
 }
 
+// A driver who can't sign in can't answer an offer, so their truck goes off duty.
 pub fn State.revoke_token(edit self, id: Str) {
-  _ = error.found(@role_of(id))
+  if error.found(@role_of(id)) is :driver { @take_off_duty(id) }
   @tokens.remove(id)
 }

@@ -1,5 +1,5 @@
 // The stored data. Only this module can change it, and every change has to pass `State.rules`.
-part people, invariants
+part people, trucks, invariants
 
 import server/saved_state
 import server/store
@@ -7,6 +7,7 @@ import server/store
 pub type State {
   pub readonly members: store.Table<Text, Member> = store.Table(),
   pub readonly drivers: store.Table<Text, Driver> = store.Table(),
+  pub readonly trucks: store.Table<Text, Truck, store.InMemory, TruckIndexes> = store.Table(),
 
   // By member's or driver's id.
   tokens: store.Table<Text, Token, store.InMemory, TokenIndexes> = store.Table(),

@@ -25,3 +25,41 @@ test "only a dispatcher changes people's records" {
   expect broken_by(State {}, by, state => state.tokens.put("ann", Token { hash: "a", role }))
     == rule
 }
+
+const here = Location { lat: 0, lon: 0 }
+
+const wrecker = Truck {
+  name: "Wrecker",
+  rig: Rig { equipment: [:wheel_lift], capacity_kg: 2000 },
+  driver: "tom",
+  location: here,
+  on_duty: true,
+}
+
+const by_tom = Editor { id: "tom", role: :driver }
+const by_uma = Editor { id: "uma", role: :driver }
+
+// Ann is a member, and Tom drives the truck "t1".
+fn club() -> State {
+  var state = State {}
+  state.members.put("ann", ann)
+  state.drivers.put("tom", tom)
+  state.trucks.put("t1", wrecker)
+  state
+}
+
+test "a driver changes only their own truck's place and duty" {
+  rule = "a driver changes only their own truck's place and duty"
+  off_duty = Truck { ..wrecker, on_duty: false }
+  expect broken_by(club(), by_tom, state => state.trucks.put("t1", off_duty)) == ""
+  expect broken_by(club(), by_uma, state => state.trucks.put("t1", off_duty)) == rule
+  expect broken_by(club(), by_tom, state => state.trucks.put("t1", Truck {
+    ..wrecker,
+    name: "Mine",
+  })) == rule
+
+  expect broken_by(club(), by_uma, state => state.trucks.put("t1", Truck {
+    ..wrecker,
+    driver: "uma",
+  })) == rule
+}

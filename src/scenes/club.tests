@@ -33,3 +33,26 @@ pub fn driver(name: Str) -> Person {
   enrolled = dispatcher().post("/drivers", fields.finish())
   Person { id: enrolled.text_at("id"), client: signed_in(name, enrolled) }
 }
+
+// A truck that's on duty, and its driver. Both have the same name.
+pub data Crew { truck: Text, driver: Text, client: TestClient }
+
+// Jobs are at latitude 0 and longitude 0, and the truck is `north` degrees from there.
+pub fn crew(name: Str, north: Int, equipment: Str = "wheel_lift", capacity_kg: Int = 3000) -> Crew {
+  Person { id, client } = driver(name)
+  fields = json.object()
+    .put("name", name)
+    .put("equipment", [equipment])
+    .put("capacity_kg", capacity_kg)
+    .object("location", json.object().put("lat", north).put("lon", 0))
+    .put("driver", id)
+    .put("on_duty", true)
+
+  Crew { truck: dispatcher().post("/trucks", fields.finish()).text_at("id"), driver: id, client }
+}
+
+pub fn change_truck(crew: Crew, patch: Str) -> Reply {
+  dispatcher().patch("/trucks/{crew.truck}", patch)
+}
+
+pub fn field(name: Str, value: Str) -> Text { json.object().put(name, value).finish() }
