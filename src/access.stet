@@ -4,8 +4,9 @@ import error
 import server/auth
 import server/config
 import server/http { SignedIn }
+import server/saved_state { Tx }
 import server/verbs { NoDatabase }
-import ./state { database }
+import ./state { Job, database }
 
 // The rank is what the server library calls a role. It only tells the roles apart, and a higher one
 // doesn't include the lower ones.
@@ -50,3 +51,17 @@ pub AsDriver is verbs.Caller<Text> {
     AsDriver { signed_in: by }
   }
 }
+
+// ## Jobs
+
+// Who is asking about a job. Only this module can make one, so a route can't ask as someone else.
+pub check Viewer { pub readonly id: Text, rank: Int }
+
+pub fn viewer_for(caller: SignedIn<Text>) -> Viewer { Viewer { id: caller.id, rank: caller.role } }
+
+// Use this inside a change, so that a proof of the rules knows who it is.
+pub fn writer_for(tx: Tx) -> Viewer { Viewer { id: tx.user_id, rank: tx.role } }
+
+pub fn Viewer.is_dispatcher(self) -> Bool { @rank == Role.dispatcher.rank }
+
+pub fn Viewer.may_see(self, job: Job) -> Bool { @is_dispatcher() or job.report.member == @id }

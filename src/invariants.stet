@@ -15,7 +15,7 @@ pub State is saved_state.Stored {
 
   fn rules(before: State, after: State, edit tx: Tx) {
     // A new table won't compile until it's listed here.
-    State { members, drivers, trucks, tokens } = after
+    State { members, drivers, trucks, tokens, jobs } = after
 
     same_people = members.all_changes(before.members, (_, _, _) => false)
       and drivers.all_changes(before.drivers, (_, _, _) => false)
@@ -34,5 +34,20 @@ pub State is saved_state.Stored {
       "a driver changes only their own truck's place and duty",
       by_dispatcher or only_moved_own,
     )
+
+    in_order = jobs.all_changes(before.jobs, (_, was, now) => is_legal_step(was, now, tx))
+    kept_in_order = tx.keeps_rule("a job only takes the steps that it may", in_order)
+    proved require kept_in_order
+  }
+}
+
+// Whether a change that's made for `tx`'s user may turn one row of the jobs into the other.
+fn is_legal_step(was: Job?, now: Job?, tx: Tx) -> Bool {
+  job = now else return false
+  earlier = was else return job.report.member == tx.user_id and job.stage is :waiting
+  may_cancel = job.report.member == tx.user_id or tx.role == Role.dispatcher.rank
+  job.report == earlier.report and match (earlier.stage, job.stage) {
+    (:waiting, :canceled) => may_cancel
+    else => false
   }
 }

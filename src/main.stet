@@ -12,6 +12,7 @@ import server/http
 import server/saved_state
 import ./access { Role }
 import ./routes/drivers
+import ./routes/jobs
 import ./routes/members
 import ./routes/tokens
 import ./routes/trucks
@@ -22,6 +23,7 @@ fn add_routes(edit router: http.Router<Text>) {
   drivers.add_routes(edit router)
   tokens.add_routes(edit router)
   trucks.add_routes(edit router)
+  jobs.add_routes(edit router)
   router.health("/healthz", () => true)
 }
 

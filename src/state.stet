@@ -1,5 +1,5 @@
 // The stored data. Only this module can change it, and every change has to pass `State.rules`.
-part people, trucks, invariants
+part people, trucks, jobs, invariants
 
 import server/saved_state
 import server/store
@@ -11,6 +11,9 @@ pub type State {
 
   // By member's or driver's id.
   tokens: store.Table<Text, Token, store.InMemory, TokenIndexes> = store.Table(),
+
+  // This is private, so that a route can only get a job by saying who is asking.
+  jobs: store.Table<Text, Job, store.InMemory, JobIndexes> = store.Table(),
 }
 
 pub State is store.Tables

@@ -63,3 +63,45 @@ test "a driver changes only their own truck's place and duty" {
     driver: "uma",
   })) == rule
 }
+
+const by_ann = Editor { id: "ann", role: :member }
+
+const breakdown = Report {
+  member: "ann",
+  at: noon,
+  location: here,
+  vehicle: Vehicle { description: "car", weight_kg: 2000 },
+  problem: :breakdown,
+  note: "",
+}
+
+// The club, in which Ann's job "j1" is at this stage.
+fn club_at(stage: Stage) -> State {
+  var state = club()
+  state.set_stage(stage)
+  state
+}
+
+fn State.set_stage(edit self, stage: Stage) { @jobs.put("j1", Job { report: breakdown, stage }) }
+
+fn broken_by_step(from: Stage, to: Stage, by: Editor) -> Text {
+  broken_by(club_at(from), by, state => state.set_stage(to))
+}
+
+const illegal_step = "a job only takes the steps that it may"
+
+test "a report is its member's, and is never changed or removed" {
+  expect broken_by(club(), by_ann, state => state.set_stage(:waiting)) == ""
+  expect broken_by(club(), by_tom, state => state.set_stage(:waiting)) == illegal_step
+  expect broken_by(club_at(:waiting), by_ann, state => state.jobs.remove("j1")) == illegal_step
+
+  reworded = Job { report: Report { ..breakdown, note: "new" }, stage: :canceled }
+  expect broken_by(club_at(:waiting), by_ann, state => state.jobs.put("j1", reworded))
+    == illegal_step
+}
+
+test "a driver can't cancel a job, and a canceled job stays so" {
+  expect broken_by_step(:waiting, :canceled, by_ann) == ""
+  expect broken_by_step(:waiting, :canceled, by_tom) == illegal_step
+  expect broken_by_step(:canceled, :waiting, by_ann) == illegal_step
+}

@@ -56,3 +56,24 @@ pub fn change_truck(crew: Crew, patch: Str) -> Reply {
 }
 
 pub fn field(name: Str, value: Str) -> Text { json.object().put(name, value).finish() }
+
+pub fn report(member: Person, problem: Str = "breakdown", weight_kg: Int = 1500) -> Reply {
+  fields = json
+    .object()
+    .object("location", json.object().put("lat", 0).put("lon", 0))
+    .object("vehicle", json.object().put("description", "a red car").put("weight_kg", weight_kg))
+    .put("problem", problem)
+    .put("note", "by the bridge")
+
+  member.client.post("/jobs", fields.finish())
+}
+
+// Reports a breakdown, and returns the job's id.
+pub fn break_down(member: Person) -> Text { report(member).text_at("id") }
+
+pub fn status_of(job: Str) -> Text { dispatcher().get("/jobs/{job}").text_at("status") }
+
+// Posts one of a job's steps, such as "cancel".
+pub fn step(client: TestClient, job: Str, name: Str) -> Reply {
+  client.post("/jobs/{job}/{name}", "")
+}

@@ -1,0 +1,119 @@
+// Jobs, from their report to their end.
+part of state
+
+import error
+import server/saved_state { Tx }
+import server/store
+import ./access { Viewer }
+import ./location { Location }
+import ./needs { Needs, Problem, Vehicle }
+
+pub type Note = Text where it.char_count() <= 2000, "must have at most 2,000 characters"
+
+// What the member said, which never changes.
+pub data Report {
+  member: Text,
+  at: Moment,
+  location: Location,
+  vehicle: Vehicle,
+  problem: Problem,
+  note: Note,
+}
+
+pub fn Report.needs(self) -> Needs { needs.needs_of(@problem, @vehicle) }
+
+pub type Stage = waiting | canceled
+
+// A stage without its details.
+pub type Status = waiting | canceled
+
+pub data Job { report: Report, stage: Stage = :waiting, ended_at: Moment? = none }
+
+pub fn Job.status(self) -> Status {
+  match @stage {
+    :waiting => :waiting
+    :canceled => :canceled
+  }
+}
+
+pub fn Job.is_open(self) -> Bool { @stage is not :canceled }
+
+pub data JobIndexes {
+  status: store.Index<Text>,
+  party: store.Index<Text>,     // its member
+  open_for: store.Index<Text>,  // its member, until it ends
+}
+
+pub JobIndexes is store.Indexes<Text, Job> {
+  fn add_keys(edit self, _id: Text, job: Job) {
+    @status.add(job.status().name)
+    @party.add(job.report.member)
+    if job.is_open() { @open_for.add_unique(job.report.member) }
+  }
+}
+
+// ## Reading
+
+// A job that the viewer may not see gets 404, as if it didn't exist.
+pub fn State.job(self, viewer: Viewer, id: Str) -> Job {
+  job = error.found(@jobs.get(id))
+  if not viewer.may_see(job) { fail error.not_found() }
+  job
+}
+
+// Returns a page of the jobs that the viewer may see, with their ids, newest first.
+pub fn State.list_jobs(
+  self,
+  viewer: Viewer,
+  status: Status?,
+  cursor: Str,
+  limit: Int,
+) -> store.Page<(Text, Job)> {
+  if not viewer.is_dispatcher() {
+    own = @jobs.all_with_key(it => it.party, viewer.id).reversed()
+    return own.page(cursor, limit, (id, job) => listed(viewer, status, id, job))
+  }
+
+  if status is some(wanted) {
+    matching = @jobs.all_with_key(it => it.status, wanted.name).reversed()
+    return matching.page(cursor, limit, (id, job) => listed(viewer, status, id, job))
+  }
+
+  @jobs.all().reversed().page(cursor, limit, (id, job) => listed(viewer, status, id, job))
+}
+
+fn listed(viewer: Viewer, status: Status?, id: Str, job: Job) -> (Text, Job)? {
+  if viewer.may_see(job) and (status is none or status == job.status()) { (id, job) } else { none }
+}
+
+// ## Reporting and canceling
+
+// Canceling is free, so without a quota one member could fill the store.
+const max_reports_per_day = 50
+
+// Returns the new job's id.
+pub fn State.report(edit self, edit tx: Tx, take report: Report) -> Text {
+  if @jobs.count_by(it => it.open_for, report.member) > 0 {
+    fail error.conflict("you already have a job that's open", code: "job_open")
+  }
+
+  latest = @jobs.all_with_key(it => it.party, report.member).reversed().limit(max_reports_per_day)
+  if latest.values().count(job => report.at - job.report.at < 24h) == max_reports_per_day {
+    fail error.new(429, "you've reported too many jobs today", code: "too_many_reports")
+  }
+
+  id = tx.new_id()
+  @jobs.insert(id, Job { report })
+  id
+}
+
+pub fn State.cancel(edit self, edit tx: Tx, id: Str) {
+  job = @job(access.writer_for(tx), id)
+  if job.stage is :canceled { fail wrong_stage(job) }
+  @jobs.put(id, Job { ..job, stage: :canceled, ended_at: tx.now })
+}
+
+fn wrong_stage(job: Job) -> error.Error {
+  status = job.status()
+  error.conflict("the job's status is {status}", code: "job_{status}")
+}
