@@ -38,16 +38,30 @@ pub State is saved_state.Stored {
     in_order = jobs.all_changes(before.jobs, (_, was, now) => is_legal_step(was, now, tx))
     kept_in_order = tx.keeps_rule("a job only takes the steps that it may", in_order)
     proved require kept_in_order
+
+    suitable =
+      jobs.all_changes(before.jobs, (_, _, now) => now is some(job) and after.has_right_truck(job))
+    kept_suitable = tx.keeps_rule("a job only goes to a truck that can do it", suitable)
+    proved require kept_suitable
   }
 }
 
 // Whether a change that's made for `tx`'s user may turn one row of the jobs into the other.
 fn is_legal_step(was: Job?, now: Job?, tx: Tx) -> Bool {
   job = now else return false
-  earlier = was else return job.report.member == tx.user_id and job.stage is :waiting
+  earlier = was else return job.report.member == tx.user_id and job.stage is :waiting | :offered(_)
   may_cancel = job.report.member == tx.user_id or tx.role == Role.dispatcher.rank
   job.report == earlier.report and match (earlier.stage, job.stage) {
-    (:waiting, :canceled) => may_cancel
+    (:waiting, :offered(_)) => true
+    (:waiting | :offered(_), :canceled) => may_cancel
     else => false
   }
+}
+
+// Whether the truck that has been offered this job, if any, is on duty with that driver and can do
+// it.
+fn State.has_right_truck(self, job: Job) -> Bool {
+  :offered(Offer { crew, .. }) = job.stage else return true
+  truck = @trucks.get(crew.truck) else return false
+  truck.on_duty and truck.driver == crew.driver and truck.rig.meets(job.report.needs())
 }

@@ -22,26 +22,36 @@ pub data Report {
 
 pub fn Report.needs(self) -> Needs { needs.needs_of(@problem, @vehicle) }
 
-pub type Stage = waiting | canceled
+pub type Stage = waiting | offered(Offer) | canceled
 
 // A stage without its details.
-pub type Status = waiting | canceled
+pub type Status = waiting | offered | canceled
 
 pub data Job { report: Report, stage: Stage = :waiting, ended_at: Moment? = none }
 
 pub fn Job.status(self) -> Status {
   match @stage {
     :waiting => :waiting
+    :offered(_) => :offered
     :canceled => :canceled
   }
 }
 
 pub fn Job.is_open(self) -> Bool { @stage is not :canceled }
 
+// The crew that the job keeps from other work.
+fn Job.holder(self) -> Crew? {
+  match @stage {
+    :offered(offer) => offer.crew
+    :waiting | :canceled => none
+  }
+}
+
 pub data JobIndexes {
   status: store.Index<Text>,
   party: store.Index<Text>,     // its member
   open_for: store.Index<Text>,  // its member, until it ends
+  truck: store.Index<Text>,     // its holder's
 }
 
 pub JobIndexes is store.Indexes<Text, Job> {
@@ -49,6 +59,7 @@ pub JobIndexes is store.Indexes<Text, Job> {
     @status.add(job.status().name)
     @party.add(job.report.member)
     if job.is_open() { @open_for.add_unique(job.report.member) }
+    if job.holder() is some(crew) { @truck.add_unique(crew.truck) }
   }
 }
 
@@ -104,6 +115,7 @@ pub fn State.report(edit self, edit tx: Tx, take report: Report) -> Text {
 
   id = tx.new_id()
   @jobs.insert(id, Job { report })
+  @offer_next(edit tx, id)
   id
 }
 
@@ -111,6 +123,7 @@ pub fn State.cancel(edit self, edit tx: Tx, id: Str) {
   job = @job(access.writer_for(tx), id)
   if job.stage is :canceled { fail wrong_stage(job) }
   @jobs.put(id, Job { ..job, stage: :canceled, ended_at: tx.now })
+  if job.holder() is some(crew) { @find_work_for(edit tx, crew.truck) }
 }
 
 fn wrong_stage(job: Job) -> error.Error {

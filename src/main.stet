@@ -14,6 +14,7 @@ import ./access { Role }
 import ./routes/drivers
 import ./routes/jobs
 import ./routes/members
+import ./routes/offers
 import ./routes/tokens
 import ./routes/trucks
 import ./state { database }
@@ -24,6 +25,7 @@ fn add_routes(edit router: http.Router<Text>) {
   tokens.add_routes(edit router)
   trucks.add_routes(edit router)
   jobs.add_routes(edit router)
+  offers.add_routes(edit router)
   router.health("/healthz", () => true)
 }
 

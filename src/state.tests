@@ -105,3 +105,31 @@ test "a driver can't cancel a job, and a canceled job stays so" {
   expect broken_by_step(:waiting, :canceled, by_tom) == illegal_step
   expect broken_by_step(:canceled, :waiting, by_ann) == illegal_step
 }
+
+const toms_crew = Crew { truck: "t1", driver: "tom" }
+
+const toms_offer = Offer {
+  id: "o1",
+  crew: toms_crew,
+  meters: 0,
+  made_at: noon,
+  expires_at: noon + 60s,
+}
+
+test "a job only goes to a truck that can do it" {
+  expect broken_by_step(:waiting, :offered(toms_offer), by_ann) == ""
+
+  var before = club_at(:waiting)
+  before.trucks.put(
+    "t1",
+    each(
+      Truck { ..wrecker, rig: Rig { equipment: [:winch], capacity_kg: 2000 } },
+      Truck { ..wrecker, rig: Rig { equipment: [:wheel_lift], capacity_kg: 1999 } },
+      Truck { ..wrecker, on_duty: false },
+      Truck { ..wrecker, driver: "uma" },
+    ),
+  )
+
+  broken = broken_by(before, by_ann, state => state.set_stage(:offered(toms_offer)))
+  expect broken == "a job only goes to a truck that can do it"
+}

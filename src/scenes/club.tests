@@ -77,3 +77,5 @@ pub fn status_of(job: Str) -> Text { dispatcher().get("/jobs/{job}").text_at("st
 pub fn step(client: TestClient, job: Str, name: Str) -> Reply {
   client.post("/jobs/{job}/{name}", "")
 }
+
+pub fn has_offer(crew: Crew) -> Bool { crew.client.get("/me/offer").json_at("offer") != "null" }

@@ -1,0 +1,94 @@
+// Matching jobs with trucks.
+//
+// A job waits only while no truck can be offered it. So whatever leaves a job without a truck calls
+// `offer_next`, and whatever may make a truck available calls `find_work_for`.
+part of state
+
+import server/saved_state { Tx }
+import ./access { Viewer }
+
+// How long a driver has to answer.
+const offer_time = 60s
+
+pub data Crew { truck: Text, driver: Text }
+pub data Offer { id: Text, crew: Crew, meters: Int, made_at: Moment, expires_at: Moment }
+
+// Returns the job that this truck is holding, and its id.
+fn State.job_holding(self, truck_id: Str) -> (Text, Job)? { @jobs.find(it => it.truck, truck_id) }
+
+fn State.is_available(self, truck_id: Str, truck: Truck) -> Bool {
+  truck.on_duty and truck.driver is not none and @jobs.count_by(it => it.truck, truck_id) == 0
+}
+
+fn State.can_offer(self, job: Job, truck_id: Str, truck: Truck) -> Bool {
+  truck.rig.meets(job.report.needs()) and @is_available(truck_id, truck)
+}
+
+data Candidate { crew: Crew, meters: Int }
+
+// What `can_offer` is meant to decide, written apart from it for the claims.
+spec fn State.is_eligible(self, job: Job, truck_id: Str, truck: Truck) -> Bool {
+  truck.on_duty
+    and truck.driver is not none
+    and truck.rig.meets(needs.needs_of(job.report.problem, job.report.vehicle))
+    and @jobs.count_by(it => it.truck, truck_id) == 0
+}
+
+spec fn State.is_right_candidate(self, job: Job, candidate: Candidate) -> Bool {
+  @trucks.row(candidate.crew.truck) is some(truck)
+    and @is_eligible(job, candidate.crew.truck, truck)
+    and truck.driver == candidate.crew.driver
+    and candidate.meters == truck.location.meters_to(job.report.location)
+}
+
+// Of trucks that are equally near, the one that was added first wins.
+fn State.nearest_candidate(self, job: Job) -> Candidate? {
+  claim if result is some(chosen) { @is_right_candidate(job, chosen) }
+  claim every id: Text {
+    if @trucks.row(id) is some(truck) and @is_eligible(job, id, truck) {
+      result is some(chosen) and chosen.meters <= truck.location.meters_to(job.report.location)
+    }
+  }
+
+  candidates = @trucks.all().to_list().filter_map(((id, truck)) => @candidate(job, id, truck))
+  candidates.min_by(candidate => candidate.meters)
+}
+
+fn State.candidate(self, job: Job, id: Str, truck: Truck) -> Candidate? {
+  if not @can_offer(job, id, truck) { return none }
+  crew = Crew { truck: id, driver: try truck.driver }
+  Candidate { crew, meters: truck.location.meters_to(job.report.location) }
+}
+
+// Offers a waiting job to the nearest truck that can be offered it, if there is one.
+fn State.offer_next(edit self, edit tx: Tx, id: Str) {
+  job = @jobs.get(id) else panic("jobs are never removed")
+  if job.stage is not :waiting { panic("only a waiting job is offered") }
+  Candidate { crew, meters } = @nearest_candidate(job) else return
+  offer = Offer { id: tx.new_id(), crew, meters, made_at: tx.now, expires_at: tx.now + offer_time }
+  @jobs.put(id, Job { ..job, stage: :offered(offer) })
+}
+
+// Offers the oldest waiting job that this truck can take, if there is one.
+fn State.find_work_for(edit self, edit tx: Tx, truck_id: Str) {
+  if @oldest_job_for(truck_id) is some(id) { @offer_next(edit tx, id) }
+}
+
+fn State.oldest_job_for(self, truck_id: Str) -> Text? {
+  truck = @trucks.get(truck_id) else panic("trucks are never removed")
+  if not @is_available(truck_id, truck) { return none }
+
+  for row in @jobs.all_with_key(it => it.status, Status.waiting.name) {
+    if @can_offer(row.value(), truck_id, truck) { return row.key() }
+  }
+
+  none
+}
+
+// Returns the offer that this driver has to answer, and its job.
+pub fn State.offer_to(self, driver: Viewer, now: Moment) -> (Offer, Job)? {
+  (truck_id, _) = try @trucks.find(it => it.driver, driver.id)
+  (_, job) = try @job_holding(truck_id)
+  :offered(offer) = job.stage else return none
+  if offer.crew.driver == driver.id and now < offer.expires_at { (offer, job) } else { none }
+}

@@ -1,0 +1,51 @@
+// Offering jobs to trucks in turn.
+import tasks
+import server/scenarios
+import ./club {
+  break_down, change_truck, crew, has_offer, member, report, status_of, step, with_server,
+}
+
+with scenarios
+
+test "a job is offered only to the nearest truck that's on duty and can do it" {
+  with_server(() => {
+    far = crew("far", north: 5)
+    ill_equipped = crew("van", north: 1, equipment: "tire_kit")
+    too_small = crew("small", north: 1, capacity_kg: 1499)
+    off_duty = crew("off", north: 1)
+    expect change_truck(off_duty, `{"on_duty":false}`).status() == 200
+    near = crew("near", north: -2, equipment: "flatbed", capacity_kg: 1500)
+    as_near = crew("later", north: 2)
+
+    expect report(member("annabel")).text_at("status") == "offered"
+    expect not [far, ill_equipped, too_small, off_duty, as_near].any(other => has_offer(other))
+
+    offer = near.client.get("/me/offer")
+    expect offer.int_at("offer.distance_m") == 222_390
+    expect not offer.contains("annabel") and not offer.contains("by the bridge")
+  })
+}
+
+test "jobs that are reported together don't share a truck" {
+  with_server(() => {
+    crews = [crew("tom", north: 1), crew("uma", north: 2)]
+    members = [member("ann"), member("bo"), member("cy")]
+    statuses =
+      simulate(only: [], () => tasks.map_index(3, i => report(members[i]).text_at("status")))
+    expect statuses.sorted() == ["offered", "offered", "waiting"]
+    expect crews.all(each_crew => has_offer(each_crew))
+  })
+}
+
+test "a truck that comes free is offered the oldest waiting job that it can do" {
+  with_server(() => {
+    _ = crew("tom", north: 1)
+    ann = member("ann")
+    first = break_down(ann)
+    too_heavy = report(member("bo"), weight_kg: 9000).text_at("id")
+    (older, newer) = (break_down(member("cy")), break_down(member("di")))
+
+    expect step(ann.client, first, "cancel").status() == 200
+    expect [too_heavy, older, newer].map(job => status_of(job)) == ["waiting", "offered", "waiting"]
+  })
+}
