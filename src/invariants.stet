@@ -15,7 +15,7 @@ pub State is saved_state.Stored {
 
   fn rules(before: State, after: State, edit tx: Tx) {
     // A new table won't compile until it's listed here.
-    State { members, drivers, trucks, tokens, jobs } = after
+    State { members, drivers, trucks, tokens, jobs, past_offers } = after
 
     same_people = members.all_changes(before.members, (_, _, _) => false)
       and drivers.all_changes(before.drivers, (_, _, _) => false)
@@ -43,6 +43,12 @@ pub State is saved_state.Stored {
       jobs.all_changes(before.jobs, (_, _, now) => now is some(job) and after.has_right_truck(job))
     kept_suitable = tx.keeps_rule("a job only goes to a truck that can do it", suitable)
     proved require kept_suitable
+
+    kept_history = tx.keeps_rule(
+      "an offer that has ended stays as it is",
+      past_offers.all_old_rows(before.past_offers, _ => false),
+    )
+    proved require kept_history
   }
 }
 
@@ -52,7 +58,7 @@ fn is_legal_step(was: Job?, now: Job?, tx: Tx) -> Bool {
   earlier = was else return job.report.member == tx.user_id and job.stage is :waiting | :offered(_)
   may_cancel = job.report.member == tx.user_id or tx.role == Role.dispatcher.rank
   job.report == earlier.report and match (earlier.stage, job.stage) {
-    (:waiting, :offered(_)) => true
+    (:waiting | :offered(_), :waiting | :offered(_)) => true
     (:waiting | :offered(_), :canceled) => may_cancel
     else => false
   }

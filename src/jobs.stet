@@ -27,7 +27,13 @@ pub type Stage = waiting | offered(Offer) | canceled
 // A stage without its details.
 pub type Status = waiting | offered | canceled
 
-pub data Job { report: Report, stage: Stage = :waiting, ended_at: Moment? = none }
+pub data Job {
+  report: Report,
+  stage: Stage = :waiting,
+  // the trucks that declined it or let it expire, and so aren't asked again
+  passed: List<Text> = [],
+  ended_at: Moment? = none,
+}
 
 pub fn Job.status(self) -> Status {
   match @stage {
@@ -52,6 +58,8 @@ pub data JobIndexes {
   party: store.Index<Text>,     // its member
   open_for: store.Index<Text>,  // its member, until it ends
   truck: store.Index<Text>,     // its holder's
+  offer: store.Index<Text>,
+  expiry: store.Due,
 }
 
 pub JobIndexes is store.Indexes<Text, Job> {
@@ -60,6 +68,10 @@ pub JobIndexes is store.Indexes<Text, Job> {
     @party.add(job.report.member)
     if job.is_open() { @open_for.add_unique(job.report.member) }
     if job.holder() is some(crew) { @truck.add_unique(crew.truck) }
+    if job.stage is :offered(offer) {
+      @offer.add_unique(offer.id)
+      @expiry.add(offer.expires_at)
+    }
   }
 }
 
@@ -122,6 +134,7 @@ pub fn State.report(edit self, edit tx: Tx, take report: Report) -> Text {
 pub fn State.cancel(edit self, edit tx: Tx, id: Str) {
   job = @job(access.writer_for(tx), id)
   if job.stage is :canceled { fail wrong_stage(job) }
+  if job.stage is :offered(offer) { @record_end(tx, id, offer, :withdrawn) }
   @jobs.put(id, Job { ..job, stage: :canceled, ended_at: tx.now })
   if job.holder() is some(crew) { @find_work_for(edit tx, crew.truck) }
 }

@@ -21,7 +21,9 @@ fn State.is_available(self, truck_id: Str, truck: Truck) -> Bool {
 }
 
 fn State.can_offer(self, job: Job, truck_id: Str, truck: Truck) -> Bool {
-  truck.rig.meets(job.report.needs()) and @is_available(truck_id, truck)
+  truck.rig.meets(job.report.needs())
+    and @is_available(truck_id, truck)
+    and not job.passed.has(truck_id)
 }
 
 data Candidate { crew: Crew, meters: Int }
@@ -32,6 +34,7 @@ spec fn State.is_eligible(self, job: Job, truck_id: Str, truck: Truck) -> Bool {
     and truck.driver is not none
     and truck.rig.meets(needs.needs_of(job.report.problem, job.report.vehicle))
     and @jobs.count_by(it => it.truck, truck_id) == 0
+    and not job.passed.has(truck_id)
 }
 
 spec fn State.is_right_candidate(self, job: Job, candidate: Candidate) -> Bool {

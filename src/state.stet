@@ -1,5 +1,5 @@
 // The stored data. Only this module can change it, and every change has to pass `State.rules`.
-part people, trucks, jobs, matching, invariants
+part people, trucks, jobs, matching, answers, invariants
 
 import server/saved_state
 import server/store
@@ -12,8 +12,9 @@ pub type State {
   // By member's or driver's id.
   tokens: store.Table<Text, Token, store.InMemory, TokenIndexes> = store.Table(),
 
-  // This is private, so that a route can only get a job by saying who is asking.
+  // These are private, so that a route can only get a row by saying who is asking.
   jobs: store.Table<Text, Job, store.InMemory, JobIndexes> = store.Table(),
+  past_offers: store.Table<Text, PastOffer, store.InMemory, PastOfferIndexes> = store.Table(),
 }
 
 pub State is store.Tables

@@ -133,3 +133,16 @@ test "a job only goes to a truck that can do it" {
   broken = broken_by(before, by_ann, state => state.set_stage(:offered(toms_offer)))
   expect broken == "a job only goes to a truck that can do it"
 }
+
+test "an offer that has ended stays as it is" {
+  var before = club()
+  before.past_offers.put("o1", PastOffer {
+    job: "j1",
+    offer: toms_offer,
+    outcome: :expired,
+    ended_at: noon,
+  })
+
+  broken = broken_by(before, by_tom, state => state.past_offers.remove("o1"))
+  expect broken == "an offer that has ended stays as it is"
+}

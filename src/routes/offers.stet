@@ -1,13 +1,20 @@
 // The routes for offers.
 import json { Json }
-import server/http { Request }
+import server/http { Request, Response, SignedIn }
+import server/jobs
 import server/verbs { Verbs }
-import ../access { AsDriver }
+import ../access { AsDispatcher, AsDriver }
 import ../location { Degrees }
 import ../needs { Needs, Problem, Vehicle }
-import ../state { Report, database }
+import ../state { Outcome, PastOffer, Report, database, expire_offer }
+import ./paging { Page, Wanted }
 
-pub fn add_routes(edit router: http.Router<Text>) { router.read("GET /me/offer", show_own) }
+pub fn add_routes(edit router: http.Router<Text>) {
+  router.read("GET /me/offer", show_own)
+  router.write("POST /offers/:id/decline", decline)
+  router.read("GET /jobs/:id/offers", list_past)
+  router.background(() => jobs.when_due(database, state => state.offer_deadlines(), expire_offer))
+}
 
 // This has what a driver needs to decide. Only the winner learns who the member is.
 data OfferView is Json {
@@ -40,5 +47,48 @@ fn show_own(caller: AsDriver, request: Request) -> OwnOffer {
         needs: job.report.needs(),
       },
     }
+  })
+}
+
+fn decline(caller: AsDriver, request: Request, id: Str) -> Response {
+  database.write(request, caller.signed_in, (state, tx) => {
+    state.decline(edit tx, id)
+    http.empty(204)
+  })
+}
+
+data PastOfferView is Json {
+  id: Text,
+  truck: Text,
+  driver: Text,
+  distance_m: Int,
+  made_at: Moment,
+  outcome: Outcome,
+  ended_at: Moment,
+}
+
+fn past_view(past: PastOffer) -> PastOfferView {
+  PastOffer { offer, outcome, ended_at, .. } = past
+  PastOfferView {
+    id: offer.id,
+    truck: offer.crew.truck,
+    driver: offer.crew.driver,
+    distance_m: offer.meters,
+    made_at: offer.made_at,
+    outcome,
+    ended_at,
+  }
+}
+
+fn list_past(
+  caller: AsDispatcher,
+  request: Request,
+  id: Str,
+  wanted: Wanted,
+) -> Page<PastOfferView> {
+  database.read(request, state => {
+    viewer = access.viewer_for(http.caller_of_staff(caller))
+    page = state.list_past_offers(viewer, id, wanted.from, wanted.limit)
+    Page { items: page.items.map(past_view), next: page.next }
   })
 }

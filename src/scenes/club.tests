@@ -79,3 +79,18 @@ pub fn step(client: TestClient, job: Str, name: Str) -> Reply {
 }
 
 pub fn has_offer(crew: Crew) -> Bool { crew.client.get("/me/offer").json_at("offer") != "null" }
+
+// Returns the id of the offer that they have.
+pub fn offer_to(crew: Crew) -> Text { crew.client.get("/me/offer").text_at("offer.id") }
+
+pub fn answer(crew: Crew, offer: Str, word: Str) -> Reply {
+  crew.client.post("/offers/{offer}/{word}", "")
+}
+
+pub fn decline(crew: Crew) -> Reply { answer(crew, offer_to(crew), "decline") }
+
+// How each of the job's past offers ended, in order.
+pub fn outcomes(job: Str) -> List<Text> {
+  past = dispatcher().get("/jobs/{job}/offers")
+  List.filled_by(past.int_at("items.size"), i => past.text_at("items.{i}.outcome"))
+}

@@ -1,8 +1,9 @@
 // Offering jobs to trucks in turn.
 import tasks
-import server/scenarios
+import server/scenarios { kill, start, wait }
 import ./club {
-  break_down, change_truck, crew, has_offer, member, report, status_of, step, with_server,
+  answer, break_down, decline, offer_to, outcomes, change_truck, crew, has_offer, member, report,
+  status_of, step, with_server,
 }
 
 with scenarios
@@ -47,5 +48,57 @@ test "a truck that comes free is offered the oldest waiting job that it can do" 
 
     expect step(ann.client, first, "cancel").status() == 200
     expect [too_heavy, older, newer].map(job => status_of(job)) == ["waiting", "offered", "waiting"]
+  })
+}
+
+test "a job moves on when a driver declines or the offer expires, and then waits" {
+  with_server(() => {
+    (third, first, second) = (crew("vic", north: 3), crew("tom", north: 1), crew("uma", north: 2))
+    job = break_down(member("ann"))
+    expect decline(first).status() == 204
+    expect [first, second, third].map(has_offer) == [false, true, false]
+
+    wait(59s)
+    expect [first, second, third].map(has_offer) == [false, true, false]
+    wait(3s)
+    expect [first, second, third].map(has_offer) == [false, false, true]
+
+    expect decline(third).status() == 204
+    expect status_of(job) == "waiting" and outcomes(job) == ["declined", "expired", "declined"]
+  })
+}
+
+test "a truck that declines one job is offered the one that was waiting" {
+  with_server(() => {
+    tom = crew("tom", north: 1)
+    (first, second) = (break_down(member("ann")), break_down(member("bo")))
+    expect decline(tom).status() == 204
+    expect (status_of(first), status_of(second)) == ("waiting", "offered")
+  })
+}
+
+test "an offer that expires while the server is down moves on when it's back" {
+  with_server(() => {
+    (_, uma) = (crew("tom", north: 1), crew("uma", north: 2))
+    job = break_down(member("ann"))
+    kill()
+    wait(1h)
+    start([])
+    wait(50s)
+    expect has_offer(uma) and outcomes(job) == ["expired"]
+  })
+}
+
+test "only its own driver can decline an offer, and only while it's open" {
+  with_server(() => {
+    (tom, uma, ann) = (crew("tom", north: 1), crew("uma", north: 2), member("ann"))
+    job = break_down(ann)
+    offer = offer_to(tom)
+    expect answer(uma, offer, "decline").status() == 404
+    expect ann.client.post("/offers/{offer}/decline", "").status() == 403
+
+    expect step(ann.client, job, "cancel").status() == 200
+    expect answer(tom, offer, "decline").text_at("error") == "offer_withdrawn"
+    expect answer(uma, offer, "decline").status() == 404
   })
 }

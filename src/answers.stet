@@ -1,0 +1,76 @@
+// How an offer ends. The one that's open is in its job's stage, so a job can't have two. When it
+// ends, it moves to `State.past_offers` under its id.
+part of state
+
+import error
+import server/saved_state { Tx }
+import server/store
+import ./access { Viewer }
+
+pub type Outcome = declined | expired | withdrawn
+
+pub data PastOffer { job: Text, offer: Offer, outcome: Outcome, ended_at: Moment }
+pub data PastOfferIndexes { job: store.Index<Text> }
+
+pub PastOfferIndexes is store.Indexes<Text, PastOffer> {
+  fn add_keys(edit self, _id: Text, past: PastOffer) { @job.add(past.job) }
+}
+
+// Returns a page of the offers of this job that have ended, oldest first.
+pub fn State.list_past_offers(
+  self,
+  viewer: Viewer,
+  job_id: Str,
+  cursor: Str,
+  limit: Int,
+) -> store.Page<PastOffer> {
+  if not viewer.is_dispatcher() { fail error.forbidden() }
+  _ = @job(viewer, job_id)
+  @past_offers.all_with_key(it => it.job, job_id).page(cursor, limit, (_, past) => past)
+}
+
+data OpenOffer { job_id: Text, job: Job, offer: Offer }
+
+// Fails unless this is an offer that `tx`'s user may still answer. It tests the time itself, since
+// `expire_offer` may run late.
+fn State.offer_to_answer(self, tx: Tx, offer_id: Str) -> OpenOffer {
+  if @past_offers.get(offer_id) is some(past) and past.offer.crew.driver == tx.user_id {
+    fail offer_ended(past.outcome)
+  }
+
+  (job_id, job) = error.found(@jobs.find(it => it.offer, offer_id))
+  :offered(offer) = job.stage else panic("only an offered job is in that index")
+  if offer.crew.driver != tx.user_id { fail error.not_found() }
+  if tx.now >= offer.expires_at { fail offer_ended(:expired) }
+  OpenOffer { job_id, job, offer }
+}
+
+fn offer_ended(outcome: Outcome) -> error.Error {
+  error.conflict("the offer has ended as {outcome}", code: "offer_{outcome}")
+}
+
+fn State.record_end(edit self, tx: Tx, job_id: Str, offer: Offer, outcome: Outcome) {
+  @past_offers.insert(offer.id, PastOffer { job: job_id, offer, outcome, ended_at: tx.now })
+}
+
+pub fn State.decline(edit self, edit tx: Tx, offer_id: Str) {
+  @move_on(edit tx, @offer_to_answer(tx, offer_id), :declined)
+}
+
+// The step for a job whose offer's time has come.
+pub fn expire_offer(edit state: State, edit tx: Tx, job_id: Str) {
+  job = state.jobs.get(job_id) else panic("jobs are never removed")
+  :offered(offer) = job.stage else panic("only an offered job is due")
+  state.move_on(edit tx, OpenOffer { job_id, job, offer }, :expired)
+}
+
+pub fn State.offer_deadlines(self) -> store.Times<Text> { @jobs.times(it => it.expiry) }
+
+// Ends an offer that wasn't taken. The job goes to the next truck, and the truck to the next job.
+fn State.move_on(edit self, edit tx: Tx, take open: OpenOffer, outcome: Outcome) {
+  OpenOffer { job_id, job, offer } = open
+  @record_end(tx, job_id, offer, outcome)
+  @jobs.put(job_id, Job { ..job, stage: :waiting, passed: job.passed + [offer.crew.truck] })
+  @offer_next(edit tx, job_id)
+  @find_work_for(edit tx, offer.crew.truck)
+}
