@@ -64,4 +64,16 @@ pub fn writer_for(tx: Tx) -> Viewer { Viewer { id: tx.user_id, rank: tx.role } }
 
 pub fn Viewer.is_dispatcher(self) -> Bool { @rank == Role.dispatcher.rank }
 
-pub fn Viewer.may_see(self, job: Job) -> Bool { @is_dispatcher() or job.report.member == @id }
+// A driver sees a job once they've won it. Until then they see only their offer.
+pub fn Viewer.may_see(self, job: Job) -> Bool {
+  @is_dispatcher() or job.report.member == @id or @has_won(job)
+}
+
+pub fn Viewer.has_won(self, job: Job) -> Bool {
+  job.winner() is some(winner) and winner.crew.driver == @id
+}
+
+// A member and their driver can call each other until the job ends.
+pub fn Viewer.may_see_phones(self, job: Job) -> Bool { @is_dispatcher() or job.is_open() }
+
+pub fn Viewer.may_cancel(self, job: Job) -> Bool { @is_dispatcher() or job.report.member == @id }

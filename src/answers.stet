@@ -7,7 +7,7 @@ import server/saved_state { Tx }
 import server/store
 import ./access { Viewer }
 
-pub type Outcome = declined | expired | withdrawn
+pub type Outcome = accepted | declined | expired | withdrawn
 
 pub data PastOffer { job: Text, offer: Offer, outcome: Outcome, ended_at: Moment }
 pub data PastOfferIndexes { job: store.Index<Text> }
@@ -51,6 +51,14 @@ fn offer_ended(outcome: Outcome) -> error.Error {
 
 fn State.record_end(edit self, tx: Tx, job_id: Str, offer: Offer, outcome: Outcome) {
   @past_offers.insert(offer.id, PastOffer { job: job_id, offer, outcome, ended_at: tx.now })
+}
+
+// Returns the job's id.
+pub fn State.accept(edit self, tx: Tx, offer_id: Str) -> Text {
+  OpenOffer { job_id, job, offer } = @offer_to_answer(tx, offer_id)
+  @record_end(tx, job_id, offer, :accepted)
+  @jobs.put(job_id, Job { ..job, stage: :accepted(Winner { crew: offer.crew, at: tx.now }) })
+  job_id
 }
 
 pub fn State.decline(edit self, edit tx: Tx, offer_id: Str) {

@@ -59,7 +59,10 @@ fn is_legal_step(was: Job?, now: Job?, tx: Tx) -> Bool {
   may_cancel = job.report.member == tx.user_id or tx.role == Role.dispatcher.rank
   job.report == earlier.report and match (earlier.stage, job.stage) {
     (:waiting | :offered(_), :waiting | :offered(_)) => true
-    (:waiting | :offered(_), :canceled) => may_cancel
+    (:offered(offer), :accepted(winner)) =>
+      winner.crew == offer.crew and tx.user_id == offer.crew.driver and tx.now < offer.expires_at
+    (:waiting | :offered(_), :canceled(winner)) => may_cancel and winner is none
+    (:accepted(winner), :canceled(kept)) => may_cancel and kept == winner
     else => false
   }
 }

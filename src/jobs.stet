@@ -22,10 +22,13 @@ pub data Report {
 
 pub fn Report.needs(self) -> Needs { needs.needs_of(@problem, @vehicle) }
 
-pub type Stage = waiting | offered(Offer) | canceled
+// The crew that has the job, and since when.
+pub data Winner { crew: Crew, at: Moment }
+
+pub type Stage = waiting | offered(Offer) | accepted(Winner) | canceled(Winner?)
 
 // A stage without its details.
-pub type Status = waiting | offered | canceled
+pub type Status = waiting | offered | accepted | canceled
 
 pub data Job {
   report: Report,
@@ -39,23 +42,33 @@ pub fn Job.status(self) -> Status {
   match @stage {
     :waiting => :waiting
     :offered(_) => :offered
-    :canceled => :canceled
+    :accepted(_) => :accepted
+    :canceled(_) => :canceled
   }
 }
 
-pub fn Job.is_open(self) -> Bool { @stage is not :canceled }
+pub fn Job.is_open(self) -> Bool { @stage is not :canceled(_) }
+
+pub fn Job.winner(self) -> Winner? {
+  match @stage {
+    :waiting | :offered(_) => none
+    :accepted(winner) => winner
+    :canceled(winner) => winner
+  }
+}
 
 // The crew that the job keeps from other work.
 fn Job.holder(self) -> Crew? {
   match @stage {
     :offered(offer) => offer.crew
-    :waiting | :canceled => none
+    :accepted(winner) => winner.crew
+    :waiting | :canceled(_) => none
   }
 }
 
 pub data JobIndexes {
   status: store.Index<Text>,
-  party: store.Index<Text>,     // its member
+  party: store.Index<Text>,     // its member, and its winner's driver
   open_for: store.Index<Text>,  // its member, until it ends
   truck: store.Index<Text>,     // its holder's
   offer: store.Index<Text>,
@@ -66,6 +79,7 @@ pub JobIndexes is store.Indexes<Text, Job> {
   fn add_keys(edit self, _id: Text, job: Job) {
     @status.add(job.status().name)
     @party.add(job.report.member)
+    if job.winner() is some(winner) { @party.add(winner.crew.driver) }
     if job.is_open() { @open_for.add_unique(job.report.member) }
     if job.holder() is some(crew) { @truck.add_unique(crew.truck) }
     if job.stage is :offered(offer) {
@@ -132,10 +146,15 @@ pub fn State.report(edit self, edit tx: Tx, take report: Report) -> Text {
 }
 
 pub fn State.cancel(edit self, edit tx: Tx, id: Str) {
-  job = @job(access.writer_for(tx), id)
-  if job.stage is :canceled { fail wrong_stage(job) }
+  viewer = access.writer_for(tx)
+  job = @job(viewer, id)
+  if not viewer.may_cancel(job) {
+    fail error.forbidden("only its member or a dispatcher may cancel a job")
+  }
+
+  if job.stage is :canceled(_) { fail wrong_stage(job) }
   if job.stage is :offered(offer) { @record_end(tx, id, offer, :withdrawn) }
-  @jobs.put(id, Job { ..job, stage: :canceled, ended_at: tx.now })
+  @jobs.put(id, Job { ..job, stage: :canceled(job.winner()), ended_at: tx.now })
   if job.holder() is some(crew) { @find_work_for(edit tx, crew.truck) }
 }
 

@@ -95,15 +95,15 @@ test "a report is its member's, and is never changed or removed" {
   expect broken_by(club(), by_tom, state => state.set_stage(:waiting)) == illegal_step
   expect broken_by(club_at(:waiting), by_ann, state => state.jobs.remove("j1")) == illegal_step
 
-  reworded = Job { report: Report { ..breakdown, note: "new" }, stage: :canceled }
+  reworded = Job { report: Report { ..breakdown, note: "new" }, stage: :canceled(none) }
   expect broken_by(club_at(:waiting), by_ann, state => state.jobs.put("j1", reworded))
     == illegal_step
 }
 
 test "a driver can't cancel a job, and a canceled job stays so" {
-  expect broken_by_step(:waiting, :canceled, by_ann) == ""
-  expect broken_by_step(:waiting, :canceled, by_tom) == illegal_step
-  expect broken_by_step(:canceled, :waiting, by_ann) == illegal_step
+  expect broken_by_step(:waiting, :canceled(none), by_ann) == ""
+  expect broken_by_step(:waiting, :canceled(none), by_tom) == illegal_step
+  expect broken_by_step(:canceled(none), :waiting, by_ann) == illegal_step
 }
 
 const toms_crew = Crew { truck: "t1", driver: "tom" }
@@ -145,4 +145,34 @@ test "an offer that has ended stays as it is" {
 
   broken = broken_by(before, by_tom, state => state.past_offers.remove("o1"))
   expect broken == "an offer that has ended stays as it is"
+}
+
+const tom_won = Winner { crew: toms_crew, at: noon }
+const uma_won = Winner { crew: Crew { truck: "t2", driver: "uma" }, at: noon }
+
+test "only the driver who has an offer accepts it, and only in time" {
+  (offered, accepted) = (Stage.offered(toms_offer), Stage.accepted(tom_won))
+  expect broken_by_step(offered, accepted, Editor { ..by_tom, now: noon + 59_999ms }) == ""
+  expect broken_by_step(offered, accepted, Editor { ..by_tom, now: noon + 60s }) == illegal_step
+  expect broken_by_step(offered, accepted, by_uma) == illegal_step
+  expect broken_by_step(offered, :accepted(uma_won), each(by_tom, by_uma)) == illegal_step
+  expect broken_by_step(:waiting, accepted, by_tom) == illegal_step
+}
+
+test "a job that has been won is never offered or won again" {
+  to = each(
+    Stage.waiting,
+    :offered(toms_offer),
+    :accepted(uma_won),
+    :canceled(uma_won),
+    :canceled(none),
+  )
+  expect broken_by_step(:accepted(tom_won), to, each(by_ann, by_uma)) == illegal_step
+}
+
+test "an offer is refused at the very moment that it expires" {
+  var state = club_at(:offered(toms_offer))
+  too_late = saved_state.fake_tx("tom", toms_offer.expires_at)
+  expect state.accept(too_late, "o1") fails error.Error { status: 409, .. }
+  expect state.accept(saved_state.fake_tx("tom", toms_offer.expires_at - 1ms), "o1") == "j1"
 }

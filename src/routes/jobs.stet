@@ -2,10 +2,11 @@
 import json { Json }
 import server/http { Created, Reply, Request, Response, SignedIn }
 import server/verbs { Verbs }
-import ../access { AsMember, Viewer }
+import ../access { AsMember }
 import ../location { Degrees }
-import ../needs { Needs, Problem, Vehicle }
-import ../state { Job, Note, Report, State, Status, database }
+import ../needs { Problem, Vehicle }
+import ../state { Note, Report, Status, database }
+import ./job_view { JobView }
 import ./paging { Page, Wanted }
 
 pub fn add_routes(edit router: http.Router<Text>) {
@@ -13,44 +14,6 @@ pub fn add_routes(edit router: http.Router<Text>) {
   router.read("GET /jobs", list)
   router.read("GET /jobs/:id", show)
   router.write("POST /jobs/:id/cancel", cancel)
-}
-
-data Contact is Json { id: Text, name: Text, phone: Text }
-
-data JobView {
-  id: Text,
-  status: Status,
-  member: Contact,
-  location: Degrees,
-  vehicle: Vehicle,
-  problem: Problem,
-  note: Text,
-  needs: Needs,
-  reported_at: Moment,
-  ended_at: Moment?,
-}
-
-JobView is Json { writes_null = true }
-
-fn job_view(state: State, id: Str, job: Job) -> JobView {
-  Report { member: member_id, at, location, vehicle, problem, note } = job.report
-  member = state.members.get(member_id) else panic("members are never removed")
-  JobView {
-    id,
-    status: job.status(),
-    member: Contact { id: member_id, name: member.name, phone: member.phone },
-    location: location.degrees(),
-    vehicle,
-    problem,
-    note,
-    needs: job.report.needs(),
-    reported_at: at,
-    ended_at: job.ended_at,
-  }
-}
-
-fn find_view(state: State, viewer: Viewer, id: Str) -> JobView {
-  job_view(state, id, state.job(viewer, id))
 }
 
 data NewJob is Json { location: Degrees, vehicle: Vehicle, problem: Problem, note: Note = "" }
@@ -68,7 +31,7 @@ fn report(caller: AsMember, request: Request, new: NewJob) -> Response {
     }
 
     id = state.report(edit tx, reported)
-    Created(find_view(state, access.writer_for(tx), id)).respond()
+    Created(JobView.find(state, access.writer_for(tx), id)).respond()
   })
 }
 
@@ -76,18 +39,22 @@ data Filter is http.Query { status: Status? = none }
 
 fn list(caller: SignedIn<Text>, request: Request, filter: Filter, wanted: Wanted) -> Page<JobView> {
   database.read(request, state => {
-    page = state.list_jobs(access.viewer_for(caller), filter.status, wanted.from, wanted.limit)
-    Page { items: page.items.map(((id, job)) => job_view(state, id, job)), next: page.next }
+    viewer = access.viewer_for(caller)
+    page = state.list_jobs(viewer, filter.status, wanted.from, wanted.limit)
+    Page {
+      items: page.items.map(((id, job)) => JobView.of(state, viewer, id, job)),
+      next: page.next,
+    }
   })
 }
 
 fn show(caller: SignedIn<Text>, request: Request, id: Str) -> JobView {
-  database.read(request, state => find_view(state, access.viewer_for(caller), id))
+  database.read(request, state => JobView.find(state, access.viewer_for(caller), id))
 }
 
 fn cancel(caller: SignedIn<Text>, request: Request, id: Str) -> Response {
   database.write(request, caller, (state, tx) => {
     state.cancel(edit tx, id)
-    http.json_of(200, find_view(state, access.writer_for(tx), id))
+    http.json_of(200, JobView.find(state, access.writer_for(tx), id))
   })
 }

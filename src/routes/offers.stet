@@ -7,10 +7,12 @@ import ../access { AsDispatcher, AsDriver }
 import ../location { Degrees }
 import ../needs { Needs, Problem, Vehicle }
 import ../state { Outcome, PastOffer, Report, database, expire_offer }
+import ./job_view { JobView }
 import ./paging { Page, Wanted }
 
 pub fn add_routes(edit router: http.Router<Text>) {
   router.read("GET /me/offer", show_own)
+  router.write("POST /offers/:id/accept", accept)
   router.write("POST /offers/:id/decline", decline)
   router.read("GET /jobs/:id/offers", list_past)
   router.background(() => jobs.when_due(database, state => state.offer_deadlines(), expire_offer))
@@ -47,6 +49,13 @@ fn show_own(caller: AsDriver, request: Request) -> OwnOffer {
         needs: job.report.needs(),
       },
     }
+  })
+}
+
+fn accept(caller: AsDriver, request: Request, id: Str) -> Response {
+  database.write(request, caller.signed_in, (state, tx) => {
+    job_id = state.accept(tx, id)
+    http.json_of(200, JobView.find(state, access.writer_for(tx), job_id))
   })
 }
 

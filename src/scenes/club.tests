@@ -87,6 +87,7 @@ pub fn answer(crew: Crew, offer: Str, word: Str) -> Reply {
   crew.client.post("/offers/{offer}/{word}", "")
 }
 
+pub fn accept(crew: Crew) -> Reply { answer(crew, offer_to(crew), "accept") }
 pub fn decline(crew: Crew) -> Reply { answer(crew, offer_to(crew), "decline") }
 
 // How each of the job's past offers ended, in order.

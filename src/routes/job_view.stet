@@ -1,0 +1,64 @@
+// A job, as it's sent to those who may see it.
+import json { Json }
+import ../access { Viewer }
+import ../location { Degrees }
+import ../needs { Needs, Problem, Vehicle }
+import ../state { Job, Report, State, Status, Winner }
+
+data Contact { id: Text, name: Text, phone: Text? }
+data TruckName { id: Text, name: Text }
+data WinnerView { truck: TruckName, driver: Contact, accepted_at: Moment }
+
+pub data JobView {
+  id: Text,
+  status: Status,
+  member: Contact,
+  location: Degrees,
+  vehicle: Vehicle,
+  problem: Problem,
+  note: Text,
+  needs: Needs,
+  winner: WinnerView?,
+  reported_at: Moment,
+  ended_at: Moment?,
+}
+
+pub JobView is Json { writes_null = true }
+
+// Fails with 404 unless the viewer may see it.
+pub fn JobView.find(state: State, viewer: Viewer, id: Str) -> JobView {
+  JobView.of(state, viewer, id, state.job(viewer, id))
+}
+
+pub fn JobView.of(state: State, viewer: Viewer, id: Str, job: Job) -> JobView {
+  Report { member: member_id, at, location, vehicle, problem, note } = job.report
+  member = state.members.get(member_id) else panic("members are never removed")
+  shows_phones = viewer.may_see_phones(job)
+  JobView {
+    id,
+    status: job.status(),
+    member: contact(member_id, member.name, member.phone, shows_phones),
+    location: location.degrees(),
+    vehicle,
+    problem,
+    note,
+    needs: job.report.needs(),
+    winner: job.winner().map(winner => winner_view(state, winner, shows_phones)),
+    reported_at: at,
+    ended_at: job.ended_at,
+  }
+}
+
+fn contact(id: Str, name: Str, phone: Str, shows_phone: Bool) -> Contact {
+  Contact { id, name, phone: if shows_phone { phone } else { none } }
+}
+
+fn winner_view(state: State, winner: Winner, shows_phone: Bool) -> WinnerView {
+  truck = state.trucks.get(winner.crew.truck) else panic("trucks are never removed")
+  driver = state.drivers.get(winner.crew.driver) else panic("drivers are never removed")
+  WinnerView {
+    truck: TruckName { id: winner.crew.truck, name: truck.name },
+    driver: contact(winner.crew.driver, driver.name, driver.phone, shows_phone),
+    accepted_at: winner.at,
+  }
+}
