@@ -77,3 +77,4 @@ pub fn Viewer.has_won(self, job: Job) -> Bool {
 pub fn Viewer.may_see_phones(self, job: Job) -> Bool { @is_dispatcher() or job.is_open() }
 
 pub fn Viewer.may_cancel(self, job: Job) -> Bool { @is_dispatcher() or job.report.member == @id }
+pub fn Viewer.may_complete(self, job: Job) -> Bool { @is_dispatcher() or @has_won(job) }

@@ -15,7 +15,7 @@ pub State is saved_state.Stored {
 
   fn rules(before: State, after: State, edit tx: Tx) {
     // A new table won't compile until it's listed here.
-    State { members, drivers, trucks, tokens, jobs, past_offers } = after
+    State { members, drivers, trucks, tokens, jobs, past_offers, callouts } = after
 
     same_people = members.all_changes(before.members, (_, _, _) => false)
       and drivers.all_changes(before.drivers, (_, _, _) => false)
@@ -49,6 +49,24 @@ pub State is saved_state.Stored {
       past_offers.all_old_rows(before.past_offers, _ => false),
     )
     proved require kept_history
+
+    arrivals_charged = jobs.all_changes(before.jobs, (id, _, now) => {
+      job = now else return true
+      job.stage is not :arrived(_) or callouts.has((job.report.member, job.report.year(), id))
+    })
+
+    only_arrivals_charged = callouts.all_changes(before.callouts, ((member, year, id), was, _) => {
+      job = jobs.get(id) else return false
+      has_just_arrived =
+        before.jobs.get(id)?.stage is some(:accepted(_)) and job.stage is :arrived(_)
+      was is none and has_just_arrived and member == job.report.member and year == job.report.year()
+    })
+
+    kept_charges = tx.keeps_rule(
+      "a callout is used when a truck arrives, and only then",
+      arrivals_charged and only_arrivals_charged,
+    )
+    proved require kept_charges
   }
 }
 
@@ -56,11 +74,15 @@ pub State is saved_state.Stored {
 fn is_legal_step(was: Job?, now: Job?, tx: Tx) -> Bool {
   job = now else return false
   earlier = was else return job.report.member == tx.user_id and job.stage is :waiting | :offered(_)
-  may_cancel = job.report.member == tx.user_id or tx.role == Role.dispatcher.rank
+  by_dispatcher = tx.role == Role.dispatcher.rank
+  may_cancel = job.report.member == tx.user_id or by_dispatcher
   job.report == earlier.report and match (earlier.stage, job.stage) {
     (:waiting | :offered(_), :waiting | :offered(_)) => true
     (:offered(offer), :accepted(winner)) =>
       winner.crew == offer.crew and tx.user_id == offer.crew.driver and tx.now < offer.expires_at
+    (:accepted(winner), :arrived(kept)) => kept == winner and tx.user_id == winner.crew.driver
+    (:arrived(winner), :completed(kept)) =>
+      kept == winner and (tx.user_id == winner.crew.driver or by_dispatcher)
     (:waiting | :offered(_), :canceled(winner)) => may_cancel and winner is none
     (:accepted(winner), :canceled(kept)) => may_cancel and kept == winner
     else => false

@@ -25,16 +25,23 @@ pub fn Report.needs(self) -> Needs { needs.needs_of(@problem, @vehicle) }
 // The crew that has the job, and since when.
 pub data Winner { crew: Crew, at: Moment }
 
-pub type Stage = waiting | offered(Offer) | accepted(Winner) | canceled(Winner?)
+pub type Stage =
+  | waiting
+  | offered(Offer)
+  | accepted(Winner)
+  | arrived(Winner)
+  | completed(Winner)
+  | canceled(Winner?)
 
 // A stage without its details.
-pub type Status = waiting | offered | accepted | canceled
+pub type Status = waiting | offered | accepted | arrived | completed | canceled
 
 pub data Job {
   report: Report,
   stage: Stage = :waiting,
   // the trucks that declined it or let it expire, and so aren't asked again
   passed: List<Text> = [],
+  arrived_at: Moment? = none,
   ended_at: Moment? = none,
 }
 
@@ -43,16 +50,19 @@ pub fn Job.status(self) -> Status {
     :waiting => :waiting
     :offered(_) => :offered
     :accepted(_) => :accepted
+    :arrived(_) => :arrived
+    :completed(_) => :completed
     :canceled(_) => :canceled
   }
 }
 
-pub fn Job.is_open(self) -> Bool { @stage is not :canceled(_) }
+pub fn Job.is_open(self) -> Bool { @stage is not :completed(_) | :canceled(_) }
+fn Job.awaits_truck(self) -> Bool { @stage is :waiting | :offered(_) | :accepted(_) }
 
 pub fn Job.winner(self) -> Winner? {
   match @stage {
     :waiting | :offered(_) => none
-    :accepted(winner) => winner
+    :accepted(winner) | :arrived(winner) | :completed(winner) => winner
     :canceled(winner) => winner
   }
 }
@@ -61,8 +71,8 @@ pub fn Job.winner(self) -> Winner? {
 fn Job.holder(self) -> Crew? {
   match @stage {
     :offered(offer) => offer.crew
-    :accepted(winner) => winner.crew
-    :waiting | :canceled(_) => none
+    :accepted(winner) | :arrived(winner) => winner.crew
+    :waiting | :completed(_) | :canceled(_) => none
   }
 }
 
@@ -123,7 +133,7 @@ fn listed(viewer: Viewer, status: Status?, id: Str, job: Job) -> (Text, Job)? {
   if viewer.may_see(job) and (status is none or status == job.status()) { (id, job) } else { none }
 }
 
-// ## Reporting and canceling
+// ## Reporting and ending
 
 // Canceling is free, so without a quota one member could fill the store.
 const max_reports_per_day = 50
@@ -152,10 +162,23 @@ pub fn State.cancel(edit self, edit tx: Tx, id: Str) {
     fail error.forbidden("only its member or a dispatcher may cancel a job")
   }
 
-  if job.stage is :canceled(_) { fail wrong_stage(job) }
+  if not job.awaits_truck() { fail wrong_stage(job) }
   if job.stage is :offered(offer) { @record_end(tx, id, offer, :withdrawn) }
   @jobs.put(id, Job { ..job, stage: :canceled(job.winner()), ended_at: tx.now })
   if job.holder() is some(crew) { @find_work_for(edit tx, crew.truck) }
+}
+
+// Frees the truck, and lets the member report another job.
+pub fn State.complete(edit self, edit tx: Tx, id: Str) {
+  viewer = access.writer_for(tx)
+  job = @job(viewer, id)
+  if not viewer.may_complete(job) {
+    fail error.forbidden("only its driver or a dispatcher may complete a job")
+  }
+
+  :arrived(winner) = job.stage else fail wrong_stage(job)
+  @jobs.put(id, Job { ..job, stage: :completed(winner), ended_at: tx.now })
+  @find_work_for(edit tx, winner.crew.truck)
 }
 
 fn wrong_stage(job: Job) -> error.Error {

@@ -1,5 +1,5 @@
 // The stored data. Only this module can change it, and every change has to pass `State.rules`.
-part people, trucks, jobs, matching, answers, invariants
+part people, trucks, jobs, matching, answers, callouts, invariants
 
 import server/saved_state
 import server/store
@@ -15,6 +15,9 @@ pub type State {
   // These are private, so that a route can only get a row by saying who is asking.
   jobs: store.Table<Text, Job, store.InMemory, JobIndexes> = store.Table(),
   past_offers: store.Table<Text, PastOffer, store.InMemory, PastOfferIndexes> = store.Table(),
+
+  // When each callout was used, by member, allowance year and job.
+  callouts: store.Table<(Text, Int, Text), Moment> = store.Table(),
 }
 
 pub State is store.Tables

@@ -176,3 +176,27 @@ test "an offer is refused at the very moment that it expires" {
   expect state.accept(too_late, "o1") fails error.Error { status: 409, .. }
   expect state.accept(saved_state.fake_tx("tom", toms_offer.expires_at - 1ms), "o1") == "j1"
 }
+
+test "a callout is used when a truck arrives, and only then" {
+  rule = "a callout is used when a truck arrives, and only then"
+  on_its_way = club_at(:accepted(tom_won))
+  right = ("ann", 2027, "j1")
+  expect broken_by(on_its_way, by_tom, state => state.arrive_charging([right])) == ""
+  expect broken_by(on_its_way, by_tom, state => state.callouts.put(right, noon)) == rule
+  expect broken_by(on_its_way, by_tom, state => state.arrive_charging([])) == rule
+  for wrong in [("bo", 2027, "j1"), ("ann", 2028, "j1"), ("ann", 2027, "j2")] {
+    expect broken_by(on_its_way, by_tom, state => state.arrive_charging([wrong])) == rule
+    expect broken_by(on_its_way, by_tom, state => state.arrive_charging([right, wrong])) == rule
+  }
+
+  var arrived = copy on_its_way
+  arrived.arrive_charging([right])
+  expect broken_by(arrived, by_tom, state => state.callouts.remove(right)) == rule
+  expect broken_by(arrived, by_ann, state => state.set_stage(:canceled(tom_won))) == illegal_step
+  expect broken_by(on_its_way, by_uma, state => state.arrive_charging([right])) == illegal_step
+}
+
+fn State.arrive_charging(edit self, keys: [(Str, Int, Str)]) {
+  @set_stage(:arrived(tom_won))
+  for (member, year, job) in keys { @callouts.put((member, year, job), noon) }
+}

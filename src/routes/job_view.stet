@@ -20,6 +20,7 @@ pub data JobView {
   needs: Needs,
   winner: WinnerView?,
   reported_at: Moment,
+  arrived_at: Moment?,
   ended_at: Moment?,
 }
 
@@ -45,6 +46,7 @@ pub fn JobView.of(state: State, viewer: Viewer, id: Str, job: Job) -> JobView {
     needs: job.report.needs(),
     winner: job.winner().map(winner => winner_view(state, winner, shows_phones)),
     reported_at: at,
+    arrived_at: job.arrived_at,
     ended_at: job.ended_at,
   }
 }

@@ -2,7 +2,7 @@
 import json { Json }
 import server/http { Created, Reply, Request, Response, SignedIn }
 import server/verbs { Verbs }
-import ../access { AsMember }
+import ../access { AsDriver, AsMember }
 import ../location { Degrees }
 import ../needs { Problem, Vehicle }
 import ../state { Note, Report, Status, database }
@@ -14,6 +14,8 @@ pub fn add_routes(edit router: http.Router<Text>) {
   router.read("GET /jobs", list)
   router.read("GET /jobs/:id", show)
   router.write("POST /jobs/:id/cancel", cancel)
+  router.write("POST /jobs/:id/arrive", arrive)
+  router.write("POST /jobs/:id/complete", complete)
 }
 
 data NewJob is Json { location: Degrees, vehicle: Vehicle, problem: Problem, note: Note = "" }
@@ -55,6 +57,20 @@ fn show(caller: SignedIn<Text>, request: Request, id: Str) -> JobView {
 fn cancel(caller: SignedIn<Text>, request: Request, id: Str) -> Response {
   database.write(request, caller, (state, tx) => {
     state.cancel(edit tx, id)
+    http.json_of(200, JobView.find(state, access.writer_for(tx), id))
+  })
+}
+
+fn arrive(caller: AsDriver, request: Request, id: Str) -> Response {
+  database.write(request, caller.signed_in, (state, tx) => {
+    state.arrive(tx, id)
+    http.json_of(200, JobView.find(state, access.writer_for(tx), id))
+  })
+}
+
+fn complete(caller: SignedIn<Text>, request: Request, id: Str) -> Response {
+  database.write(request, caller, (state, tx) => {
+    state.complete(edit tx, id)
     http.json_of(200, JobView.find(state, access.writer_for(tx), id))
   })
 }

@@ -95,3 +95,6 @@ pub fn outcomes(job: Str) -> List<Text> {
   past = dispatcher().get("/jobs/{job}/offers")
   List.filled_by(past.int_at("items.size"), i => past.text_at("items.{i}.outcome"))
 }
+
+// How many callouts they've used this year.
+pub fn used_by(member: Person) -> Int { member.client.get("/me/membership").int_at("used") }
