@@ -16,6 +16,27 @@ pub fn State.callouts_used(self, member_id: Str, year: Int) -> Int {
   @callouts.count_under((member_id, year))
 }
 
+fn State.is_covered(self, report: Report, allowance: Int) -> Bool {
+  @callouts_used(report.member, report.year()) < allowance
+}
+
+// A member has one open job at a time, so the callout that this finds is still there when the truck
+// arrives.
+fn State.check_cover(self, report: Report) {
+  member = @members.get(report.member) else panic("members are never removed")
+  if not @is_covered(report, member.allowance) {
+    fail error.conflict("you have no callouts left this year", code: "allowance_used_up")
+  }
+}
+
+// An allowance can't be lowered so as to take away the callout that a member is waiting on.
+fn State.check_new_allowance(self, member_id: Str, allowance: Int) {
+  (_, job) = @jobs.find(it => it.open_for, member_id) else return
+  if job.awaits_truck() and not @is_covered(job.report, allowance) {
+    fail error.conflict("the member's open job needs a callout", code: "callout_needed")
+  }
+}
+
 // Uses one of the member's callouts.
 pub fn State.arrive(edit self, tx: Tx, id: Str) {
   viewer = access.writer_for(tx)

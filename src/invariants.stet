@@ -67,6 +67,12 @@ pub State is saved_state.Stored {
       arrivals_charged and only_arrivals_charged,
     )
     proved require kept_charges
+
+    within_allowance = callouts.all_changes(before.callouts, ((member, year, _), _, _) => {
+      members.get(member) is some(found) and callouts.count_under((member, year)) <= found.allowance
+    })
+
+    tx.guard_rule("nobody uses more callouts than their allowance", within_allowance)
   }
 }
 

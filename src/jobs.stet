@@ -144,6 +144,7 @@ pub fn State.report(edit self, edit tx: Tx, take report: Report) -> Text {
     fail error.conflict("you already have a job that's open", code: "job_open")
   }
 
+  @check_cover(report)
   latest = @jobs.all_with_key(it => it.party, report.member).reversed().limit(max_reports_per_day)
   if latest.values().count(job => report.at - job.report.at < 24h) == max_reports_per_day {
     fail error.new(429, "you've reported too many jobs today", code: "too_many_reports")

@@ -29,6 +29,7 @@ pub fn State.add_member(edit self, edit tx: Tx, take member: Member) -> Text {
 
 pub fn State.change_member(edit self, id: Str, take member: Member) {
   if not @members.has(id) { fail error.not_found() }
+  @check_new_allowance(id, member.allowance)
   @members.put(id, member)
 }
 

@@ -200,3 +200,10 @@ fn State.arrive_charging(edit self, keys: [(Str, Int, Str)]) {
   @set_stage(:arrived(tom_won))
   for (member, year, job) in keys { @callouts.put((member, year, job), noon) }
 }
+
+test "nobody uses more callouts than their allowance" {
+  var before = club_at(:accepted(tom_won))
+  before.callouts.put(("ann", 2027, "j0"), noon)
+  broken = broken_by(before, by_tom, state => state.arrive_charging([("ann", 2027, "j1")]))
+  expect broken == "nobody uses more callouts than their allowance"
+}

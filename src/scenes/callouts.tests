@@ -1,8 +1,11 @@
 // Arriving, and what it costs.
+import json
 import tasks
-import server/scenarios
+import time
+import server/scenarios { Reply, checkpoint, move_clock }
 import ./club {
-  accept, break_down, crew, dispatcher, driver, member, status_of, step, used_by, with_server,
+  Crew, Person, report, accept, break_down, crew, dispatcher, driver, member, status_of, step,
+  used_by, with_server,
 }
 
 with scenarios
@@ -52,5 +55,62 @@ test "two arrivals that race with a cancellation use one callout, or none if it 
     expect statuses.sorted() == [200, 409, 409]
     expect (status_of(job), used_by(ann))
       == if statuses[0] == 200 { ("canceled", 0) } else { ("arrived", 1) }
+  })
+}
+
+fn finish(crew: Crew, job: Str) {
+  expect accept(crew).status() == 200
+  for name in ["arrive", "complete"] { expect step(crew.client, job, name).status() == 200 }
+}
+
+fn set_allowance(member: Person, allowance: Int) -> Reply {
+  dispatcher().patch("/members/{member.id}", json.object().put("allowance", allowance).finish())
+}
+
+fn set_clock(to: Str) {
+  moment = time.parse(to) else panic("it's a time")
+  move_clock(moment - Moment.from_ms(checkpoint().at))
+}
+
+test "a member with no callouts left is refused, until a dispatcher raises their allowance" {
+  with_server(() => {
+    (tom, ann) = (crew("tom", north: 1), member("ann", allowance: 2))
+    for _ in 0..2 { finish(tom, break_down(ann)) }
+    expect report(ann).text_at("error") == "allowance_used_up"
+
+    expect set_allowance(ann, 1).int_at("remaining") == 0
+    expect set_allowance(ann, 3).int_at("remaining") == 1
+    expect report(ann).status() == 201
+  })
+}
+
+test "an allowance can't be lowered from under a job until its truck has arrived" {
+  with_server(() => {
+    (tom, ann) = (crew("tom", north: 1), member("ann"))
+    job = break_down(ann)
+    expect set_allowance(ann, 0).text_at("error") == "callout_needed"
+    expect set_allowance(ann, 1).status() == 200
+    expect accept(tom).status() == 200 and step(tom.client, job, "arrive").status() == 200
+    expect set_allowance(ann, 0).status() == 200
+  })
+}
+
+test "the allowance starts again on 1 January, and a job counts in the year of its report" {
+  with_server(() => {
+    tom = crew("tom", north: 1)
+    (ann, bo) = (member("ann", allowance: 1), member("bo", allowance: 1))
+    finish(tom, break_down(ann))
+
+    set_clock("2027-12-31T23:59:40Z")
+    expect report(ann).text_at("error") == "allowance_used_up"
+    late = break_down(bo)
+
+    set_clock("2028-01-01T00:00:00Z")
+    finish(tom, late)
+    for person in [ann, bo] {
+      own = person.client.get("/me/membership")
+      expect (own.int_at("year"), own.int_at("used"), own.int_at("remaining")) == (2028, 0, 1)
+      expect report(person).status() == 201
+    }
   })
 }
