@@ -78,7 +78,10 @@ pub fn State.offer_deadlines(self) -> store.Times<Text> { @jobs.times(it => it.e
 fn State.move_on(edit self, edit tx: Tx, take open: OpenOffer, outcome: Outcome) {
   OpenOffer { job_id, job, offer } = open
   @record_end(tx, job_id, offer, outcome)
-  @jobs.put(job_id, Job { ..job, stage: :waiting, passed: job.passed + [offer.crew.truck] })
+
+  // A truck whose offer was withdrawn hasn't had its turn.
+  passed = if outcome is :withdrawn { job.passed } else { job.passed + [offer.crew.truck] }
+  @jobs.put(job_id, Job { ..job, stage: :waiting, passed })
   @offer_next(edit tx, job_id)
   @find_work_for(edit tx, offer.crew.truck)
 }

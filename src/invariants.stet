@@ -39,10 +39,19 @@ pub State is saved_state.Stored {
     kept_in_order = tx.keeps_rule("a job only takes the steps that it may", in_order)
     proved require kept_in_order
 
-    suitable =
-      jobs.all_changes(before.jobs, (_, _, now) => now is some(job) and after.has_right_truck(job))
+    suitable = jobs.all_changes(before.jobs, (_, _, now) => {
+      now is some(job) and (job.stage is not :offered(_) or after.has_right_truck(job))
+    })
+
     kept_suitable = tx.keeps_rule("a job only goes to a truck that can do it", suitable)
     proved require kept_suitable
+
+    still_suitable = trucks.all_changes(before.trucks, (id, _, _) => {
+      (_, job) = after.job_holding(id) else return true
+      after.has_right_truck(job)
+    })
+
+    tx.guard_rule("a truck isn't changed from under its job", still_suitable)
 
     kept_history = tx.keeps_rule(
       "an offer that has ended stays as it is",
@@ -95,10 +104,12 @@ fn is_legal_step(was: Job?, now: Job?, tx: Tx) -> Bool {
   }
 }
 
-// Whether the truck that has been offered this job, if any, is on duty with that driver and can do
-// it.
+// Whether the truck that's holding this job, if any, has that driver and can do it. A truck may go
+// off duty once it has won a job, and is then offered no more.
 fn State.has_right_truck(self, job: Job) -> Bool {
-  :offered(Offer { crew, .. }) = job.stage else return true
+  crew = job.holder() else return true
   truck = @trucks.get(crew.truck) else return false
-  truck.on_duty and truck.driver == crew.driver and truck.rig.meets(job.report.needs())
+  truck.driver == crew.driver
+    and truck.rig.meets(job.report.needs())
+    and (truck.on_duty or job.stage is not :offered(_))
 }

@@ -207,3 +207,12 @@ test "nobody uses more callouts than their allowance" {
   broken = broken_by(before, by_tom, state => state.arrive_charging([("ann", 2027, "j1")]))
   expect broken == "nobody uses more callouts than their allowance"
 }
+
+const by_dee = Editor { id: "dee", role: :dispatcher }
+
+test "a truck isn't changed from under its job" {
+  before = club_at(each(Stage.offered(toms_offer), :accepted(tom_won)))
+  stripped = Truck { ..wrecker, rig: Rig { equipment: [], capacity_kg: 2000 } }
+  broken = broken_by(before, by_dee, state => state.trucks.put("t1", stripped))
+  expect broken == "a truck isn't changed from under its job"
+}

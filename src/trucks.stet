@@ -26,14 +26,38 @@ pub fn State.add_truck(edit self, edit tx: Tx, take truck: Truck) -> Text {
   id = tx.new_id()
   @check_driver(id, truck)
   @trucks.insert(id, truck)
+  @find_work_for(edit tx, id)
   id
 }
 
-pub fn State.change_truck(edit self, id: Str, take truck: Truck) {
-  if not @trucks.has(id) { fail error.not_found() }
+// Withdraws an offer that the truck can no longer take. But a job that it has won can't go to
+// another, so a change that would leave it unable to do that job is refused.
+pub fn State.change_truck(edit self, edit tx: Tx, id: Str, truck: Truck) {
+  was = error.found(@trucks.get(id))
   @check_driver(id, truck)
   @trucks.put(id, truck)
+
+  // This is by far the commonest change, and it makes no difference to which jobs the truck can
+  // take.
+  if truck == Truck { ..was, location: truck.location } { return }
+
+  (job_id, job) = @job_holding(id) else return @find_work_for(edit tx, id)
+  crew = job.holder() else panic("only a job with a holder is in that index")
+  can_do_it = truck.driver == crew.driver and truck.rig.meets(job.report.needs())
+  if job.stage is :offered(offer) {
+    if not (can_do_it and truck.on_duty) {
+      @move_on(edit tx, OpenOffer { job_id, job, offer }, :withdrawn)
+    }
+  } else if not can_do_it {
+    fail error.conflict(
+      "the truck has a job that needs that driver and equipment",
+      code: "truck_on_job",
+    )
+  }
 }
+
+// Returns the id of the job that this truck has been offered or is doing.
+pub fn State.job_id_of(self, truck_id: Str) -> Text? { (try @job_holding(truck_id)).0 }
 
 fn State.check_driver(self, id: Str, truck: Truck) {
   if truck.driver is some(driver) and not @drivers.has(driver) {
@@ -51,7 +75,7 @@ fn State.check_driver(self, id: Str, truck: Truck) {
 }
 
 // Does nothing if they have no truck.
-fn State.take_off_duty(edit self, driver: Str) {
+fn State.take_off_duty(edit self, edit tx: Tx, driver: Str) {
   (id, truck) = @trucks.find(it => it.driver, driver) else return
-  @change_truck(id, Truck { ..truck, on_duty: false })
+  @change_truck(edit tx, id, Truck { ..truck, on_duty: false })
 }

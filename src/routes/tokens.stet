@@ -21,8 +21,8 @@ fn issue(caller: AsDispatcher, request: Request, id: Str) -> Response {
 }
 
 fn revoke(caller: AsDispatcher, request: Request, id: Str) -> Response {
-  database.write(request, caller, (state, _) => {
-    state.revoke_token(id)
+  database.write(request, caller, (state, tx) => {
+    state.revoke_token(edit tx, id)
     http.empty(204)
   })
 }

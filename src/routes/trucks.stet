@@ -50,6 +50,7 @@ data TruckView {
   location: Degrees,
   driver: Text?,
   on_duty: Bool,
+  job: Text?,
 }
 
 TruckView is Json { writes_null = true }
@@ -57,7 +58,16 @@ TruckView is Json { writes_null = true }
 fn truck_view(state: State, id: Str) -> TruckView {
   TruckFields { name, equipment, capacity_kg, location, driver, on_duty } =
     TruckFields.of(error.found(state.trucks.get(id)))
-  TruckView { id, name, equipment, capacity_kg, location, driver, on_duty }
+  TruckView {
+    id,
+    name,
+    equipment,
+    capacity_kg,
+    location,
+    driver,
+    on_duty,
+    job: state.job_id_of(id),
+  }
 }
 
 fn add(caller: AsDispatcher, request: Request, fields: TruckFields) -> Response {
@@ -84,9 +94,9 @@ fn change(
   id: Str,
   patch: http.Patch<TruckFields>,
 ) -> Response {
-  database.write(request, caller, (state, _) => {
+  database.write(request, caller, (state, tx) => {
     fields = patch.applied_to(TruckFields.of(error.found(state.trucks.get(id))))
-    state.change_truck(id, fields.truck())
+    state.change_truck(edit tx, id, fields.truck())
     http.json_of(200, truck_view(state, id))
   })
 }
@@ -102,7 +112,7 @@ fn change_own(caller: AsDriver, request: Request, patch: http.Patch<OwnFields>) 
     (id, truck) = state.truck_of(tx.user_id)
     OwnFields { location, on_duty } =
       patch.applied_to(OwnFields { location: truck.location.degrees(), on_duty: truck.on_duty })
-    state.change_truck(id, Truck { ..truck, location: location.location(), on_duty })
+    state.change_truck(edit tx, id, Truck { ..truck, location: location.location(), on_duty })
     http.json_of(200, truck_view(state, id))
   })
 }

@@ -1,6 +1,9 @@
 // Keeping trucks' records.
 import server/scenarios
-import ./club { change_truck, crew, dispatcher, driver, field, member, with_server }
+import ./club {
+  accept, answer, break_down, has_offer, offer_to, outcomes, status_of, step, change_truck, crew,
+  dispatcher, driver, field, member, with_server,
+}
 
 with scenarios
 
@@ -53,5 +56,68 @@ test "revoking a driver's token takes their truck off duty" {
     expect dispatcher().delete("/tokens/{tom.driver}").status() == 204
     expect dispatcher().get("/trucks/{tom.truck}").json_at("on_duty") == "false"
     expect change_truck(tom, `{"on_duty":true}`).text_at("error") == "no_driver"
+  })
+}
+
+test "a waiting job is offered as soon as a truck is added, or changed so that it can take it" {
+  with_server(() => {
+    (first, second) = (break_down(member("ann")), break_down(member("bo")))
+    tom = crew("tom", north: 1)
+    expect dispatcher().get("/trucks/{tom.truck}").text_at("job") == first
+
+    uma = crew("uma", north: 2, capacity_kg: 100)
+    expect uma.client.patch("/me/truck", `{"on_duty":false}`).status() == 200
+    expect change_truck(uma, `{"capacity_kg":1500}`).json_at("job") == "null"
+    expect uma.client.patch("/me/truck", `{"on_duty":true}`).text_at("job") == second
+  })
+}
+
+test "an offer is withdrawn if its truck can no longer take it" {
+  with_server(() => {
+    (tom, uma) = (crew("tom", north: 1), crew("uma", north: 2))
+    job = break_down(member("ann"))
+    offer = offer_to(tom)
+    expect change_truck(tom, `{"name":"Old Faithful","location":{"lat":9}}`).text_at("job") == job
+
+    patch = each(`{"equipment":[]}`, `{"capacity_kg":1499}`, `{"on_duty":false}`)
+    expect change_truck(tom, patch).status() == 200
+    expect answer(tom, offer, "accept").text_at("error") == "offer_withdrawn"
+    expect has_offer(uma) and outcomes(job) == ["withdrawn"]
+  })
+}
+
+test "a truck's new driver gets an offer of their own" {
+  with_server(() => {
+    (tom, relief) = (crew("tom", north: 1), driver("uma"))
+    _ = break_down(member("ann"))
+    offer = offer_to(tom)
+    expect change_truck(tom, field("driver", relief.id)).status() == 200
+    expect answer(tom, offer, "accept").text_at("error") == "offer_withdrawn"
+    expect relief.client.get("/me/offer").text_at("offer.id") != offer
+  })
+}
+
+test "a truck that has won a job keeps what the job needs, but may go off duty" {
+  with_server(() => {
+    tom = crew("tom", north: 1)
+    job = break_down(member("ann"))
+    _ = accept(tom)
+    for patch in [`{"equipment":[]}`, `{"capacity_kg":1499}`, field("driver", driver("uma").id)] {
+      expect change_truck(tom, patch).text_at("error") == "truck_on_job"
+    }
+
+    expect tom.client.patch("/me/truck", `{"on_duty":false}`).status() == 200
+    next = break_down(member("bo"))
+    for name in ["arrive", "complete"] { expect step(tom.client, job, name).status() == 200 }
+    expect status_of(next) == "waiting"
+  })
+}
+
+test "revoking a driver's token moves their offer on" {
+  with_server(() => {
+    (tom, uma) = (crew("tom", north: 1), crew("uma", north: 2))
+    _ = break_down(member("ann"))
+    expect dispatcher().delete("/tokens/{tom.driver}").status() == 204
+    expect has_offer(uma)
   })
 }
