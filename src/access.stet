@@ -64,6 +64,10 @@ pub fn writer_for(tx: Tx) -> Viewer { Viewer { id: tx.user_id, rank: tx.role } }
 
 pub fn Viewer.is_dispatcher(self) -> Bool { @rank == Role.dispatcher.rank }
 
+pub fn Viewer.must_be_dispatcher(self) {
+  if not @is_dispatcher() { fail error.forbidden("only a dispatcher may do this") }
+}
+
 // A driver sees a job once they've won it. Until then they see only their offer.
 pub fn Viewer.may_see(self, job: Job) -> Bool {
   @is_dispatcher() or job.report.member == @id or @has_won(job)

@@ -24,7 +24,7 @@ pub fn State.list_past_offers(
   cursor: Str,
   limit: Int,
 ) -> store.Page<PastOffer> {
-  if not viewer.is_dispatcher() { fail error.forbidden() }
+  viewer.must_be_dispatcher()
   _ = @job(viewer, job_id)
   @past_offers.all_with_key(it => it.job, job_id).page(cursor, limit, (_, past) => past)
 }

@@ -39,8 +39,10 @@ pub State is saved_state.Stored {
     kept_in_order = tx.keeps_rule("a job only takes the steps that it may", in_order)
     proved require kept_in_order
 
-    suitable = jobs.all_changes(before.jobs, (_, _, now) => {
-      now is some(job) and (job.stage is not :offered(_) or after.has_right_truck(job))
+    suitable = jobs.all_changes(before.jobs, (_, was, now) => {
+      job = now else return true
+      has_same_holder = was is some(earlier) and earlier.holder() == job.holder()
+      (has_same_holder and job.stage is not :offered(_)) or after.has_right_truck(job)
     })
 
     kept_suitable = tx.keeps_rule("a job only goes to a truck that can do it", suitable)
@@ -93,6 +95,8 @@ fn is_legal_step(was: Job?, now: Job?, tx: Tx) -> Bool {
   may_cancel = job.report.member == tx.user_id or by_dispatcher
   job.report == earlier.report and match (earlier.stage, job.stage) {
     (:waiting | :offered(_), :waiting | :offered(_)) => true
+    (:waiting | :offered(_), :accepted(winner)) if winner.assigned_by is some(id) =>
+      by_dispatcher and id == tx.user_id
     (:offered(offer), :accepted(winner)) =>
       winner.crew == offer.crew and tx.user_id == offer.crew.driver and tx.now < offer.expires_at
     (:accepted(winner), :arrived(kept)) => kept == winner and tx.user_id == winner.crew.driver

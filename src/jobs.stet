@@ -22,8 +22,9 @@ pub data Report {
 
 pub fn Report.needs(self) -> Needs { needs.needs_of(@problem, @vehicle) }
 
-// The crew that has the job, and since when.
-pub data Winner { crew: Crew, at: Moment }
+// The crew that has the job, and since when. `assigned_by` is the dispatcher who gave it to them,
+// if they didn't accept an offer.
+pub data Winner { crew: Crew, at: Moment, assigned_by: Text? = none }
 
 pub type Stage =
   | waiting

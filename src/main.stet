@@ -11,6 +11,7 @@ import server/config
 import server/http
 import server/saved_state
 import ./access { Role }
+import ./routes/desk
 import ./routes/drivers
 import ./routes/jobs
 import ./routes/members
@@ -26,6 +27,7 @@ fn add_routes(edit router: http.Router<Text>) {
   trucks.add_routes(edit router)
   jobs.add_routes(edit router)
   offers.add_routes(edit router)
+  desk.add_routes(edit router)
   router.health("/healthz", () => true)
 }
 

@@ -216,3 +216,16 @@ test "a truck isn't changed from under its job" {
   broken = broken_by(before, by_dee, state => state.trucks.put("t1", stripped))
   expect broken == "a truck isn't changed from under its job"
 }
+
+test "only a dispatcher assigns a job, in their own name and to a truck that can do it" {
+  assigned = Winner { ..tom_won, assigned_by: "dee" }
+  expect broken_by_step(:waiting, :accepted(assigned), by_dee) == ""
+  expect broken_by_step(:waiting, :accepted(assigned), Editor { ..by_dee, role: :driver })
+    == illegal_step
+  expect broken_by_step(:waiting, :accepted(tom_won), by_dee) == illegal_step
+  expect broken_by_step(:accepted(uma_won), :accepted(assigned), by_dee) == illegal_step
+
+  no_such_truck = Winner { ..uma_won, assigned_by: "dee" }
+  expect broken_by_step(:waiting, :accepted(no_such_truck), by_dee)
+    == "a job only goes to a truck that can do it"
+}

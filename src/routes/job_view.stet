@@ -7,7 +7,7 @@ import ../state { Job, Report, State, Status, Winner }
 
 data Contact { id: Text, name: Text, phone: Text? }
 data TruckName { id: Text, name: Text }
-data WinnerView { truck: TruckName, driver: Contact, accepted_at: Moment }
+data WinnerView { truck: TruckName, driver: Contact, accepted_at: Moment, is_assigned: Bool }
 
 pub data JobView {
   id: Text,
@@ -62,5 +62,6 @@ fn winner_view(state: State, winner: Winner, shows_phone: Bool) -> WinnerView {
     truck: TruckName { id: winner.crew.truck, name: truck.name },
     driver: contact(winner.crew.driver, driver.name, driver.phone, shows_phone),
     accepted_at: winner.at,
+    is_assigned: winner.assigned_by is not none,
   }
 }

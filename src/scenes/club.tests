@@ -98,3 +98,7 @@ pub fn outcomes(job: Str) -> List<Text> {
 
 // How many callouts they've used this year.
 pub fn used_by(member: Person) -> Int { member.client.get("/me/membership").int_at("used") }
+
+pub fn assign(job: Str, crew: Crew) -> Reply {
+  dispatcher().post("/jobs/{job}/assign", field("truck", crew.truck))
+}

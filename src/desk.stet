@@ -1,0 +1,61 @@
+// What a dispatcher can do about a job that nobody takes.
+part of state
+
+import error
+import server/saved_state { Tx }
+import server/store
+import ./access { Viewer }
+
+// Returns a page of the jobs that no truck can be offered, with their ids, oldest first.
+pub fn State.list_waiting(
+  self,
+  viewer: Viewer,
+  cursor: Str,
+  limit: Int,
+) -> store.Page<(Text, Job)> {
+  viewer.must_be_dispatcher()
+  @jobs
+    .all_with_key(it => it.status, Status.waiting.name)
+    .page(cursor, limit, (id, job) => (id, job))
+}
+
+// Starts the offers again, so that the trucks that passed are asked once more.
+pub fn State.offer_again(edit self, edit tx: Tx, id: Str) {
+  viewer = access.writer_for(tx)
+  viewer.must_be_dispatcher()
+  job = @job(viewer, id)
+  if job.stage is not :waiting { fail wrong_stage(job) }
+  @jobs.put(id, Job { ..job, passed: [] })
+  @offer_next(edit tx, id)
+}
+
+// Gives a job that nobody has won to a truck, as after a call to its driver. The truck may be one
+// that passed, or the one that has the job's offer, but it has to be able to do the job.
+pub fn State.assign(edit self, edit tx: Tx, id: Str, truck_id: Str) {
+  viewer = access.writer_for(tx)
+  viewer.must_be_dispatcher()
+  job = @job(viewer, id)
+  if job.stage is not :waiting | :offered(_) { fail wrong_stage(job) }
+
+  winner = Winner { crew: @crew_to_assign(job, truck_id), at: tx.now, assigned_by: tx.user_id }
+  @jobs.put(id, Job { ..job, stage: :accepted(winner) })
+  if job.stage is :offered(offer) {
+    @record_end(tx, id, offer, :withdrawn)
+    @find_work_for(edit tx, offer.crew.truck)
+  }
+}
+
+fn State.crew_to_assign(self, job: Job, truck_id: Str) -> Crew {
+  truck = @trucks.get(truck_id)
+    else fail error.bad_request("there's no such truck", code: "unknown_truck")
+  if not truck.rig.meets(job.report.needs()) {
+    fail error.conflict("the truck lacks the equipment or the capacity", code: "truck_unsuitable")
+  }
+
+  has_its_offer = job.holder() is some(crew) and crew.truck == truck_id
+  if not has_its_offer and not @is_available(truck_id, truck) {
+    fail error.conflict("the truck is off duty or has another job", code: "truck_unavailable")
+  }
+
+  Crew { truck: truck_id, driver: truck.driver else panic("a truck on duty has a driver") }
+}

@@ -1,0 +1,41 @@
+// The routes by which a dispatcher handles jobs that nobody takes.
+import json { Json }
+import server/http { Request, Response }
+import server/verbs { Verbs }
+import ../access { AsDispatcher }
+import ../state { database }
+import ./job_view { JobView }
+import ./paging { Page, Wanted }
+
+pub fn add_routes(edit router: http.Router<Text>) {
+  router.read("GET /queue", list_waiting)
+  router.write("POST /jobs/:id/retry", offer_again)
+  router.write("POST /jobs/:id/assign", assign)
+}
+
+fn list_waiting(caller: AsDispatcher, request: Request, wanted: Wanted) -> Page<JobView> {
+  database.read(request, state => {
+    viewer = access.viewer_for(http.caller_of_staff(caller))
+    page = state.list_waiting(viewer, wanted.from, wanted.limit)
+    Page {
+      items: page.items.map(((id, job)) => JobView.of(state, viewer, id, job)),
+      next: page.next,
+    }
+  })
+}
+
+fn offer_again(caller: AsDispatcher, request: Request, id: Str) -> Response {
+  database.write(request, caller, (state, tx) => {
+    state.offer_again(edit tx, id)
+    http.json_of(200, JobView.find(state, access.writer_for(tx), id))
+  })
+}
+
+data Assignment is Json { truck: Text }
+
+fn assign(caller: AsDispatcher, request: Request, id: Str, assignment: Assignment) -> Response {
+  database.write(request, caller, (state, tx) => {
+    state.assign(edit tx, id, assignment.truck)
+    http.json_of(200, JobView.find(state, access.writer_for(tx), id))
+  })
+}
