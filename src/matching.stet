@@ -14,10 +14,30 @@ pub data Crew { truck: Text, driver: Text }
 pub data Offer { id: Text, crew: Crew, meters: Int, made_at: Moment, expires_at: Moment }
 
 // Returns the job that this truck is holding, and its id.
-fn State.job_holding(self, truck_id: Str) -> (Text, Job)? { @jobs.find(it => it.truck, truck_id) }
+fn State.job_holding(self, truck_id: Str) -> (Text, Job)? {
+  claim if result is some((id, job)) {
+    @jobs.row(id) == job and job.holder() is some(crew) and crew.truck == truck_id
+  } else {
+    @has_no_job(truck_id)
+  }
+
+  @jobs.find(it => it.truck, truck_id)
+}
+
+spec fn State.has_no_job(self, truck_id: Str) -> Bool {
+  every id: Text {
+    if @jobs.row(id) is some(job) and job.holder() is some(crew) { crew.truck != truck_id }
+  }
+}
+
+fn State.is_held(self, truck_id: Str) -> Bool {
+  claim result == not @has_no_job(truck_id)
+
+  @jobs.count_by(it => it.truck, truck_id) > 0
+}
 
 fn State.is_available(self, truck_id: Str, truck: Truck) -> Bool {
-  truck.on_duty and truck.driver is not none and @jobs.count_by(it => it.truck, truck_id) == 0
+  truck.on_duty and truck.driver is not none and not @is_held(truck_id)
 }
 
 fn State.can_offer(self, job: Job, truck_id: Str, truck: Truck) -> Bool {
@@ -33,7 +53,7 @@ spec fn State.is_eligible(self, job: Job, truck_id: Str, truck: Truck) -> Bool {
   truck.on_duty
     and truck.driver is not none
     and truck.rig.meets(needs.needs_of(job.report.problem, job.report.vehicle))
-    and @jobs.count_by(it => it.truck, truck_id) == 0
+    and @has_no_job(truck_id)
     and not job.passed.has(truck_id)
 }
 
