@@ -3,7 +3,7 @@ import tasks
 import server/scenarios
 import ./club {
   accept, answer, assign, break_down, change_truck, crew, decline, dispatcher, field, has_offer,
-  member, offer_to, outcomes, status_of, step, used_by, with_server,
+  member, offer_to, outcomes, report, status_of, step, used_by, with_server,
 }
 
 with scenarios
@@ -62,5 +62,15 @@ test "when an assignment races with an acceptance, only one of them wins" {
     winner = if toms == 200 { tom } else { uma }
     expect dispatcher().get("/jobs/{job}").text_at("winner.truck.id") == winner.truck
     expect outcomes(job) == [if toms == 200 { "accepted" } else { "withdrawn" }]
+  })
+}
+
+test "assigning a job frees the truck that had its offer" {
+  with_server(() => {
+    (tom, uma) = (crew("tom", north: 1, capacity_kg: 9000), crew("uma", north: 2))
+    light = break_down(member("ann"))
+    heavy = report(member("bo"), weight_kg: 9000).text_at("id")
+    expect assign(light, uma).status() == 200
+    expect accept(tom).text_at("id") == heavy
   })
 }
