@@ -12,8 +12,8 @@ with scenarios
 // A customer here is three members and a driver who serves only them. One job has been through
 // every stage, one is on offer, and one waits for a winch.
 fn set_up_customer(name: Str) -> Customer {
-  (first, second, spare) =
-    (member("{name}-first", allowance: 2), member("{name}-second"), member("{name}-spare"))
+  (first, second, third) =
+    (member("{name}-first", allowance: 2), member("{name}-second"), member("{name}-third"))
   equipment = if name == access_test.names[0] { "wheel_lift" } else { "flatbed" }
   own_crew = crew("{name}-driver", north: 1, equipment: equipment)
   problem = if equipment == "flatbed" { "collision" } else { "breakdown" }
@@ -24,16 +24,18 @@ fn set_up_customer(name: Str) -> Customer {
   _ = accept(own_crew)
   for stage in ["arrive", "complete"] { _ = step(own_crew.client, done, stage) }
   _ = report(second, problem)
-  _ = report(spare, "stuck")
+  _ = report(third, "stuck")
 
   Customer {
-    people: [first.client, second.client, own_crew.client],
+    people: [first.client, second.client, third.client, own_crew.client],
     staff: [dispatcher()],
     staff_only: [
       "/members/*", "/drivers/*", "/trucks/*", "/tokens/*", "/queue", "/jobs/:id/offers",
       "/jobs/:id/retry", "/jobs/:id/assign",
     ],
-    leavers: [(spare.client, dispatcher().new_request("DELETE", "/tokens/{spare.id}", ""))],
+    leavers: [
+      (own_crew.client, dispatcher().new_request("DELETE", "/tokens/{own_crew.driver}", "")),
+    ],
   }
 }
 
