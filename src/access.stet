@@ -70,6 +70,16 @@ pub fn Viewer.must_be_dispatcher(self) {
 
 // A driver sees a job once they've won it. Until then they see only their offer.
 pub fn Viewer.may_see(self, job: Job) -> Bool {
+  claim if @rank != Role.dispatcher.rank and @id != job.report.member {
+    result == match job.stage {
+      :accepted(winner) | :arrived(winner) | :completed(winner) | :canceled(some(winner)) =>
+        winner.crew.driver == @id
+      :waiting | :offered(_) | :canceled(none) => false
+    }
+  } else {
+    result
+  }
+
   @is_dispatcher() or job.report.member == @id or @has_won(job)
 }
 

@@ -104,6 +104,9 @@ pub JobIndexes is store.Indexes<Text, Job> {
 
 // A job that the viewer may not see gets 404, as if it didn't exist.
 pub fn State.job(self, viewer: Viewer, id: Str) -> Job {
+  claim succeeds == (@jobs.row(id) is some(stored) and viewer.may_see(stored))
+  claim if succeeds { @jobs.row(id) == result }
+
   job = error.found(@jobs.get(id))
   if not viewer.may_see(job) { fail error.not_found() }
   job

@@ -85,6 +85,16 @@ fn State.candidate(self, job: Job, id: Str, truck: Truck) -> Candidate? {
 
 // Offers a waiting job to the nearest truck that can be offered it, if there is one.
 fn State.offer_next(edit self, edit tx: Tx, id: Str) {
+  claim every truck_id: Text {
+    if (old @jobs).row(id) is some(job)
+        and @trucks.row(truck_id) is some(truck)
+        and (old self).is_eligible(job, truck_id, truck) {
+      @jobs.row(id)?.stage is some(:offered(made))
+        and (old self).is_right_candidate(job, Candidate { crew: made.crew, meters: made.meters })
+        and made.meters <= truck.location.meters_to(job.report.location)
+    }
+  }
+
   job = @jobs.get(id) else panic("jobs are never removed")
   if job.stage is not :waiting { panic("only a waiting job is offered") }
   Candidate { crew, meters } = @nearest_candidate(job) else return
