@@ -7,6 +7,11 @@
   and the member reports it again.
 - **Which year pays for a job that's reported on 31 December and reached on 1 January?** The year of
   the report, since that's the allowance that the job was let in under.
+- **Is there a distance beyond which a truck isn't asked?** The spec gives none, so there isn't. A
+  job can go through a large fleet before it reaches the queue, but a dispatcher can assign it at any
+  time.
+- **Is a driver's word enough for an arrival?** It is. Their place isn't checked, and a callout can't
+  be given back, so a dispatcher makes up for a false one by raising the allowance.
 
 ## Rules that must always hold
 
@@ -18,3 +23,29 @@
 5. I never use more callouts in a year than my allowance.
 6. My truck never has two jobs at once.
 7. Members, drivers and dispatchers can see and do only what's theirs to see and do.
+
+## Other rules
+
+- A truck is available if it's on duty and has no offer or job. Of two that are equally near, to the
+  meter, the one that was added first is asked first.
+- An offer has expired at the very moment of its `expires_at`. Its time runs while the server is down.
+- A truck that declines a job or lets it expire isn't asked again, unless a dispatcher retries the job.
+- A waiting job is offered as soon as a truck can take it, oldest job first. A job that has just been
+  declined goes on to its next truck before the truck that declined gets another job.
+- An offer is withdrawn if its job is canceled or assigned, or if its truck goes off duty, changes
+  driver or no longer suits the job. That doesn't count as the truck's turn. Moving a truck, or adding
+  a nearer one, leaves an open offer as it is.
+- A truck that has won a job can't lose its driver, or what the job needs, until the job ends. It may
+  go off duty, and still finishes the job.
+- A driver has one truck at most. A truck can only be on duty with a driver who has a token, and
+  revoking the token takes it off duty.
+- Revoking a token leaves that person's job open, for a dispatcher to cancel or complete.
+- A member has one open job at a time, and may report 50 in 24 hours.
+- An allowance applies to every year, and unused callouts don't carry over. It may be lowered below
+  what's been used, but not so as to leave a job that's awaiting a truck without a callout.
+- An offer shows the place, the vehicle and the problem. Only the winner sees the member and their
+  note. The member and the winner see each other's phone numbers until the job ends.
+- Someone else's job or offer gets 404, and a route for another role gets 403. Answering an offer that
+  has ended, or repeating a step such as an arrival, gets 409, whose code says how things stand.
+- Names and descriptions have up to 200 characters, phone numbers 40 and notes 2,000. Places are kept
+  to a millionth of a degree.
