@@ -172,7 +172,20 @@ spec fn State.jobs_have_right_trucks(self) -> Bool {
     if @jobs.row(id) is some(job) and job.holder() is some(crew) {
       @trucks.row(crew.truck) is some(truck)
         and truck.driver == crew.driver
-        and truck.rig.meets(job.report.needs())
+        and truck.rig.meets(needs.needs_of(job.report.problem, job.report.vehicle))
     }
+  }
+}
+
+// The code and the claims above both call these helpers, so only this would notice a slip that left
+// a stage out of one.
+pub proof fn no_stage_is_overlooked(job: Job) {
+  claim match job.stage {
+    :waiting => job.is_open() and job.awaits_truck()
+    :offered(offer) => job.is_open() and job.awaits_truck() and job.holder() == offer.crew
+    :accepted(winner) => job.is_open() and job.awaits_truck() and job.holder() == winner.crew
+    :arrived(winner) => job.is_open() and not job.awaits_truck() and job.holder() == winner.crew
+    :completed(_) | :canceled(_) =>
+      not job.is_open() and not job.awaits_truck() and job.holder() is none
   }
 }
