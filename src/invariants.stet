@@ -3,6 +3,7 @@
 part of state
 
 import error
+import time
 import server/saved_state { Tx }
 import ./access { Role }
 
@@ -85,6 +86,11 @@ pub State is saved_state.Stored {
 
     tx.guard_rule("nobody uses more callouts than their allowance", within_allowance)
 
+    true_times = jobs.all_changes(before.jobs, (_, was, now) => has_true_times(was, now, tx.now))
+      and callouts.all_changes(before.callouts, (_, _, used_at) => used_at == tx.now)
+    kept_true_times = tx.keeps_rule("a job's times are those of its steps", true_times)
+    proved require kept_true_times
+
     if not tx.skips_proof {
       proved require if before.is_valid() { after.members_have_one_job() }
       proved require if before.is_valid() { after.trucks_have_one_job() }
@@ -114,6 +120,20 @@ fn is_legal_step(was: Job?, now: Job?, tx: Tx) -> Bool {
     (:accepted(winner), :canceled(kept)) => may_cancel and kept == winner
     else => false
   }
+}
+
+// Whether a change that's made at `moment` gives that time to the step that it takes, and to no
+// other. The report's time matters most, since it decides which year's allowance pays.
+fn has_true_times(was: Job?, now: Job?, moment: Moment) -> Bool {
+  job = now else return true
+  earlier =
+    was else return job.report.at == moment and job.arrived_at is none and job.ended_at is none
+  if earlier.winner() is none and job.winner() is some(winner) and winner.at != moment {
+    return false
+  }
+
+  job.arrived_at == (if job.stage is :arrived(_) { some(moment) } else { earlier.arrived_at })
+    and job.ended_at == (if job.is_open() { earlier.ended_at } else { some(moment) })
 }
 
 // Whether the truck that's holding this job, if any, has that driver and can do it. A truck may go
@@ -188,4 +208,9 @@ pub proof fn no_stage_is_overlooked(job: Job) {
     :completed(_) | :canceled(_) =>
       not job.is_open() and not job.awaits_truck() and job.holder() is none
   }
+}
+
+// They both call `Report.year` too.
+pub proof fn a_job_counts_in_the_year_of_its_report(report: Report) {
+  claim report.year() == time.date(report.at).year
 }

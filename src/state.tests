@@ -82,7 +82,17 @@ fn club_at(stage: Stage) -> State {
   state
 }
 
-fn State.set_stage(edit self, stage: Stage) { @jobs.put("j1", Job { report: breakdown, stage }) }
+// Ann's job, if all of its steps up to this stage were taken at noon.
+fn job_at(stage: Stage) -> Job {
+  Job {
+    report: breakdown,
+    stage,
+    arrived_at: if stage is :arrived(_) | :completed(_) { noon } else { none },
+    ended_at: if stage is :completed(_) | :canceled(_) { noon } else { none },
+  }
+}
+
+fn State.set_stage(edit self, stage: Stage) { @jobs.put("j1", job_at(stage)) }
 
 fn broken_by_step(from: Stage, to: Stage, by: Editor) -> Text {
   broken_by(club_at(from), by, state => state.set_stage(to))
@@ -152,7 +162,9 @@ const uma_won = Winner { crew: Crew { truck: "t2", driver: "uma" }, at: noon }
 
 test "only the driver who has an offer accepts it, and only in time" {
   (offered, accepted) = (Stage.offered(toms_offer), Stage.accepted(tom_won))
-  expect broken_by_step(offered, accepted, Editor { ..by_tom, now: noon + 59_999ms }) == ""
+  just_in_time = Winner { ..tom_won, at: noon + 59_999ms }
+  expect broken_by_step(offered, :accepted(just_in_time), Editor { ..by_tom, now: just_in_time.at })
+    == ""
   expect broken_by_step(offered, accepted, Editor { ..by_tom, now: noon + 60s }) == illegal_step
   expect broken_by_step(offered, accepted, by_uma) == illegal_step
   expect broken_by_step(offered, :accepted(uma_won), each(by_tom, by_uma)) == illegal_step
@@ -228,4 +240,43 @@ test "only a dispatcher assigns a job, in their own name and to a truck that can
   no_such_truck = Winner { ..uma_won, assigned_by: "dee" }
   expect broken_by_step(:waiting, :accepted(no_such_truck), by_dee)
     == "a job only goes to a truck that can do it"
+}
+
+const false_time = "a job's times are those of its steps"
+
+test "a report can't be dated to another moment, and so to another year's allowance" {
+  misdated = Job { report: Report { ..breakdown, at: noon + each(-8760h, -1ms, 1ms, 8760h) } }
+  expect broken_by(club(), by_ann, state => state.jobs.put("j1", misdated)) == false_time
+}
+
+test "a win, an arrival, its callout and an end are dated when they happen" {
+  later = Editor { ..by_tom, now: noon + 1s }
+  on_its_way = club_at(:accepted(tom_won))
+  callout = ("ann", 2027, "j1")
+  expect broken_by_step(:offered(toms_offer), :accepted(tom_won), later) == false_time
+  expect broken_by(on_its_way, later, state => {
+    state.set_stage(:arrived(tom_won))
+    state.callouts.put(callout, later.now)
+  }) == false_time
+
+  expect broken_by(on_its_way, by_tom, state => {
+    state.set_stage(:arrived(tom_won))
+    state.callouts.put(callout, later.now)
+  }) == false_time
+
+  expect broken_by_step(:arrived(tom_won), :completed(tom_won), by_tom) == ""
+  expect broken_by_step(:arrived(tom_won), :completed(tom_won), later) == false_time
+
+  redated = Job { ..job_at(:completed(tom_won)), arrived_at: noon - 1s }
+  expect broken_by(club_at(:arrived(tom_won)), by_tom, state => state.jobs.put("j1", redated))
+    == false_time
+}
+
+test "each allowance year begins at midnight UTC on 1 January" {
+  var new_year = Moment.epoch()
+  for year in 1970..=2500 {
+    expect allowance_year(new_year) == year and allowance_year(new_year - 1ms) == year - 1
+    is_leap = year % 4 == 0 and (year % 100 != 0 or year % 400 == 0)
+    new_year += 24h * if is_leap { 366 } else { 365 }
+  }
 }
