@@ -49,6 +49,12 @@ fn offer_ended(outcome: Outcome) -> error.Error {
   error.conflict("the offer has ended as {outcome}", code: "offer_{outcome}")
 }
 
+// How an offer ends if it's taken back now. One that has expired can't be withdrawn, even if
+// `expire_offer` hasn't yet run.
+fn Offer.unanswered_outcome(self, now: Moment) -> Outcome {
+  if now < @expires_at { :withdrawn } else { :expired }
+}
+
 fn State.record_end(edit self, tx: Tx, job_id: Str, offer: Offer, outcome: Outcome) {
   @past_offers.insert(offer.id, PastOffer { job: job_id, offer, outcome, ended_at: tx.now })
 }

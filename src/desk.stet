@@ -40,7 +40,7 @@ pub fn State.assign(edit self, edit tx: Tx, id: Str, truck_id: Str) {
   winner = Winner { crew: @crew_to_assign(job, truck_id), at: tx.now, assigned_by: tx.user_id }
   @jobs.put(id, Job { ..job, stage: :accepted(winner) })
   if job.stage is :offered(offer) {
-    @record_end(tx, id, offer, :withdrawn)
+    @record_end(tx, id, offer, offer.unanswered_outcome(tx.now))
     @find_work_for(edit tx, offer.crew.truck)
   }
 }

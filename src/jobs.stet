@@ -168,7 +168,7 @@ pub fn State.cancel(edit self, edit tx: Tx, id: Str) {
   }
 
   if not job.awaits_truck() { fail wrong_stage(job) }
-  if job.stage is :offered(offer) { @record_end(tx, id, offer, :withdrawn) }
+  if job.stage is :offered(offer) { @record_end(tx, id, offer, offer.unanswered_outcome(tx.now)) }
   @jobs.put(id, Job { ..job, stage: :canceled(job.winner()), ended_at: tx.now })
   if job.holder() is some(crew) { @find_work_for(edit tx, crew.truck) }
 }

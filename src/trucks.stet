@@ -46,7 +46,7 @@ pub fn State.change_truck(edit self, edit tx: Tx, id: Str, truck: Truck) {
   can_do_it = truck.driver == crew.driver and truck.rig.meets(job.report.needs())
   if job.stage is :offered(offer) {
     if not (can_do_it and truck.on_duty) {
-      @move_on(edit tx, OpenOffer { job_id, job, offer }, :withdrawn)
+      @move_on(edit tx, OpenOffer { job_id, job, offer }, offer.unanswered_outcome(tx.now))
     }
   } else if not can_do_it {
     fail error.conflict(

@@ -1,9 +1,9 @@
 // Offering jobs to trucks in turn.
 import tasks
-import server/scenarios { kill, start, wait }
+import server/scenarios { kill, move_clock, start, wait }
 import ./club {
-  answer, break_down, decline, offer_to, outcomes, change_truck, crew, has_offer, member, report,
-  status_of, step, with_server,
+  answer, assign, break_down, decline, offer_to, outcomes, change_truck, crew, has_offer, member,
+  report, status_of, step, with_server,
 }
 
 with scenarios
@@ -100,5 +100,25 @@ test "only its own driver can decline an offer, and only while it's open" {
     expect step(ann.client, job, "cancel").status() == 200
     expect answer(tom, offer, "decline").text_at("error") == "offer_withdrawn"
     expect answer(uma, offer, "decline").status() == 404
+  })
+}
+
+test "an offer that's past its deadline ends as expired, even if a request gets there before the timer" {
+  with_server(() => {
+    (tom, ann) = (crew("tom", north: 1), member("ann"))
+    job = break_down(ann)
+    offer = offer_to(tom)
+    move_clock(60s)
+    reply = match each("off duty", "cancel", "assign") {
+      "off duty" => change_truck(tom, `{"on_duty":false}`)
+      "cancel" => step(ann.client, job, "cancel")
+      else => assign(job, tom)
+    }
+
+    expect reply.status() == 200 and outcomes(job) == ["expired"]
+    expect answer(tom, offer, "accept").text_at("error") == "offer_expired"
+
+    // Tom has had his turn.
+    expect change_truck(tom, `{"on_duty":true}`).status() == 200 and not has_offer(tom)
   })
 }
