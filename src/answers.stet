@@ -75,6 +75,7 @@ pub fn State.decline(edit self, edit tx: Tx, offer_id: Str) {
 pub fn expire_offer(edit state: State, edit tx: Tx, job_id: Str) {
   job = state.jobs.get(job_id) else panic("jobs are never removed")
   :offered(offer) = job.stage else panic("only an offered job is due")
+  if tx.now < offer.expires_at { return }  // The clock has been set back, so this is tried again.
   state.move_on(edit tx, OpenOffer { job_id, job, offer }, :expired)
 }
 

@@ -91,6 +91,46 @@ pub State is saved_state.Stored {
     kept_true_times = tx.keeps_rule("a job's times are those of its steps", true_times)
     proved require kept_true_times
 
+    fair_offers = jobs.all_changes(before.jobs, (_, was, now) => begins_rightly(was, now, tx.now))
+    kept_fair_offers =
+      tx.keeps_rule("a new offer gives 60 seconds to a truck that hasn't passed", fair_offers)
+    proved require kept_fair_offers
+
+    ends_recorded = jobs.all_changes(before.jobs, (id, was, now) => {
+      offer = offer_only_in(was, now) else return true
+      not before.past_offers.has(offer.id) and past_offers.get(offer.id)?.job == id
+    })
+
+    kept_ends_recorded =
+      tx.keeps_rule("an open offer stays as it is until its end is recorded", ends_recorded)
+    proved require kept_ends_recorded
+
+    true_records = past_offers.all_changes(before.past_offers, (id, _, now) => {
+      now is some(past) and past.offer.id == id and is_true_record(past, before, after, tx)
+    })
+
+    kept_true_records = tx.keeps_rule("an offer's record says how it really ended", true_records)
+    proved require kept_true_records
+
+    // A proof doesn't know that `tx.new_id` never repeats itself, so this one is only checked.
+    new_ids = jobs.all_changes(before.jobs, (_, was, now) => {
+      offer = offer_only_in(now, was) else return true
+      not past_offers.has(offer.id)
+    })
+
+    tx.guard_rule("an offer that has ended is never opened again", new_ids)
+
+    // A rule can't see the route, so a retry is a dispatcher's change that does nothing else.
+    is_retry = by_dispatcher
+      and same_people
+      and trucks.all_changes(before.trucks, (_, _, _) => false)
+      and jobs.all_changes(before.jobs, (_, was, now) => starts_over(was, now))
+    kept_turns = tx.keeps_rule(
+      "the trucks that passed are remembered until a retry",
+      is_retry or jobs.all_changes(before.jobs, (_, was, now) => after.remembers_turns(was, now)),
+    )
+    proved require kept_turns
+
     if not tx.skips_proof {
       proved require if before.is_valid() { after.members_have_one_job() }
       proved require if before.is_valid() { after.trucks_have_one_job() }

@@ -162,9 +162,9 @@ const uma_won = Winner { crew: Crew { truck: "t2", driver: "uma" }, at: noon }
 
 test "only the driver who has an offer accepts it, and only in time" {
   (offered, accepted) = (Stage.offered(toms_offer), Stage.accepted(tom_won))
-  just_in_time = Winner { ..tom_won, at: noon + 59_999ms }
-  expect broken_by_step(offered, :accepted(just_in_time), Editor { ..by_tom, now: just_in_time.at })
-    == ""
+  just_in_time = Editor { ..by_tom, now: noon + 59_999ms }
+  won = job_at(:accepted(Winner { ..tom_won, at: just_in_time.now }))
+  expect broken_by_ending(:accepted, won, just_in_time) == ""
   expect broken_by_step(offered, accepted, Editor { ..by_tom, now: noon + 60s }) == illegal_step
   expect broken_by_step(offered, accepted, by_uma) == illegal_step
   expect broken_by_step(offered, :accepted(uma_won), each(by_tom, by_uma)) == illegal_step
@@ -279,4 +279,137 @@ test "each allowance year begins at midnight UTC on 1 January" {
     is_leap = year % 4 == 0 and (year % 100 != 0 or year % 400 == 0)
     new_year += 24h * if is_leap { 366 } else { 365 }
   }
+}
+
+// ## Offers
+
+fn toms_record(outcome: Outcome, ended_at: Moment = noon) -> PastOffer {
+  PastOffer { job: "j1", offer: toms_offer, outcome, ended_at }
+}
+
+// Ends Tom's offer with this outcome, and leaves its job as `job`.
+fn broken_by_ending(outcome: Outcome, job: Job, by: Editor) -> Text {
+  broken_by(club_at(:offered(toms_offer)), by, state => {
+    state.past_offers.put("o1", toms_record(outcome, by.now))
+    state.jobs.put("j1", job)
+  })
+}
+
+const tom_passed = Job { report: breakdown, passed: ["t1"] }
+const by_timer = Editor { id: "", role: :member, now: toms_offer.expires_at }
+
+test "a new offer gives 60 seconds to a truck that hasn't passed" {
+  rule = "a new offer gives 60 seconds to a truck that hasn't passed"
+  mistimed = each(
+    Offer { ..toms_offer, expires_at: noon + 61s },
+    Offer { ..toms_offer, expires_at: noon + 59s },
+    Offer { ..toms_offer, made_at: noon - 1s },
+  )
+  expect broken_by_step(:waiting, :offered(mistimed), by_ann) == rule
+
+  var before = club()
+  before.jobs.put("j1", tom_passed)
+  asked_again = Job { ..tom_passed, stage: :offered(toms_offer) }
+  expect broken_by(before, by_dee, state => state.jobs.put("j1", asked_again)) == rule
+}
+
+test "an open offer can't vanish, be replaced or get a later deadline" {
+  renewed = Offer { ..toms_offer, made_at: by_timer.now, expires_at: by_timer.now + 60s }
+  to = each(Stage.waiting, :offered(renewed), :offered(Offer { ..renewed, id: "o2" }))
+  expect broken_by_step(:offered(toms_offer), to, by_timer) == unrecorded
+}
+
+const unrecorded = "an open offer stays as it is until its end is recorded"
+
+test "accepting, canceling and assigning each record the offer's end" {
+  (to, by) = each(
+    (Stage.accepted(tom_won), by_tom),
+    (Stage.canceled(none), by_ann),
+    (Stage.accepted(Winner { ..tom_won, assigned_by: "dee" }), by_dee),
+  )
+  expect broken_by_step(:offered(toms_offer), to, by) == unrecorded
+}
+
+const false_record = "an offer's record says how it really ended"
+
+test "each way of ending an offer has just one outcome" {
+  assigned = job_at(:accepted(Winner { ..tom_won, assigned_by: "dee" }))
+  canceled_late = Job { ..job_at(:canceled(none)), ended_at: by_timer.now }
+  (right, job, by) = each(
+    (Outcome.accepted, job_at(:accepted(tom_won)), by_tom),
+    (Outcome.declined, tom_passed, by_tom),
+    (Outcome.expired, tom_passed, by_timer),
+    (Outcome.expired, tom_passed, Editor { ..by_tom, now: by_timer.now }),
+    (Outcome.expired, canceled_late, Editor { ..by_ann, now: by_timer.now }),
+    (Outcome.withdrawn, job_at(:canceled(none)), by_ann),
+    (Outcome.withdrawn, assigned, by_dee),
+  )
+
+  for outcome in Outcome.all {
+    expect broken_by_ending(outcome, job, by) == if outcome == right { "" } else { false_record }
+  }
+}
+
+test "nobody else ends an offer early while its truck can still take the job" {
+  by = each(by_uma, by_ann, by_dee, Editor { ..by_timer, now: noon + 59_999ms })
+  expect broken_by_ending(each(Outcome.all), each(tom_passed, job_at(:waiting)), by) == false_record
+}
+
+test "a record is of the offer that ended, under its id and at that time" {
+  declined = toms_record(:declined)
+  (id, record) = each(
+    ("o1", PastOffer { ..declined, offer: Offer { ..toms_offer, meters: 5 } }),
+    ("o1", PastOffer { ..declined, ended_at: noon + 1s }),
+    ("o2", declined),
+  )
+
+  expect broken_by(club_at(:offered(toms_offer)), by_tom, state => {
+    state.jobs.put("j1", tom_passed)
+    state.past_offers.put("o1", declined)
+    state.past_offers.put(id, record)
+  }) == false_record
+}
+
+test "a history can't be given a second acceptance" {
+  second = PastOffer { ..toms_record(:accepted), offer: Offer { ..toms_offer, id: "o2" } }
+  before = club_at(each(Stage.offered(toms_offer), :accepted(tom_won)))
+  expect broken_by(before, by_tom, state => {
+    if state.jobs.get("j1")?.stage is some(:offered(_)) {
+      state.past_offers.put("o1", toms_record(:accepted))
+    }
+
+    state.set_stage(:accepted(tom_won))
+    state.past_offers.put("o2", second)
+  }) == false_record
+}
+
+test "an offer that has ended is never opened again" {
+  var before = club_at(:waiting)
+  before.past_offers.put("o1", toms_record(:withdrawn))
+  broken = broken_by(before, by_dee, state => state.set_stage(:offered(toms_offer)))
+  expect broken == "an offer that has ended is never opened again"
+}
+
+const forgotten_turn = "the trucks that passed are remembered until a retry"
+
+test "a truck passes when it declines or lets its offer expire, and only then" {
+  expect broken_by_ending(:declined, job_at(:waiting), by_tom) == forgotten_turn
+  expect broken_by_ending(:expired, job_at(:waiting), by_timer) == forgotten_turn
+  expect broken_by_ending(:declined, Job { ..tom_passed, passed: ["t1", "t2"] }, by_tom)
+    == forgotten_turn
+  for before in [club(), club_at(:waiting)] {
+    expect broken_by(before, by_ann, state => state.jobs.put("j1", tom_passed)) == forgotten_turn
+  }
+}
+
+test "only a dispatcher's retry forgets the trucks that passed" {
+  var before = club()
+  before.jobs.put("j1", tom_passed)
+  to = each(Stage.waiting, :offered(toms_offer))
+  expect broken_by(before, by_dee, state => state.set_stage(to)) == ""
+  expect broken_by(before, each(by_ann, by_tom), state => state.set_stage(to)) == forgotten_turn
+  expect broken_by(before, by_dee, state => {
+    state.trucks.put("t1", Truck { ..wrecker, name: "Renamed" })
+    state.set_stage(to)
+  }) == forgotten_turn
 }

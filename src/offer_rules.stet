@@ -1,0 +1,66 @@
+// The rules about how an offer begins and ends, which `State.rules` runs after every change. They
+// call none of the code that makes or ends an offer, so that a slip there can't change them too.
+part of state
+
+import server/saved_state { Tx }
+import ./access { Role }
+
+fn Job.open_offer(self) -> Offer? {
+  if @stage is :offered(offer) { offer } else { none }
+}
+
+// Returns the open offer that's in this row of the jobs, unless the other row has the very same.
+fn offer_only_in(row: Job?, other: Job?) -> Offer? {
+  offer = try row?.open_offer()
+  if other?.open_offer() == offer { none } else { offer }
+}
+
+// Whether an offer that this change makes runs for 60 seconds from now, and is for a truck that
+// hasn't had its turn.
+fn begins_rightly(was: Job?, now: Job?, moment: Moment) -> Bool {
+  job = now else return true
+  offer = offer_only_in(now, was) else return true
+  offer.made_at == moment
+    and offer.expires_at == moment + 60s
+    and not job.passed.has(offer.crew.truck)
+}
+
+// Whether a record that this change adds to the history is of an offer that was open, and says
+// truly how it ended.
+fn is_true_record(past: PastOffer, before: State, after: State, tx: Tx) -> Bool {
+  earlier = before.jobs.get(past.job) else return false
+  job = after.jobs.get(past.job) else return false
+  if offer_only_in(earlier, job) != past.offer or past.ended_at != tx.now { return false }
+
+  is_in_time = tx.now < past.offer.expires_at
+  has_won = job.winner() is some(winner) and winner.assigned_by is none
+  moves_on = job.stage is :waiting | :offered(_)
+  match past.outcome {
+    :accepted => is_in_time and has_won
+    :declined => is_in_time and moves_on and tx.user_id == past.offer.crew.driver
+    :expired => not is_in_time and not has_won
+    :withdrawn => is_in_time and not has_won and not (moves_on and after.has_right_truck(earlier))
+  }
+}
+
+// Whether a job that's still looking for a truck remembers each one that had passed, and adds just
+// the one whose offer this change records as declined or expired.
+fn State.remembers_turns(self, was: Job?, now: Job?) -> Bool {
+  job = now else return true
+  earlier = was else return job.passed.is_empty()
+  if job.stage is :waiting | :offered(_)
+      and offer_only_in(was, now) is some(offer)
+      and @past_offers.get(offer.id)?.outcome is some(:declined | :expired) {
+    job.passed == earlier.passed + [offer.crew.truck]
+  } else {
+    job.passed == earlier.passed
+  }
+}
+
+// Whether a waiting job starts its offers again.
+fn starts_over(was: Job?, now: Job?) -> Bool {
+  was?.stage is some(:waiting)
+    and now is some(job)
+    and job.stage is :waiting | :offered(_)
+    and job.passed.is_empty()
+}
