@@ -3,7 +3,6 @@
 part of state
 
 import error
-import time
 import server/saved_state { Tx }
 import ./access { Role }
 
@@ -137,6 +136,8 @@ pub State is saved_state.Stored {
       proved require if before.is_valid() { after.jobs_have_right_trucks() }
       proved require if before.is_valid() { after.open_jobs_are_covered() }
       proved require if before.is_valid() { within_allowance }
+      proved require if before.is_valid() { after.acceptances_are_winners() }
+      proved require if before.is_valid() { after.jobs_have_one_acceptance() }
     }
   }
 }
@@ -184,73 +185,4 @@ fn State.has_right_truck(self, job: Job) -> Bool {
   truck.driver == crew.driver
     and truck.rig.meets(job.report.needs())
     and (truck.on_duty or job.stage is not :offered(_))
-}
-
-// ## Valid states
-// These hold of all rows, and not only of those that a change edits. A new State is valid, and the
-// rules prove that every change keeps it so.
-
-spec fn State.is_valid(self) -> Bool {
-  @members_have_one_job()
-    and @trucks_have_one_job()
-    and @jobs_have_right_trucks()
-    and @open_jobs_are_covered()
-}
-
-pub proof fn new_state_is_valid() { claim State {}.is_valid() }
-
-spec fn State.members_have_one_job(self) -> Bool {
-  every a: Text, b: Text {
-    if @jobs.row(a) is some(one)
-        and @jobs.row(b) is some(other)
-        and one.is_open()
-        and other.is_open() {
-      a == b or one.report.member != other.report.member
-    }
-  }
-}
-
-spec fn State.open_jobs_are_covered(self) -> Bool {
-  every id: Text {
-    if @jobs.row(id) is some(job) and job.awaits_truck() {
-      @members.row(job.report.member) is some(member)
-        and @callouts.count_in(:under((job.report.member, job.report.year()))) < member.allowance
-    }
-  }
-}
-
-spec fn State.trucks_have_one_job(self) -> Bool {
-  every a: Text, b: Text {
-    if @jobs.row(a)?.holder() is some(one) and @jobs.row(b)?.holder() is some(other) {
-      a == b or one.truck != other.truck
-    }
-  }
-}
-
-spec fn State.jobs_have_right_trucks(self) -> Bool {
-  every id: Text {
-    if @jobs.row(id) is some(job) and job.holder() is some(crew) {
-      @trucks.row(crew.truck) is some(truck)
-        and truck.driver == crew.driver
-        and truck.rig.meets(needs.needs_of(job.report.problem, job.report.vehicle))
-    }
-  }
-}
-
-// The code and the claims above both call these helpers, so only this would notice a slip that left
-// a stage out of one.
-pub proof fn no_stage_is_overlooked(job: Job) {
-  claim match job.stage {
-    :waiting => job.is_open() and job.awaits_truck()
-    :offered(offer) => job.is_open() and job.awaits_truck() and job.holder() == offer.crew
-    :accepted(winner) => job.is_open() and job.awaits_truck() and job.holder() == winner.crew
-    :arrived(winner) => job.is_open() and not job.awaits_truck() and job.holder() == winner.crew
-    :completed(_) | :canceled(_) =>
-      not job.is_open() and not job.awaits_truck() and job.holder() is none
-  }
-}
-
-// They both call `Report.year` too.
-pub proof fn a_job_counts_in_the_year_of_its_report(report: Report) {
-  claim report.year() == time.date(report.at).year
 }

@@ -1,5 +1,5 @@
 // The stored data. Only this module can change it, and every change has to pass `State.rules`.
-part people, trucks, jobs, matching, answers, desk, callouts, invariants, offer_rules
+part people, trucks, jobs, matching, answers, desk, callouts, invariants, offer_rules, valid_states
 
 import server/saved_state
 import server/store
