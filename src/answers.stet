@@ -82,7 +82,10 @@ pub fn expire_offer(edit state: State, edit tx: Tx, job_id: Str) {
 pub fn State.offer_deadlines(self) -> store.Times<Text> { @jobs.times(it => it.expiry) }
 
 // Ends an offer that wasn't taken. The job goes to the next truck, and the truck to the next job.
-fn State.move_on(edit self, edit tx: Tx, take open: OpenOffer, outcome: Outcome) {
+fn State.move_on(edit self, edit tx: Tx, open: OpenOffer, outcome: Outcome) {
+  proved require @jobs.row(open.job_id) == open.job and open.job.open_offer() == open.offer
+  claim if (old self).is_matched_except(open.offer.crew.truck) { @is_matched() }
+
   OpenOffer { job_id, job, offer } = open
   @record_end(tx, job_id, offer, outcome)
 

@@ -32,6 +32,8 @@ pub fn State.offer_again(edit self, edit tx: Tx, id: Str) {
 // Gives a job that nobody has won to a truck, as after a call to its driver. The truck may be one
 // that passed, or the one that has the job's offer, but it has to be able to do the job.
 pub fn State.assign(edit self, edit tx: Tx, id: Str, truck_id: Str) {
+  claim if (old self).is_matched() { @is_matched() }
+
   viewer = access.writer_for(tx)
   viewer.must_be_dispatcher()
   job = @job(viewer, id)

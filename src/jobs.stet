@@ -161,6 +161,8 @@ pub fn State.report(edit self, edit tx: Tx, take report: Report) -> Text {
 }
 
 pub fn State.cancel(edit self, edit tx: Tx, id: Str) {
+  claim if (old self).is_matched() { @is_matched() }
+
   viewer = access.writer_for(tx)
   job = @job(viewer, id)
   if not viewer.may_cancel(job) {
@@ -175,6 +177,8 @@ pub fn State.cancel(edit self, edit tx: Tx, id: Str) {
 
 // Frees the truck, and lets the member report another job.
 pub fn State.complete(edit self, edit tx: Tx, id: Str) {
+  claim if (old self).is_matched() { @is_matched() }
+
   viewer = access.writer_for(tx)
   job = @job(viewer, id)
   if not viewer.may_complete(job) {

@@ -95,6 +95,10 @@ fn State.offer_next(edit self, edit tx: Tx, id: Str) {
     }
   }
 
+  claim every other: Text, truck_id: Text {
+    if @waits_for(other, truck_id) { other != id and (old self).waits_for(other, truck_id) }
+  }
+
   job = @jobs.get(id) else panic("jobs are never removed")
   if job.stage is not :waiting { panic("only a waiting job is offered") }
   Candidate { crew, meters } = @nearest_candidate(job) else return
@@ -104,14 +108,41 @@ fn State.offer_next(edit self, edit tx: Tx, id: Str) {
 
 // Offers the oldest waiting job that this truck can take, if there is one.
 fn State.find_work_for(edit self, edit tx: Tx, truck_id: Str) {
+  claim if (old self).is_matched_except(truck_id) { @is_matched() }
+
   if @oldest_job_for(truck_id) is some(id) { @offer_next(edit tx, id) }
 }
 
+// Whether this job is waiting, though this truck could be offered it.
+spec fn State.waits_for(self, id: Str, truck_id: Str) -> Bool {
+  @jobs.row(id) is some(job)
+    and job.stage is :waiting
+    and @trucks.row(truck_id) is some(truck)
+    and @is_eligible(job, truck_id, truck)
+}
+
+// Whether this is the only truck that a waiting job could be offered to.
+spec fn State.is_matched_except(self, truck_id: Str) -> Bool {
+  every id: Text, other: Text {
+    if @waits_for(id, other) { other == truck_id }
+  }
+}
+
 fn State.oldest_job_for(self, truck_id: Str) -> Text? {
+  claim if result is some(id) {
+    @waits_for(id, truck_id)
+  } else {
+    every id: Text { not @waits_for(id, truck_id) }
+  }
+
   truck = @trucks.get(truck_id) else panic("trucks are never removed")
   if not @is_available(truck_id, truck) { return none }
 
   for row in @jobs.all_with_key(it => it.status, Status.waiting.name) {
+    invariant every id: Text {
+      if @waits_for(id, truck_id) { _rest.rows_left().has(id) }
+    }
+
     if @can_offer(row.value(), truck_id, truck) { return row.key() }
   }
 

@@ -33,6 +33,8 @@ pub fn State.add_truck(edit self, edit tx: Tx, take truck: Truck) -> Text {
 // Withdraws an offer that the truck can no longer take. But a job that it has won can't go to
 // another, so a change that would leave it unable to do that job is refused.
 pub fn State.change_truck(edit self, edit tx: Tx, id: Str, truck: Truck) {
+  claim if succeeds and (old self).is_matched() { @is_matched() }
+
   was = error.found(@trucks.get(id))
   @check_driver(id, truck)
   @trucks.put(id, truck)

@@ -11,6 +11,7 @@ spec fn State.is_valid(self) -> Bool {
     and @open_jobs_are_covered()
     and @acceptances_are_winners()
     and @jobs_have_one_acceptance()
+    and @is_matched()
 }
 
 pub proof fn new_state_is_valid() { claim State {}.is_valid() }
@@ -72,6 +73,11 @@ spec fn State.jobs_have_one_acceptance(self) -> Bool {
       a == b or one.job != other.job
     }
   }
+}
+
+// A change that frees a truck or leaves a job waiting, and forgets to look for a match, fails this.
+spec fn State.is_matched(self) -> Bool {
+  every id: Text, truck_id: Text { not @waits_for(id, truck_id) }
 }
 
 // The code and the claims above both call these helpers, so only this would notice a slip that left
