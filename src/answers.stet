@@ -85,6 +85,7 @@ pub fn State.offer_deadlines(self) -> store.Times<Text> { @jobs.times(it => it.e
 fn State.move_on(edit self, edit tx: Tx, open: OpenOffer, outcome: Outcome) {
   proved require @jobs.row(open.job_id) == open.job and open.job.open_offer() == open.offer
   claim if (old self).is_matched_except(open.offer.crew.truck) { @is_matched() }
+  claim if (old self).is_matched_except(open.offer.crew.truck) { @offers_nearest_since(old self) }
 
   OpenOffer { job_id, job, offer } = open
   @record_end(tx, job_id, offer, outcome)
@@ -92,6 +93,23 @@ fn State.move_on(edit self, edit tx: Tx, open: OpenOffer, outcome: Outcome) {
   // A truck whose offer was withdrawn hasn't had its turn.
   passed = if outcome is :withdrawn { job.passed } else { job.passed + [offer.crew.truck] }
   @jobs.put(job_id, Job { ..job, stage: :waiting, passed })
+  spec freed = self
   @offer_next(edit tx, job_id)
+  spec moved = self
   @find_work_for(edit tx, offer.crew.truck)
+
+  // The first offer was chosen from all the free trucks, and the second from all but the first's.
+  prove every id: Text {
+    if @was_free_since(old self, id) { freed.has_no_job(id) }
+  }
+
+  prove every id: Text {
+    if freed.has_no_job(id) {
+      moved.has_no_job(id) or moved.jobs.row(job_id)?.holder()?.truck == id
+    }
+  }
+
+  prove every id: Text {
+    if freed.has_no_job(id) { (old self).has_no_job(id) or id == offer.crew.truck }
+  }
 }

@@ -139,6 +139,7 @@ pub State is saved_state.Stored {
       proved require if before.is_valid() { after.acceptances_are_winners() }
       proved require if before.is_valid() { after.jobs_have_one_acceptance() }
       proved require if before.is_valid() { after.is_matched() }
+      proved require if before.is_valid() { after.offers_nearest_since(before) }
     }
   }
 }

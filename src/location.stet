@@ -20,13 +20,25 @@ pub fn Degrees.location(self) -> Location {
 
 pub fn Location.degrees(self) -> Degrees { Degrees { lat: F64(@lat) / 1e6, lon: F64(@lon) / 1e6 } }
 
-// The distance along a great circle, by the haversine formula. It knows nothing of roads.
 pub fn Location.meters_to(self, other: Location) -> Int {
+  claim result == @distance_to(other)
+
+  nearest_int(@great_circle_to(other))
+}
+
+// `meters_to` for the claims, since a rule about every route can't call code that might panic.
+pub spec fn Location.distance_to(self, other: Location) -> Int {
+  opaque
+  @great_circle_to(other).round().to_int() else 0
+}
+
+// The meters along a great circle, by the haversine formula. It knows nothing of roads.
+fn Location.great_circle_to(self, other: Location) -> F64 {
   haversine = haversine_of(other.lat - @lat)
     + radians(@lat).cos() * radians(other.lat).cos() * haversine_of(other.lon - @lon)
 
   // For opposite points, rounding can take it just past 1.
-  nearest_int(2.0 * earth_radius_meters * haversine.clamp(0.0, 1.0).sqrt().asin())
+  2.0 * earth_radius_meters * haversine.clamp(0.0, 1.0).sqrt().asin()
 }
 
 fn radians(millionths: Int) -> F64 { (F64(millionths) / 1e6).to_radians() }

@@ -50,10 +50,14 @@ data Candidate { crew: Crew, meters: Int }
 
 // What `can_offer` is meant to decide, written apart from it for the claims.
 spec fn State.is_eligible(self, job: Job, truck_id: Str, truck: Truck) -> Bool {
+  could_take(job, truck_id, truck) and @has_no_job(truck_id)
+}
+
+// Whether this truck could be offered the job, if it were free.
+spec fn could_take(job: Job, truck_id: Str, truck: Truck) -> Bool {
   truck.on_duty
     and truck.driver is not none
     and truck.rig.meets(needs.needs_of(job.report.problem, job.report.vehicle))
-    and @has_no_job(truck_id)
     and not job.passed.has(truck_id)
 }
 
@@ -61,15 +65,22 @@ spec fn State.is_right_candidate(self, job: Job, candidate: Candidate) -> Bool {
   @trucks.row(candidate.crew.truck) is some(truck)
     and @is_eligible(job, candidate.crew.truck, truck)
     and truck.driver == candidate.crew.driver
-    and candidate.meters == truck.location.meters_to(job.report.location)
+    and candidate.meters == truck.location.distance_to(job.report.location)
 }
 
-// Of trucks that are equally near, the one that was added first wins.
+// Of trucks that are equally near, the one that was added first wins, and it has the lower id.
+spec fn Candidate.comes_first(self, job: Job, rival_id: Str, rival: Truck) -> Bool {
+  rival_meters = rival.location.distance_to(job.report.location)
+  @meters < rival_meters or (@meters == rival_meters and @crew.truck <= rival_id)
+}
+
+spec fn Offer.candidate(self) -> Candidate { Candidate { crew: @crew, meters: @meters } }
+
 fn State.nearest_candidate(self, job: Job) -> Candidate? {
   claim if result is some(chosen) { @is_right_candidate(job, chosen) }
   claim every id: Text {
     if @trucks.row(id) is some(truck) and @is_eligible(job, id, truck) {
-      result is some(chosen) and chosen.meters <= truck.location.meters_to(job.report.location)
+      result is some(chosen) and chosen.comes_first(job, id, truck)
     }
   }
 
@@ -90,8 +101,8 @@ fn State.offer_next(edit self, edit tx: Tx, id: Str) {
         and @trucks.row(truck_id) is some(truck)
         and (old self).is_eligible(job, truck_id, truck) {
       @jobs.row(id)?.stage is some(:offered(made))
-        and (old self).is_right_candidate(job, Candidate { crew: made.crew, meters: made.meters })
-        and made.meters <= truck.location.meters_to(job.report.location)
+        and (old self).is_right_candidate(job, made.candidate())
+        and made.candidate().comes_first(job, truck_id, truck)
     }
   }
 

@@ -64,3 +64,29 @@ fn starts_over(was: Job?, now: Job?) -> Bool {
     and job.stage is :waiting | :offered(_)
     and job.passed.is_empty()
 }
+
+// ## Nearest first
+// This is proved and never run, since it would scan the fleet a second time for each offer.
+
+// Whether each offer that has been made since `before` is to the nearest truck that could have had
+// it. That includes a truck which the same change gave to another job.
+spec fn State.offers_nearest_since(self, before: State) -> Bool {
+  every id: Text, rival_id: Text {
+    if @jobs.row(id) is some(job)
+        and offer_only_in(job, before.jobs.row(id)) is some(offer)
+        and @trucks.row(rival_id) is some(rival)
+        and could_take(job, rival_id, rival)
+        and @was_free_since(before, rival_id) {
+      @trucks.row(offer.crew.truck) is some(chosen)
+        and offer.meters == chosen.location.distance_to(job.report.location)
+        and offer.candidate().comes_first(job, rival_id, rival)
+    }
+  }
+}
+
+// Whether no job has held this truck throughout the change.
+spec fn State.was_free_since(self, before: State, truck_id: Str) -> Bool {
+  every id: Text {
+    before.jobs.row(id)?.holder()?.truck != truck_id or @jobs.row(id)?.holder()?.truck != truck_id
+  }
+}

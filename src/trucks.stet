@@ -34,6 +34,7 @@ pub fn State.add_truck(edit self, edit tx: Tx, take truck: Truck) -> Text {
 // another, so a change that would leave it unable to do that job is refused.
 pub fn State.change_truck(edit self, edit tx: Tx, id: Str, truck: Truck) {
   claim if succeeds and (old self).is_matched() { @is_matched() }
+  claim if succeeds and (old self).is_matched() { @offers_nearest_since(old self) }
 
   was = error.found(@trucks.get(id))
   @check_driver(id, truck)
