@@ -40,15 +40,23 @@ pub data Crew { truck: Text, driver: Text, client: TestClient }
 // Jobs are at latitude 0 and longitude 0, and the truck is `north` degrees from there.
 pub fn crew(name: Str, north: Int, equipment: Str = "wheel_lift", capacity_kg: Int = 3000) -> Crew {
   Person { id, client } = driver(name)
+  Crew {
+    truck: add_truck(name, id, north, equipment, capacity_kg).text_at("id"),
+    driver: id,
+    client,
+  }
+}
+
+pub fn add_truck(name: Str, driver_id: Str, north: Int, equipment: Str, capacity_kg: Int) -> Reply {
   fields = json.object()
     .put("name", name)
     .put("equipment", [equipment])
     .put("capacity_kg", capacity_kg)
     .object("location", json.object().put("lat", north).put("lon", 0))
-    .put("driver", id)
+    .put("driver", driver_id)
     .put("on_duty", true)
 
-  Crew { truck: dispatcher().post("/trucks", fields.finish()).text_at("id"), driver: id, client }
+  dispatcher().post("/trucks", fields.finish())
 }
 
 pub fn change_truck(crew: Crew, patch: Str) -> Reply {

@@ -4,80 +4,148 @@ import json
 import time
 import server/scenarios { Reply, kill, start, wait }
 import ./club {
-  Crew, Person, answer, assign, change_truck, crew, dispatcher, member, offer_to, report, step,
-  with_server,
+  Person, add_truck, dispatcher, driver, field, member, report, signed_in, step, with_server,
 }
 
-// There are more members than trucks, so that jobs often have to wait.
+// A member, a driver and a truck. A run starts with three trucks, so that jobs often have to wait.
 type Who = Int where 0 <= it <= 4
-type Which = Int where 0 <= it <= 2
+type Driver = Int where 0 <= it <= 4
+type Which = Int where 0 <= it <= 3
+
+type Small = Int where 0 <= it <= 3
+
+table Trouble | problem: Str | weight_kg: Int {
+  light_tow   | "breakdown"  | 1000
+  heavy_tow   | "breakdown"  | 4000
+  wreck       | "collision"  | 1000
+  puncture    | "flat_tire"  | 4000
+}
+
+type Gear = wheel_lift | flatbed | tire_kit
 
 // An action on a job is on that member's latest, and an answer is to that driver's latest offer.
 type Action =
-  | report(Who, is_heavy: Bool)
-  | accept(Which)
-  | decline(Which)
-  | arrive(Which)
-  | complete(Which)
+  | report(Who, trouble: Trouble)
+  | accept(Driver)
+  | decline(Driver)
+  | arrive(Driver)
+  | complete(Driver)
   | cancel(Who)
   | retry(Who)
   | assign(Who, truck: Which)
-  | switch_duty(Which)
-  | switch_capacity(Which)
-  | move_away(Which)
+  | add_truck(Driver, north: Small)
+  | change_truck(Which, change: TruckChange)
+  | switch_own_duty(Driver)
+  | switch_driver_token(Driver)
+  | switch_member_token(Who)
+  | set_allowance(Who, allowance: Small)
   | expire
   | crash
 
+type TruckChange =
+  | switch_duty
+  | switch_capacity
+  | move_away
+  | set_gear(Gear)
+  | set_driver(Driver)
+  | remove_driver
+
 // Few random actions are allowed, so `carry_on` takes a member's job its usual next step.
 type Move = act(Action) | carry_on(Who)
-type Moves = List<Move> where it.size == 60
+type Moves = List<Move> where it.size == 100
 
-data ModelTruck { north: Int, is_big: Bool, on_duty: Bool = true }
+data ModelTruck {
+  driver: Int?,
+  north: Int,
+  is_big: Bool = true,
+  gear: Gear = :wheel_lift,
+  on_duty: Bool = true,
+}
+
+data ModelMember { allowance: Int, used: Int = 0, has_token: Bool = true }
+data ModelDriver { has_token: Bool = true, was_asked: Bool = false }
 
 data ModelJob {
   member: Int,
-  is_heavy: Bool,
+  trouble: Trouble,
   status: Text = "waiting",
   truck: Int? = none,
+  driver: Int? = none,
   passed: List<Int> = [],
 }
 
 data Model {
-  trucks: List<ModelTruck>,
+  members: List<ModelMember>,
+  drivers: List<ModelDriver>,
+  trucks: List<ModelTruck> = [],
   jobs: List<ModelJob> = [],
-  used: List<Int> = [0, 0, 0, 0, 0],
 }
 
-const allowances = [1, 1, 2, 2, 9]
-
 fn ModelJob.is_open(self) -> Bool { @status != "completed" and @status != "canceled" }
+fn ModelJob.is_won_by(self, who: Int) -> Bool { @driver == who and @status != "offered" }
+
+fn ModelTruck.can_handle(self, trouble: Trouble) -> Bool {
+  match trouble {
+    :light_tow => @gear is not :tire_kit
+    :heavy_tow => @gear is not :tire_kit and @is_big
+    :wreck => @gear is :flatbed
+    :puncture => @gear is :tire_kit
+  }
+}
+
+fn ModelTruck.changed(self, change: TruckChange) -> ModelTruck {
+  match change {
+    :switch_duty => ModelTruck { ..self, on_duty: not @on_duty }
+    :switch_capacity => ModelTruck { ..self, is_big: not @is_big }
+    :move_away => ModelTruck { ..self, north: min(@north + 1, 90) }
+    :set_gear(gear) => ModelTruck { ..self, gear }
+    :set_driver(who) => ModelTruck { ..self, driver: who }
+    :remove_driver => ModelTruck { ..self, driver: none, on_duty: false }
+  }
+}
 
 fn Model.job_of_truck(self, truck: Int) -> Int? {
   @jobs.find_where(job => job.is_open() and job.truck == truck)
+}
+
+fn Model.job_of_driver(self, who: Int) -> Int? {
+  @jobs.find_where(job => job.is_open() and job.driver == who)
+}
+
+fn Model.job_won_by(self, who: Int) -> Int? {
+  @jobs.find_where(job => job.is_open() and job.is_won_by(who))
 }
 
 fn Model.job_of_member(self, member: Int) -> Int? {
   @jobs.find_last_where(job => job.member == member)
 }
 
+fn Model.truck_of(self, who: Int) -> Int? { @trucks.find_where(truck => truck.driver == who) }
+
 fn Model.fits(self, at: Int, truck: Int) -> Bool {
-  @trucks[truck].on_duty and (@trucks[truck].is_big or not @jobs[at].is_heavy)
+  @trucks[truck].on_duty and @trucks[truck].can_handle(@jobs[at].trouble)
 }
 
 fn Model.offer(edit self, at: Int) {
   if @jobs[at].status != "waiting" { return }
-  free = [0, 1, 2].filter(
-    truck => @fits(at, truck) and @job_of_truck(truck) is none and not @jobs[at].passed.has(truck)
-  )
+  free = List
+    .filled_by(@trucks.size, truck => truck)
+    .filter(
+      truck => @fits(at, truck) and @job_of_truck(truck) is none and not @jobs[at].passed.has(truck)
+    )
   nearest = free.min_by(truck => @trucks[truck].north) else return
+  who = @trucks[nearest].driver else panic("a truck on duty has a driver")
   @jobs[at].status = "offered"
   @jobs[at].truck = nearest
+  @jobs[at].driver = who
+  @drivers[who].was_asked = true
 }
 
-fn Model.move_on(edit self, at: Int, passed: [Int]) {
-  @jobs[at].passed.extend(passed)
+fn Model.move_on(edit self, at: Int, outcome: Str) {
+  if outcome != "withdrawn" and @jobs[at].truck is some(truck) { @jobs[at].passed.push(truck) }
   @jobs[at].status = "waiting"
   @jobs[at].truck = none
+  @jobs[at].driver = none
   @offer(at)
 }
 
@@ -85,132 +153,222 @@ fn Model.offer_all(edit self) {
   for at in 0..@jobs.size { @offer(at) }
 }
 
-// Moves a job from one of these statuses to another, and returns whether it could.
-fn Model.advance(edit self, at: Int?, from: [Str], to: Str) -> Bool {
-  found = at else return false
-  if not from.has(@jobs[found].status) { return false }
+// ## Actions
+// Each of these returns the HTTP status that its request should get.
+
+// Moves a job from one of these statuses to another.
+fn Model.advance(edit self, at: Int?, from: [Str], to: Str) -> Int {
+  found = at else return 404
+  if not from.has(@jobs[found].status) { return 409 }
   @jobs[found].status = to
-  true
+  200
 }
 
-fn Model.recheck(edit self, truck: Int) {
-  at = @job_of_truck(truck) else return
-  if @jobs[at].status == "offered" and not @fits(at, truck) { @move_on(at, []) }
+fn Model.may_drive(self, which: Int, truck: ModelTruck) -> Bool {
+  who = truck.driver else return not truck.on_duty
+  (@truck_of(who) else which) == which and (@drivers[who].has_token or not truck.on_duty)
 }
 
-// Returns whether the action is allowed.
-fn Model.apply(edit self, action: Action) -> Bool {
+fn Model.change_truck(edit self, which: Int, change: TruckChange) -> Int {
+  truck = (@trucks.get(which) else return 404).changed(change)
+  if not @may_drive(which, truck) { return 409 }
+
+  held = @job_of_truck(which)
+  loses_job = held is some(at)
+    and not (truck.driver == @jobs[at].driver and truck.can_handle(@jobs[at].trouble))
+  if held is some(at) and @jobs[at].status != "offered" and loses_job { return 409 }
+
+  @trucks[which] = truck
+  if held is some(at) and @jobs[at].status == "offered" and (loses_job or not truck.on_duty) {
+    @move_on(at, "withdrawn")
+  }
+
+  200
+}
+
+fn Model.answer(edit self, who: Int, accepts: Bool) -> Int {
+  if not @drivers[who].was_asked { return 404 }
+  at = @job_of_driver(who) else return 409
+  if accepts { return @advance(at, ["offered"], "accepted") }
+  if @jobs[at].status != "offered" { return 409 }
+  @move_on(at, "declined")
+  204
+}
+
+fn Model.is_signed_in_for(self, action: Action) -> Bool {
   match action {
-    :report(member, is_heavy) => {
-      has_open = @jobs.any(job => job.member == member and job.is_open())
-      if has_open or @used[member] == allowances[member] { return false }
-      @jobs.push(ModelJob { member, is_heavy })
+    :report(who, _) | :cancel(who) => @members[who].has_token
+    :accept(who) | :decline(who) | :arrive(who) | :complete(who) | :switch_own_duty(who) =>
+      @drivers[who].has_token
+    else => true
+  }
+}
+
+fn Model.apply(edit self, action: Action) -> Int {
+  if not @is_signed_in_for(action) { return 401 }
+  match action {
+    :report(who, trouble) => {
+      has_open = @jobs.any(job => job.member == who and job.is_open())
+      if has_open or @members[who].used >= @members[who].allowance { return 409 }
+      @jobs.push(ModelJob { member: who, trouble })
+      201
     }
-    :accept(truck) => return @advance(@job_of_truck(truck), ["offered"], "accepted")
-    :decline(truck) => {
-      at = @job_of_truck(truck) else return false
-      if @jobs[at].status != "offered" { return false }
-      @move_on(at, [truck])
+    :accept(who) => @answer(who, accepts: true)
+    :decline(who) => @answer(who, accepts: false)
+    :arrive(who) => {
+      at = @job_won_by(who) else return 404
+      if @jobs[at].status == "accepted" { @members[@jobs[at].member].used += 1 }
+      @advance(at, ["accepted"], "arrived")
     }
-    :arrive(truck) => {
-      at = @job_of_truck(truck) else return false
-      if not @advance(at, ["accepted"], "arrived") { return false }
-      @used[@jobs[at].member] += 1
-    }
-    :complete(truck) => return @advance(@job_of_truck(truck), ["arrived"], "completed")
-    :cancel(member) =>
-      return @advance(@job_of_member(member), ["waiting", "offered", "accepted"], "canceled")
-    :retry(member) => {
-      at = @job_of_member(member) else return false
-      if @jobs[at].status != "waiting" { return false }
+    :complete(who) => @advance(@job_won_by(who), ["arrived"], "completed")
+    :cancel(who) => @advance(@job_of_member(who), ["waiting", "offered", "accepted"], "canceled")
+    :retry(who) => {
+      at = @job_of_member(who) else return 404
+      if @jobs[at].status != "waiting" { return 409 }
       @jobs[at].passed.clear()
+      200
     }
-    :assign(member, truck) => {
-      at = @job_of_member(member) else return false
-      if not @fits(at, truck) or (@job_of_truck(truck) else at) != at { return false }
-      if not @advance(at, ["waiting", "offered"], "accepted") { return false }
+    :assign(who, truck) => {
+      at = @job_of_member(who) else return 404
+      if @jobs[at].status != "waiting" and @jobs[at].status != "offered" { return 409 }
+      if truck >= @trucks.size { return 400 }
+      if not @fits(at, truck) or (@job_of_truck(truck) else at) != at { return 409 }
       @jobs[at].truck = truck
+      @jobs[at].driver = @trucks[truck].driver
+      @advance(at, ["waiting", "offered"], "accepted")
     }
-    :switch_duty(truck) => {
-      @trucks[truck].on_duty = not @trucks[truck].on_duty
-      @recheck(truck)
+    :add_truck(who, north) => {
+      truck = ModelTruck { driver: who, north }
+      if not @may_drive(@trucks.size, truck) { return 409 }
+      @trucks.push(truck)
+      201
     }
-    :switch_capacity(truck) => {
-      if @job_of_truck(truck) is some(at) and @jobs[at].is_heavy and @jobs[at].status != "offered" {
-        return false
+    :change_truck(which, change) => @change_truck(which, change)
+    :switch_own_duty(who) => @change_truck(@truck_of(who) else return 404, :switch_duty)
+    :switch_driver_token(who) => {
+      if @truck_of(who) is some(which) and @trucks[which].on_duty {
+        _ = @change_truck(which, :switch_duty)
       }
 
-      @trucks[truck].is_big = not @trucks[truck].is_big
-      @recheck(truck)
+      @drivers[who].has_token = not @drivers[who].has_token
+      if @drivers[who].has_token { 201 } else { 204 }
     }
-    :move_away(truck) => @trucks[truck].north += 1
-    :expire | :crash => {}
+    :switch_member_token(who) => {
+      @members[who].has_token = not @members[who].has_token
+      if @members[who].has_token { 201 } else { 204 }
+    }
+    :set_allowance(who, allowance) => {
+      is_stranded =
+        @jobs.any(job => job.member == who and job.is_open() and job.status != "arrived")
+      if is_stranded and allowance <= @members[who].used { return 409 }
+      @members[who].allowance = allowance
+      200
+    }
+    :expire | :crash => panic("it isn't a request")
   }
-
-  true
 }
 
-fn Model.usual_action(self, member: Who) -> Action {
-  job = @jobs.first_where(job => job.member == member and job.is_open())
-    else return :report(member, false)
-  truck = job.truck else return :retry(member)
+fn Model.usual_action(self, who: Who) -> Action {
+  if not @members[who].has_token { return :switch_member_token(who) }
+  job = @jobs.first_where(job => job.member == who and job.is_open())
+    else return :report(who, :light_tow)
+  its_driver = job.driver else return :retry(who)
+  if not @drivers[its_driver].has_token { return :switch_driver_token(its_driver) }
   match job.status {
-    "offered" => :accept(truck)
-    "accepted" => :arrive(truck)
-    else => :complete(truck)
+    "offered" => :accept(its_driver)
+    "accepted" => :arrive(its_driver)
+    else => :complete(its_driver)
   }
 }
 
-// The server's side, with the ids that it has given out.
+// ## The server's side
+
+// The ids and the tokens that it has given out.
 data Real {
   members: List<Person>,
-  crews: List<Crew>,
+  drivers: List<Person>,
+  last_offers: List<Text>,
+  trucks: List<Text> = [],
   jobs: List<Text> = [],
-  last_offers: List<Text> = ["none", "none", "none"],
 }
 
 fn Real.job(self, at: Int?) -> Text {
   if at is some(found) { @jobs[found] } else { "none" }
 }
 
+fn Real.truck(self, which: Int) -> Text { @trucks.get(which) else "none" }
+
+// The PATCH that makes this change, given the truck as it should be afterward.
+fn Real.patch(self, change: TruckChange, wanted: ModelTruck) -> Text {
+  match change {
+    :switch_duty => json.object().put("on_duty", wanted.on_duty).finish()
+    :switch_capacity =>
+      json.object().put("capacity_kg", if wanted.is_big { 5000 } else { 2000 }).finish()
+    :move_away => json.object().object("location", json.object().put("lat", wanted.north)).finish()
+    :set_gear(gear) => json.object().put("equipment", [gear.name]).finish()
+    :set_driver(who) => field("driver", @drivers[who].id)
+    :remove_driver => `{"driver":null,"on_duty":false}`
+  }
+}
+
+// Revokes their token, or issues a new one if they have none.
+fn switch_token(edit person: Person, has_token: Bool) -> Reply {
+  if has_token { return dispatcher().delete("/tokens/{person.id}") }
+  issued = dispatcher().post("/tokens/{person.id}", "")
+  person.client = signed_in(person.id, issued)
+  issued
+}
+
 // Sends the action, given the model as it was before it.
 fn Real.send(edit self, model: Model, action: Action) -> Reply {
   match action {
-    :report(who, is_heavy) => {
-      reply = report(@members[who], weight_kg: if is_heavy { 4000 } else { 1000 })
+    :report(who, trouble) => {
+      reply = report(@members[who], trouble.problem, trouble.weight_kg)
       if reply.status() == 201 { @jobs.push(reply.text_at("id")) }
       reply
     }
-    :accept(who) => answer(@crews[who], @last_offers[who], "accept")
-    :decline(who) => answer(@crews[who], @last_offers[who], "decline")
-    :arrive(who) => step(@crews[who].client, @job(model.job_of_truck(who)), "arrive")
-    :complete(who) => step(@crews[who].client, @job(model.job_of_truck(who)), "complete")
+    :accept(who) => @drivers[who].client.post("/offers/{@last_offers[who]}/accept", "")
+    :decline(who) => @drivers[who].client.post("/offers/{@last_offers[who]}/decline", "")
+    :arrive(who) => step(@drivers[who].client, @job(model.job_of_driver(who)), "arrive")
+    :complete(who) => step(@drivers[who].client, @job(model.job_of_driver(who)), "complete")
     :cancel(who) => step(@members[who].client, @job(model.job_of_member(who)), "cancel")
     :retry(who) => step(dispatcher(), @job(model.job_of_member(who)), "retry")
-    :assign(who, truck) => assign(@job(model.job_of_member(who)), @crews[truck])
-    :switch_duty(who) => change_truck(@crews[who], "\{\"on_duty\":{not model.trucks[who].on_duty}}")
-    :switch_capacity(who) => {
-      capacity_kg = if model.trucks[who].is_big { 2000 } else { 5000 }
-      change_truck(@crews[who], json.object().put("capacity_kg", capacity_kg).finish())
+    :assign(who, truck) => dispatcher()
+      .post("/jobs/{@job(model.job_of_member(who))}/assign", field("truck", @truck(truck)))
+    :add_truck(who, north) => {
+      reply = add_truck("truck", @drivers[who].id, north, "wheel_lift", 5000)
+      if reply.status() == 201 { @trucks.push(reply.text_at("id")) }
+      reply
     }
-    :move_away(who) =>
-      change_truck(@crews[who], "\{\"location\":\{\"lat\":{model.trucks[who].north + 1}}}")
+    :change_truck(which, change) => {
+      patch = model.trucks.get(which).map(truck => @patch(change, truck.changed(change)))
+      dispatcher().patch("/trucks/{@truck(which)}", patch else `{}`)
+    }
+    :switch_own_duty(who) => {
+      patch = model.truck_of(who)
+        .map(which => @patch(:switch_duty, model.trucks[which].changed(:switch_duty)))
+      @drivers[who].client.patch("/me/truck", patch else `{}`)
+    }
+    :switch_driver_token(who) => switch_token(edit @drivers[who], model.drivers[who].has_token)
+    :switch_member_token(who) => switch_token(edit @members[who], model.members[who].has_token)
+    :set_allowance(who, allowance) => dispatcher()
+      .patch("/members/{@members[who].id}", json.object().put("allowance", allowance).finish())
     :expire | :crash => panic("it isn't a request")
   }
 }
 
 // Lets every open offer expire. The model has no clock, so it takes their order from the server.
 fn Real.expire(self, edit model: Model) {
-  var due = List<(Moment, Int, Int)>()
+  var due = List<(Moment, Int)>()
   for at, job in model.jobs {
-    if job.status == "offered" and job.truck is some(truck) {
-      expires_at = @crews[truck].client.get("/me/offer").text_at("offer.expires_at")
-      due.push((time.parse(expires_at) else panic("it's a time"), at, truck))
+    if job.status == "offered" and job.driver is some(who) {
+      expires_at = @drivers[who].client.get("/me/offer").text_at("offer.expires_at")
+      due.push((time.parse(expires_at) else panic("it's a time"), at))
     }
   }
 
-  for (_, at, truck) in due.sorted() {
-    model.move_on(at, [truck])
+  for (_, at) in due.sorted() {
+    model.move_on(at, "expired")
     model.offer_all()
   }
 
@@ -218,42 +376,54 @@ fn Real.expire(self, edit model: Model) {
 }
 
 fn Real.compare(edit self, model: Model) {
-  listed = dispatcher().get("/jobs")
+  listed = dispatcher().get("/jobs?limit=200")
   for at, job in reverse model.jobs {
     expect listed.text_at("items.{model.jobs.size - 1 - at}.status") == job.status
+    if job.status == "offered" and job.driver is some(who) {
+      @last_offers[who] = @drivers[who].client.get("/me/offer").text_at("offer.id")
+    }
   }
 
   (trucks, members) = (dispatcher().get("/trucks"), dispatcher().get("/members"))
-  for i, used in model.used { expect members.int_at("items.{i}.used") == used }
-  for i in 0..3 {
+  for i, person in model.members {
+    expect members.int_at("items.{i}.used") == person.used
+    expect members.int_at("items.{i}.allowance") == person.allowance
+  }
+
+  for i, truck in model.trucks {
     at = model.job_of_truck(i)
     expect trucks.json_at("items.{i}.job") == if at is none { "null" } else { json.quote(@job(at)) }
-    if at is some(found) and model.jobs[found].status == "offered" {
-      @last_offers[i] = offer_to(@crews[i])
-    }
+    expect trucks.json_at("items.{i}.on_duty") == "{truck.on_duty}"
   }
 }
 
-test "the server agrees with a plain model" (moves: Moves) with scenarios {
-  set_time_limit(5m)
+// Three trucks, of which the nearest is small and the others tie, and a job for each member.
+const opening: List<Move> = [
+  :act(:add_truck(0, north: 2)),
+  :act(:add_truck(1, north: 1)),
+  :act(:add_truck(2, north: 2)),
+  :act(:change_truck(1, :switch_capacity)),
+  :carry_on(0),
+  :carry_on(1),
+  :carry_on(2),
+  :carry_on(3),
+  :carry_on(4),
+]
+
+fn play(moves: [Move]) {
   with_server(() => {
     var model = Model {
-      trucks: [
-        ModelTruck { north: 2, is_big: true },
-        ModelTruck { north: 1, is_big: false },
-        ModelTruck { north: 2, is_big: true },
-      ],
+      members: [1, 1, 2, 2, 9].map(allowance => ModelMember { allowance }),
+      drivers: List.filled(5, ModelDriver {}),
     }
 
     var real = Real {
-      members: List.filled_by(5, i => member("member{i}", allowances[i])),
-      crews: model.trucks.map(
-        truck => crew("crew", truck.north, capacity_kg: if truck.is_big { 5000 } else { 2000 })
-      ),
+      members: List.filled_by(5, i => member("member{i}", model.members[i].allowance)),
+      drivers: List.filled_by(5, i => driver("driver{i}")),
+      last_offers: List.filled(5, "none"),
     }
 
-    everyone_reports = List.filled_by(5, who => Move.carry_on(who))
-    for move in everyone_reports + moves {
+    for move in opening + moves {
       action = match move {
         :act(action) => action
         :carry_on(who) => model.usual_action(who)
@@ -267,7 +437,7 @@ test "the server agrees with a plain model" (moves: Moves) with scenarios {
         }
         else => {
           status = real.send(model, action).status()
-          expect if model.apply(action) { status is 200 | 201 | 204 } else { status is 404 | 409 }
+          expect status == model.apply(action)
           model.offer_all()
         }
       }
@@ -275,4 +445,40 @@ test "the server agrees with a plain model" (moves: Moves) with scenarios {
       real.compare(model)
     }
   })
+}
+
+test "the server agrees with a plain model" (moves: Moves) with scenarios {
+  set_time_limit(5m)
+  play(moves)
+}
+
+// A random run seldom changes a truck just when a job depends on it. Here the first truck is free
+// while a wreck waits, the second has won a job and the third has an offer.
+test "the server agrees with a plain model on each pair of changes to a truck" with scenarios {
+  set_time_limit(5m)
+  set_up: List<Action> = [
+    :accept(1),
+    :cancel(3),
+    :cancel(4),
+    :cancel(1),
+    :report(1, :wreck),
+    :report(3, :puncture),
+  ]
+
+  which = each(0..3)
+  changes: List<TruckChange> = [
+    :switch_duty,
+    :switch_capacity,
+    :move_away,
+    :set_gear(:flatbed),
+    :set_gear(:tire_kit),
+    :set_driver(which),
+    :set_driver(4),
+    :remove_driver,
+  ]
+  choices = changes.map(change => Action.change_truck(which, change))
+    + [Action.switch_driver_token(which), :decline(which), :add_truck(which, north: 0)]
+
+  actions = set_up + [each(choices), each(choices), :accept(which), :accept(4), :expire]
+  play(actions.map(action => Move.act(action)))
 }
