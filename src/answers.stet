@@ -24,6 +24,11 @@ pub fn State.list_past_offers(
   cursor: Str,
   limit: Int,
 ) -> store.Page<PastOffer> {
+  claim succeeds == (viewer.is_dispatcher() and @jobs.row(job_id) is not none)
+  claim if succeeds {
+    every past in result.items { past.job == job_id }
+  }
+
   viewer.must_be_dispatcher()
   _ = @job(viewer, job_id)
   @past_offers.all_with_key(it => it.job, job_id).page(cursor, limit, (_, past) => past)

@@ -13,6 +13,11 @@ pub fn State.list_waiting(
   cursor: Str,
   limit: Int,
 ) -> store.Page<(Text, Job)> {
+  claim succeeds == viewer.is_dispatcher()
+  claim if succeeds {
+    every (id, job) in result.items { @jobs.row(id) == job and job.stage is :waiting }
+  }
+
   viewer.must_be_dispatcher()
   @jobs
     .all_with_key(it => it.status, Status.waiting.name)

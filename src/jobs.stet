@@ -105,7 +105,7 @@ pub JobIndexes is store.Indexes<Text, Job> {
 // A job that the viewer may not see gets 404, as if it didn't exist.
 pub fn State.job(self, viewer: Viewer, id: Str) -> Job {
   claim succeeds == (@jobs.row(id) is some(stored) and viewer.may_see(stored))
-  claim if succeeds { @jobs.row(id) == result }
+  claim if succeeds { @jobs.row(id) == result } else { fails error.Error { status: 404, .. } }
 
   job = error.found(@jobs.get(id))
   if not viewer.may_see(job) { fail error.not_found() }
@@ -120,6 +120,8 @@ pub fn State.list_jobs(
   cursor: Str,
   limit: Int,
 ) -> store.Page<(Text, Job)> {
+  claim every (id, job) in result.items { @jobs.row(id) == job and viewer.may_see(job) }
+
   if not viewer.is_dispatcher() {
     own = @jobs.all_with_key(it => it.party, viewer.id).reversed()
     return own.page(cursor, limit, (id, job) => listed(viewer, status, id, job))

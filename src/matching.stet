@@ -6,6 +6,8 @@ part of state
 
 import server/saved_state { Tx }
 import ./access { Viewer }
+import ./location { Location }
+import ./needs { Problem, Vehicle }
 
 // How long a driver has to answer.
 const offer_time = 60s
@@ -160,10 +162,26 @@ fn State.oldest_job_for(self, truck_id: Str) -> Text? {
   none
 }
 
-// Returns the offer that this driver has to answer, and its job.
-pub fn State.offer_to(self, driver: Viewer, now: Moment) -> (Offer, Job)? {
+// What a driver needs to decide. It leaves out the member and their note, so no route can show
+// those with an offer.
+pub data OfferedJob { offer: Offer, location: Location, vehicle: Vehicle, problem: Problem }
+
+// Returns the offer that this driver has to answer.
+pub fn State.offer_to(self, driver: Viewer, now: Moment) -> OfferedJob? {
+  claim if result is some(shown) {
+    shown.offer.crew.driver == driver.id and now < shown.offer.expires_at and any id: Text {
+      @jobs.row(id) is some(job)
+        and job.stage == :offered(shown.offer)
+        and (shown.location, shown.vehicle, shown.problem)
+          == (job.report.location, job.report.vehicle, job.report.problem)
+    }
+  }
+
   (truck_id, _) = try @trucks.find(it => it.driver, driver.id)
   (_, job) = try @job_holding(truck_id)
   :offered(offer) = job.stage else return none
-  if offer.crew.driver == driver.id and now < offer.expires_at { (offer, job) } else { none }
+  if offer.crew.driver != driver.id or now >= offer.expires_at { return none }
+
+  Report { location, vehicle, problem, .. } = job.report
+  OfferedJob { offer, location, vehicle, problem }
 }

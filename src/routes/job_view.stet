@@ -32,6 +32,13 @@ pub fn JobView.find(state: State, viewer: Viewer, id: Str) -> JobView {
 }
 
 pub fn JobView.of(state: State, viewer: Viewer, id: Str, job: Job) -> JobView {
+  // Every route that sends a job has to prove this, wherever it got the job.
+  proved require viewer.may_see(job)
+
+  spec may_call = viewer.is_dispatcher() or job.stage is not :completed(_) | :canceled(_)
+  claim (result.member.phone is not none) == may_call
+  claim if result.winner is some(shown) { (shown.driver.phone is not none) == may_call }
+
   Report { member: member_id, at, location, vehicle, problem, note } = job.report
   member = state.members.get(member_id) else panic("members are never removed")
   shows_phones = viewer.may_see_phones(job)

@@ -3,10 +3,10 @@ import json { Json }
 import server/http { Request, Response, SignedIn }
 import server/jobs
 import server/verbs { Verbs }
-import ../access { AsDispatcher, AsDriver }
+import ../access { AsDispatcher, AsDriver, Viewer }
 import ../location { Degrees }
 import ../needs { Needs, Problem, Vehicle }
-import ../state { Outcome, PastOffer, Report, database, expire_offer }
+import ../state { OfferedJob, Outcome, PastOffer, State, database, expire_offer }
 import ./job_view { JobView }
 import ./paging { Page, Wanted }
 
@@ -34,22 +34,23 @@ OwnOffer is Json { writes_null = true }
 
 fn show_own(caller: AsDriver, request: Request) -> OwnOffer {
   now = Clock.now()
-  database.read(request, state => {
-    (offer, job) = state.offer_to(access.viewer_for(caller.signed_in), now)
-      else return OwnOffer { offer: none }
-    Report { location, vehicle, problem, .. } = job.report
-    OwnOffer {
-      offer: OfferView {
-        id: offer.id,
-        expires_at: offer.expires_at,
-        distance_m: offer.meters,
-        location: location.degrees(),
-        vehicle,
-        problem,
-        needs: job.report.needs(),
-      },
-    }
-  })
+  database.read(request, state => own_offer(state, access.viewer_for(caller.signed_in), now))
+}
+
+fn own_offer(state: State, viewer: Viewer, now: Moment) -> OwnOffer {
+  OfferedJob { offer, location, vehicle, problem } = state.offer_to(viewer, now)
+    else return OwnOffer { offer: none }
+  OwnOffer {
+    offer: OfferView {
+      id: offer.id,
+      expires_at: offer.expires_at,
+      distance_m: offer.meters,
+      location: location.degrees(),
+      vehicle,
+      problem,
+      needs: needs.needs_of(problem, vehicle),
+    },
+  }
 }
 
 fn accept(caller: AsDriver, request: Request, id: Str) -> Response {
