@@ -122,17 +122,28 @@ pub fn State.list_jobs(
 ) -> store.Page<(Text, Job)> {
   claim every (id, job) in result.items { @jobs.row(id) == job and viewer.may_see(job) }
 
+  page_of(@jobs, viewer, status, cursor, limit)
+}
+
+// This takes just the table, so that privacy.stet can tell that no other table affects the list.
+fn page_of(
+  jobs: store.Table<Text, Job, store.InMemory, JobIndexes>,
+  viewer: Viewer,
+  status: Status?,
+  cursor: Str,
+  limit: Int,
+) -> store.Page<(Text, Job)> {
   if not viewer.is_dispatcher() {
-    own = @jobs.all_with_key(it => it.party, viewer.id).reversed()
+    own = jobs.all_with_key(it => it.party, viewer.id).reversed()
     return own.page(cursor, limit, (id, job) => listed(viewer, status, id, job))
   }
 
   if status is some(wanted) {
-    matching = @jobs.all_with_key(it => it.status, wanted.name).reversed()
+    matching = jobs.all_with_key(it => it.status, wanted.name).reversed()
     return matching.page(cursor, limit, (id, job) => listed(viewer, status, id, job))
   }
 
-  @jobs.all().reversed().page(cursor, limit, (id, job) => listed(viewer, status, id, job))
+  jobs.all().reversed().page(cursor, limit, (id, job) => listed(viewer, status, id, job))
 }
 
 fn listed(viewer: Viewer, status: Status?, id: Str, job: Job) -> (Text, Job)? {

@@ -11,6 +11,7 @@ import server/config
 import server/http
 import server/saved_state
 import ./access { Role }
+import ./privacy
 import ./routes/desk
 import ./routes/drivers
 import ./routes/jobs

@@ -1,5 +1,6 @@
 // The stored data. Only this module can change it, and every change has to pass `State.rules`.
-part people, trucks, jobs, matching, answers, desk, callouts, invariants, offer_rules, valid_states
+part people, trucks, jobs, matching, answers, desk, callouts
+part invariants, offer_rules, valid_states, parties
 
 import server/saved_state
 import server/store

@@ -2,10 +2,10 @@
 import json { Json }
 import server/http { Created, Reply, Request, Response, SignedIn }
 import server/verbs { Verbs }
-import ../access { AsDriver, AsMember }
+import ../access { AsDriver, AsMember, Viewer }
 import ../location { Degrees }
 import ../needs { Problem, Vehicle }
-import ../state { Note, Report, Status, database }
+import ../state { Note, Report, State, Status, database }
 import ./job_view { JobView }
 import ./paging { Page, Wanted }
 
@@ -40,14 +40,12 @@ fn report(caller: AsMember, request: Request, new: NewJob) -> Response {
 data Filter is http.Query { status: Status? = none }
 
 fn list(caller: SignedIn<Text>, request: Request, filter: Filter, wanted: Wanted) -> Page<JobView> {
-  database.read(request, state => {
-    viewer = access.viewer_for(caller)
-    page = state.list_jobs(viewer, filter.status, wanted.from, wanted.limit)
-    Page {
-      items: page.items.map(((id, job)) => JobView.of(state, viewer, id, job)),
-      next: page.next,
-    }
-  })
+  database.read(request, state => job_page(state, access.viewer_for(caller), filter.status, wanted))
+}
+
+pub fn job_page(state: State, viewer: Viewer, status: Status?, wanted: Wanted) -> Page<JobView> {
+  page = state.list_jobs(viewer, status, wanted.from, wanted.limit)
+  Page { items: page.items.map(((id, job)) => JobView.of(state, viewer, id, job)), next: page.next }
 }
 
 fn show(caller: SignedIn<Text>, request: Request, id: Str) -> JobView {

@@ -18,7 +18,7 @@ pub fn add_routes(edit router: http.Router<Text>) {
 
 data MemberFields is Json { name: Name, phone: Phone, allowance: Allowance = 4 }
 
-data MemberView is Json {
+pub data MemberView is Json {
   id: Text,
   name: Text,
   phone: Text,
@@ -32,7 +32,7 @@ fn MemberFields.member(self) -> Member {
   Member { name: @name, phone: @phone, allowance: @allowance }
 }
 
-fn member_view(state: State, id: Str, now: Moment) -> MemberView {
+pub fn member_view(state: State, id: Str, now: Moment) -> MemberView {
   Member { name, phone, allowance } = error.found(state.members.get(id))
   year = allowance_year(now)
   used = state.callouts_used(id, year)

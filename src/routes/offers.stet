@@ -19,7 +19,7 @@ pub fn add_routes(edit router: http.Router<Text>) {
 }
 
 // This has what a driver needs to decide. Only the winner learns who the member is.
-data OfferView is Json {
+pub data OfferView is Json {
   id: Text,
   expires_at: Moment,
   distance_m: Int,
@@ -29,15 +29,15 @@ data OfferView is Json {
   needs: Needs,
 }
 
-data OwnOffer { offer: OfferView? }
-OwnOffer is Json { writes_null = true }
+pub data OwnOffer { offer: OfferView? }
+pub OwnOffer is Json { writes_null = true }
 
 fn show_own(caller: AsDriver, request: Request) -> OwnOffer {
   now = Clock.now()
   database.read(request, state => own_offer(state, access.viewer_for(caller.signed_in), now))
 }
 
-fn own_offer(state: State, viewer: Viewer, now: Moment) -> OwnOffer {
+pub fn own_offer(state: State, viewer: Viewer, now: Moment) -> OwnOffer {
   OfferedJob { offer, location, vehicle, problem } = state.offer_to(viewer, now)
     else return OwnOffer { offer: none }
   OwnOffer {

@@ -42,7 +42,7 @@ fn TruckFields.truck(self) -> Truck {
   Truck { name: @name, rig, driver: @driver, location: @location.location(), on_duty: @on_duty }
 }
 
-data TruckView {
+pub data TruckView {
   id: Text,
   name: Text,
   equipment: List<Equipment>,
@@ -53,7 +53,7 @@ data TruckView {
   job: Text?,
 }
 
-TruckView is Json { writes_null = true }
+pub TruckView is Json { writes_null = true }
 
 fn truck_view(state: State, id: Str) -> TruckView {
   TruckFields { name, equipment, capacity_kg, location, driver, on_duty } =
@@ -102,7 +102,11 @@ fn change(
 }
 
 fn show_own(caller: AsDriver, request: Request) -> TruckView {
-  database.read(request, state => truck_view(state, state.truck_of(caller.signed_in.id).0))
+  database.read(request, state => own_truck(state, caller.signed_in.id))
+}
+
+pub fn own_truck(state: State, driver: Str) -> TruckView {
+  truck_view(state, state.truck_of(driver).0)
 }
 
 data OwnFields is Json { location: Degrees, on_duty: Bool }
