@@ -65,13 +65,18 @@ pub fn change_truck(crew: Crew, patch: Str) -> Reply {
 
 pub fn field(name: Str, value: Str) -> Text { json.object().put(name, value).finish() }
 
-pub fn report(member: Person, problem: Str = "breakdown", weight_kg: Int = 1500) -> Reply {
+pub fn report(
+  member: Person,
+  problem: Str = "breakdown",
+  weight_kg: Int = 1500,
+  note: Str = "by the bridge",
+) -> Reply {
   fields = json
     .object()
     .object("location", json.object().put("lat", 0).put("lon", 0))
     .object("vehicle", json.object().put("description", "a red car").put("weight_kg", weight_kg))
     .put("problem", problem)
-    .put("note", "by the bridge")
+    .put("note", note)
 
   member.client.post("/jobs", fields.finish())
 }
