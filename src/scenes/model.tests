@@ -221,7 +221,11 @@ fn Model.apply(edit self, action: Action) -> Int {
       @advance(at, ["accepted"], "arrived")
     }
     :complete(who) => @advance(@job_won_by(who), ["arrived"], "completed")
-    :cancel(who) => @advance(@job_of_member(who), ["waiting", "offered", "accepted"], "canceled")
+    :cancel(who) => {
+      at = @job_of_member(who) else return 404
+      if @jobs[at].status == "offered" { @jobs[at].driver = none }
+      @advance(at, ["waiting", "offered", "accepted"], "canceled")
+    }
     :retry(who) => {
       at = @job_of_member(who) else return 404
       if @jobs[at].status != "waiting" { return 409 }
@@ -397,6 +401,38 @@ fn Real.compare(edit self, model: Model) {
   }
 }
 
+// Their list has just these jobs, newest first, with phone numbers only on those that are open.
+fn Real.compare_list(self, model: Model, person: Person, is_theirs: fn(ModelJob) -> Bool) {
+  listed = person.client.get("/jobs?limit=200")
+  var shown = 0
+  for at, job in reverse model.jobs {
+    if not is_theirs(job) { continue }
+    item = listed.json_at("items.{shown}")
+    expect listed.text_at("items.{shown}.id") == @jobs[at]
+    expect item.contains("member{job.member}'s phone") == job.is_open()
+    for who in 0..model.drivers.size {
+      expect item.contains("driver{who}'s phone") == (job.is_open() and job.is_won_by(who))
+    }
+
+    shown += 1
+  }
+
+  expect listed.int_at("items.size") == shown
+}
+
+// Compares what the member and the driver who have this number are shown.
+fn Real.compare_views(self, model: Model, who: Int) {
+  if model.members[who].has_token {
+    @compare_list(model, @members[who], job => job.member == who)
+  }
+
+  if not model.drivers[who].has_token { return }
+
+  @compare_list(model, @drivers[who], job => job.is_won_by(who))
+  has_offer = model.jobs.any(job => job.driver == who and job.status == "offered")
+  expect (@drivers[who].client.get("/me/offer").json_at("offer") != "null") == has_offer
+}
+
 // Three trucks, of which the nearest is small and the others tie, and a job for each member.
 const opening: List<Move> = [
   :act(:add_truck(0, north: 2)),
@@ -423,7 +459,7 @@ fn play(moves: [Move]) {
       last_offers: List.filled(5, "none"),
     }
 
-    for move in opening + moves {
+    for turn, move in opening + moves {
       action = match move {
         :act(action) => action
         :carry_on(who) => model.usual_action(who)
@@ -443,6 +479,7 @@ fn play(moves: [Move]) {
       }
 
       real.compare(model)
+      real.compare_views(model, turn % 5)  // They take turns, to keep a run short.
     }
   })
 }
