@@ -134,6 +134,7 @@ pub State is saved_state.Stored {
       proved require if before.is_valid() { after.members_have_one_job() }
       proved require if before.is_valid() { after.trucks_have_one_job() }
       proved require if before.is_valid() { after.jobs_have_right_trucks() }
+      proved require if before.is_valid() { after.drivers_on_duty_have_tokens() }
       proved require if before.is_valid() { after.open_jobs_are_covered() }
       proved require if before.is_valid() { within_allowance }
       proved require if before.is_valid() { after.acceptances_are_winners() }

@@ -72,6 +72,7 @@ pub fn State.set_token(edit self, id: Str, hash: [u8; 32]) {
 
 // A driver who can't sign in can't answer an offer, so their truck goes off duty.
 pub fn State.revoke_token(edit self, edit tx: Tx, id: Str) {
-  if error.found(@role_of(id)) is :driver { @take_off_duty(edit tx, id) }
+  _ = error.found(@role_of(id))
+  @take_off_duty(edit tx, id)
   @tokens.remove(id)
 }

@@ -8,6 +8,7 @@ spec fn State.is_valid(self) -> Bool {
   @members_have_one_job()
     and @trucks_have_one_job()
     and @jobs_have_right_trucks()
+    and @drivers_on_duty_have_tokens()
     and @open_jobs_are_covered()
     and @acceptances_are_winners()
     and @jobs_have_one_acceptance()
@@ -50,6 +51,16 @@ spec fn State.jobs_have_right_trucks(self) -> Bool {
       @trucks.row(crew.truck) is some(truck)
         and truck.driver == crew.driver
         and truck.rig.meets(needs.needs_of(job.report.problem, job.report.vehicle))
+        and (truck.on_duty or job.stage is not :offered(_))
+    }
+  }
+}
+
+// Otherwise a member would wait out an offer that nobody could answer.
+spec fn State.drivers_on_duty_have_tokens(self) -> Bool {
+  every id: Text {
+    if @trucks.row(id) is some(truck) and truck.on_duty {
+      truck.driver is some(driver) and @tokens.row(driver) is not none
     }
   }
 }
