@@ -12,6 +12,9 @@
   time.
 - **Is a driver's word enough for an arrival?** It is. Their place isn't checked, and a callout can't
   be given back, so a dispatcher makes up for a false one by raising the allowance.
+- **Does a driver keep seeing the jobs that they won?** They do, even after leaving the truck. That
+  includes the note, and the member's and the truck's names as they are now, but no phone number
+  once the job has ended.
 
 ## Rules that must always hold
 
@@ -23,12 +26,16 @@
 5. I never use more callouts in a year than my allowance.
 6. My truck never has two jobs at once.
 7. Members, drivers and dispatchers can see and do only what's theirs to see and do.
+8. My job never waits while a truck could be offered it.
+9. My offer never changes or vanishes. Its end is recorded once, as it really happened.
+10. My report is dated when I make it, so it's charged to that year.
 
 ## Other rules
 
 - A truck is available if it's on duty and has no offer or job. Of two that are equally near, to the
   meter, the one that was added first is asked first.
 - An offer has expired at the very moment of its `expires_at`. Its time runs while the server is down.
+  From then on it ends as expired, even if it would otherwise have been withdrawn.
 - A truck that declines a job or lets it expire isn't asked again, unless a dispatcher retries the job.
 - A waiting job is offered as soon as a truck can take it, oldest job first. A job that has just been
   declined goes on to its next truck before the truck that declined gets another job.
@@ -45,6 +52,10 @@
   what's been used, but not so as to leave a job that's awaiting a truck without a callout.
 - An offer shows the place, the vehicle and the problem. Only the winner sees the member and their
   note. The member and the winner see each other's phone numbers until the job ends.
+- A write that's repeated under its `idempotency-key` gets its first reply, with any phone number
+  that it had then, even if the job has since ended.
+- A driver's own truck shows the id of the job that it's been offered, which they can't open unless
+  they win it.
 - Someone else's job or offer gets 404, and a route for another role gets 403. Answering an offer that
   has ended, or repeating a step such as an arrival, gets 409, whose code says how things stand.
 - Names and descriptions have up to 200 characters, phone numbers 40 and notes 2,000. Places are kept

@@ -75,28 +75,42 @@ A job's `status` is `waiting` or `offered`, and then `accepted`, `arrived` and `
 
 ## What's proved, and what's tested
 
-These are **proved** of what every route and the expiry timer can save. The proofs trust the server library's store and sign-in.
+These are **proved** of what every route and the expiry timer can save. The proofs trust the server library's store, sign-in and clock. They start from an empty store, and nothing checks rows that an older build saved.
 
-- A job is only offered to or held by a truck that meets the table above, even after the truck's record changes.
+- A job is only offered to or held by a truck that meets the table above, even after the truck's record changes. A truck that has an offer is on duty, and its driver has a token.
 - No truck holds two jobs, and no member has two that are open.
-- A job is won only by the driver who has its offer, before that offer's deadline, or by a dispatcher's assignment. Its winner never changes.
-- A job's arrival saves exactly one callout, for its member. Nothing else adds, changes or removes one.
+- Each offer, when it's made, goes to the nearest available, suitable truck that hasn't passed. A tie goes to the lower id.
+- No change leaves a job waiting while there's such a truck.
+- An offer's deadline is 60 seconds after it's made. The offer stays as it is until its end is recorded, and that record never changes.
+- The record is true. An offer ends as expired exactly when it ends at or after its deadline. Before then, its own driver accepts or declines it, or it's withdrawn because the job was canceled or assigned, or the truck can no longer take it.
+- A truck passes by declining or by letting its offer expire, and in no other way. That's only forgotten in a retry, which to the proof is a dispatcher's change that does nothing but restart waiting jobs.
+- A job is won only by the driver who has its offer, before that offer's deadline, or by a dispatcher's assignment. Its winner never changes. Its history has one acceptance at most, which is the winner's.
+- A report, a win, an arrival and an end each carry the time when they were made.
+- A job's arrival saves exactly one callout, for its member, in the year of its report. Nothing else adds, changes or removes one.
 - No arrival takes a member over their allowance.
 - Only a job's member or a dispatcher cancels it, and only before the arrival. Only its driver arrives.
 
-Two more are proved of one function each. The one that makes an offer picks the nearest available, suitable truck that hasn't passed, whenever there is one. The one that fetches a job by its id gives it only to its member, its winner or a dispatcher.
+These are **proved** of the functions that make the replies. They trust each handler to pass its real caller and to send what it gets back. They don't cover a new route that builds a reply of its own, or timing, or what the time in an id gives away.
 
-**Checked on every write:** only a dispatcher changes people's records and tokens, and a driver changes only their own truck's place and duty.
+- A job is shown only to its member, its winner or a dispatcher, whether alone, in a list or in the reply to a write. Only a dispatcher gets the queue or a job's past offers.
+- A job shows its member and its winner the phone numbers until it ends, and not afterward.
+- A driver is only shown an offer that's their own and hasn't expired. Of the report, it has just the place, the vehicle and the problem.
+- No GET's reply to a member or a driver depends on another person's phone number or allowance, unless one of the two has won the other's job and it's still open. Nor does it depend on their name, unless one has ever won the other's job.
+- A member or a driver who asks for, cancels, arrives at or completes someone else's job, or answers someone else's offer, gets the very same refusal as if it didn't exist.
+
+**Checked on every write:** only a dispatcher changes people's records and tokens, a driver changes only their own truck's place and duty, and a new offer never has the id of one that has ended.
 
 **Only tested:**
 
-- That an offer lasts 60 seconds, that a job then moves on, as it does after a decline, and that a waiting job gets a truck that comes free. Generated runs of the whole server are compared with a plain model.
-- That a request which should succeed does, and what each reply and list shows to whom.
-- The distance formula, and which year a moment falls in.
+- That the timer ends an offer when it's due, and that a truck which comes free gets the oldest waiting job.
+- That a request which should succeed does, that a list leaves nothing out and is in order, and that a driver is shown the offer that they have. Runs of the whole server are compared with a plain model, while trucks are added and equipment, drivers, tokens and allowances change.
+- Which roles may call each route, and the rest of what each reply holds.
+- That no route at all tells a driver whose job they were offered, or what became of one that they declined or lost, or what their truck did before they had it or after they left it.
+- The distance formula, and that the year begins on 1 January.
 - Races, crashes, power losses and disk faults, in simulation. test/run.stet also races and kills the built server, with 1,000 trucks.
 
 All records stay in memory as well as on disk, and none is ever removed. Each offer looks at every truck, which took about 12 ms with 10,000 trucks.
 
 ## The code
 
-src/routes/ has the HTTP API, and src/access.stet says who may do what. src/state.stet and its parts have the data: start at jobs.stet, matching.stet and answers.stet. src/invariants.stet has the rules that every change has to pass. The tests in src/scenes/ run the whole server.
+src/routes/ has the HTTP API, and src/access.stet says who may do what. src/state.stet and its parts have the data: start at jobs.stet, matching.stet and answers.stet. src/invariants.stet has the rules that every change has to pass, with their details in offer_rules.stet and valid_states.stet. src/privacy.stet proves what replies keep hidden. The tests in src/scenes/ run the whole server.

@@ -1,5 +1,6 @@
 // The rules that run after every change, whichever route made it. If one is broken, nothing is
-// saved. state.tests breaks each of them on purpose.
+// saved. state.tests breaks each of them on purpose. The lines at the end are proved, and never
+// run.
 part of state
 
 import error
