@@ -121,3 +121,17 @@ test "revoking a driver's token moves their offer on" {
     expect has_offer(uma)
   })
 }
+
+test "a driver who keeps going off duty and back on is offered a job only once" {
+  with_server(() => {
+    tom = crew("tom", north: 1)
+    job = break_down(member("ann"))
+    for _ in 0..20 {
+      expect tom.client.patch("/me/truck", `{"on_duty":false}`).status() == 200
+      expect tom.client.patch("/me/truck", `{"on_duty":true}`).status() == 200
+    }
+
+    expect outcomes(job).size == 1 and not has_offer(tom)
+    expect dispatcher().get("/queue").text_at("items.0.id") == job
+  })
+}
