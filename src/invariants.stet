@@ -131,6 +131,11 @@ pub State is saved_state.Stored {
     )
     proved require kept_turns
 
+    // Every offer leaves a record for good, so anyone who could repeat one could fill the store.
+    asked_once =
+      by_dispatcher or jobs.all_changes(before.jobs, (_, was, now) => uses_turn(was, now))
+    tx.guard_rule("only a dispatcher can have a truck asked twice about a job", asked_once)
+
     if not tx.skips_proof {
       proved require if before.is_valid() { after.members_have_one_job() }
       proved require if before.is_valid() { after.trucks_have_one_job() }
@@ -138,6 +143,7 @@ pub State is saved_state.Stored {
       proved require if before.is_valid() { after.drivers_on_duty_have_tokens() }
       proved require if before.is_valid() { after.open_jobs_are_covered() }
       proved require if before.is_valid() { within_allowance }
+      proved require if before.is_valid() and only_moved_own { asked_once }
       proved require if before.is_valid() { after.acceptances_are_winners() }
       proved require if before.is_valid() { after.jobs_have_one_acceptance() }
       proved require if before.is_valid() { after.is_matched() }

@@ -57,6 +57,13 @@ fn State.remembers_turns(self, was: Job?, now: Job?) -> Bool {
   }
 }
 
+// Whether a truck whose offer this change ends can't be offered that job again.
+fn uses_turn(was: Job?, now: Job?) -> Bool {
+  job = now else return true
+  offer = offer_only_in(was, now) else return true
+  job.stage is not :waiting | :offered(_) or job.passed.has(offer.crew.truck)
+}
+
 // Whether a waiting job starts its offers again.
 fn starts_over(was: Job?, now: Job?) -> Bool {
   was?.stage is some(:waiting)

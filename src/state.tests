@@ -413,3 +413,13 @@ test "only a dispatcher's retry forgets the trucks that passed" {
     state.set_stage(to)
   }) == forgotten_turn
 }
+
+test "only a dispatcher can have a truck asked twice about a job" {
+  (by, rule) =
+    each((by_dee, ""), (by_tom, "only a dispatcher can have a truck asked twice about a job"))
+  expect broken_by(club_at(:offered(toms_offer)), by, state => {
+    state.trucks.put("t1", Truck { ..wrecker, on_duty: false })
+    state.past_offers.put("o1", toms_record(:withdrawn))
+    state.set_stage(:waiting)
+  }) == rule
+}
