@@ -12,6 +12,9 @@
   time.
 - **Is a driver's word enough for an arrival?** It is. Their place isn't checked, and a callout can't
   be given back, so a dispatcher makes up for a false one by raising the allowance.
+- **Should a driver who goes off duty with an offer be asked again when they're back?** They aren't,
+  unless a dispatcher retries the job. Each offer's record is kept for good, so asking again would
+  need a limit, or one driver could fill the store.
 - **Does a driver keep seeing the jobs that they won?** They do, even after leaving the truck. That
   includes the note, and the member's and the truck's names as they are now, but no phone number
   once the job has ended.
@@ -29,6 +32,7 @@
 8. My job never waits while a truck could be offered it.
 9. My offer never changes or vanishes. Its end is recorded once, as it really happened.
 10. My report is dated when I make it, so it's charged to that year.
+11. A truck is offered my job only once, unless a dispatcher steps in.
 
 ## Other rules
 
@@ -39,9 +43,10 @@
 - A truck that declines a job or lets it expire isn't asked again, unless a dispatcher retries the job.
 - A waiting job is offered as soon as a truck can take it, oldest job first. A job that has just been
   declined goes on to its next truck before the truck that declined gets another job.
-- An offer is withdrawn if its job is canceled or assigned, or if its truck goes off duty, changes
-  driver or no longer suits the job. That doesn't count as the truck's turn. Moving a truck, or adding
-  a nearer one, leaves an open offer as it is.
+- A driver who goes off duty while they have an offer declines it.
+- An offer is withdrawn if its job is canceled or assigned, or if a dispatcher takes its truck off
+  duty, changes its driver or leaves it unsuited to the job. That doesn't count as the truck's turn.
+  Moving a truck, or adding a nearer one, leaves an open offer as it is.
 - A truck that has won a job can't lose its driver, or what the job needs, until the job ends. It may
   go off duty, and still finishes the job.
 - A driver has one truck at most. A truck can only be on duty with a driver who has a token, and

@@ -30,8 +30,8 @@ pub fn State.add_truck(edit self, edit tx: Tx, take truck: Truck) -> Text {
   id
 }
 
-// Withdraws an offer that the truck can no longer take. But a job that it has won can't go to
-// another, so a change that would leave it unable to do that job is refused.
+// Ends an offer that the truck can no longer take. But a job that it has won can't go to another,
+// so a change that would leave it unable to do that job is refused.
 pub fn State.change_truck(edit self, edit tx: Tx, id: Str, truck: Truck) {
   claim if succeeds and (old self).is_matched() { @is_matched() }
   claim if succeeds and (old self).is_matched() { @offers_nearest_since(old self) }
@@ -49,7 +49,10 @@ pub fn State.change_truck(edit self, edit tx: Tx, id: Str, truck: Truck) {
   can_do_it = truck.driver == crew.driver and truck.rig.meets(job.report.needs())
   if job.stage is :offered(offer) {
     if not (can_do_it and truck.on_duty) {
-      @move_on(edit tx, OpenOffer { job_id, job, offer }, offer.unanswered_outcome(tx.now))
+      // A driver who goes off duty declines, or going back on would bring them the job again.
+      declines = tx.user_id == offer.crew.driver and tx.now < offer.expires_at
+      outcome = if declines { Outcome.declined } else { offer.unanswered_outcome(tx.now) }
+      @move_on(edit tx, OpenOffer { job_id, job, offer }, outcome)
     }
   } else if not can_do_it {
     fail error.conflict(

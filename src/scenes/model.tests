@@ -169,7 +169,13 @@ fn Model.may_drive(self, which: Int, truck: ModelTruck) -> Bool {
   (@truck_of(who) else which) == which and (@drivers[who].has_token or not truck.on_duty)
 }
 
-fn Model.change_truck(edit self, which: Int, change: TruckChange) -> Int {
+// `outcome` is how the truck's offer ends, if it can no longer take it.
+fn Model.change_truck(
+  edit self,
+  which: Int,
+  change: TruckChange,
+  outcome: Str = "withdrawn",
+) -> Int {
   truck = (@trucks.get(which) else return 404).changed(change)
   if not @may_drive(which, truck) { return 409 }
 
@@ -180,7 +186,7 @@ fn Model.change_truck(edit self, which: Int, change: TruckChange) -> Int {
 
   @trucks[which] = truck
   if held is some(at) and @jobs[at].status == "offered" and (loses_job or not truck.on_duty) {
-    @move_on(at, "withdrawn")
+    @move_on(at, outcome)
   }
 
   200
@@ -248,7 +254,7 @@ fn Model.apply(edit self, action: Action) -> Int {
       201
     }
     :change_truck(which, change) => @change_truck(which, change)
-    :switch_own_duty(who) => @change_truck(@truck_of(who) else return 404, :switch_duty)
+    :switch_own_duty(who) => @change_truck(@truck_of(who) else return 404, :switch_duty, "declined")
     :switch_driver_token(who) => {
       if @truck_of(who) is some(which) and @trucks[which].on_duty {
         _ = @change_truck(which, :switch_duty)
@@ -513,8 +519,12 @@ test "the server agrees with a plain model on each pair of changes to a truck" w
     :set_driver(4),
     :remove_driver,
   ]
-  choices = changes.map(change => Action.change_truck(which, change))
-    + [Action.switch_driver_token(which), :decline(which), :add_truck(which, north: 0)]
+  choices = changes.map(change => Action.change_truck(which, change)) + [
+    Action.switch_driver_token(which),
+    :switch_own_duty(which),
+    :decline(which),
+    :add_truck(which, north: 0),
+  ]
 
   actions = set_up + [each(choices), each(choices), :accept(which), :accept(4), :expire]
   play(actions.map(action => Move.act(action)))

@@ -109,7 +109,8 @@ test "an offer that's past its deadline ends as expired, even if a request gets 
     job = break_down(ann)
     offer = offer_to(tom)
     move_clock(60s)
-    reply = match each("off duty", "cancel", "assign") {
+    reply = match each("off duty", "own duty", "cancel", "assign") {
+      "own duty" => tom.client.patch("/me/truck", `{"on_duty":false}`)
       "off duty" => change_truck(tom, `{"on_duty":false}`)
       "cancel" => step(ann.client, job, "cancel")
       else => assign(job, tom)

@@ -131,7 +131,7 @@ test "a driver who keeps going off duty and back on is offered a job only once" 
       expect tom.client.patch("/me/truck", `{"on_duty":true}`).status() == 200
     }
 
-    expect outcomes(job).size == 1 and not has_offer(tom)
+    expect outcomes(job) == ["declined"] and not has_offer(tom)
     expect dispatcher().get("/queue").text_at("items.0.id") == job
   })
 }
