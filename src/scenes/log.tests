@@ -1,6 +1,6 @@
 // What the server's log may and may not hold.
-import server/scenarios { checkpoint, wait }
-import ./club { dispatcher, with_server }
+import server/scenarios { TestClient, checkpoint, served_routes, wait }
+import ./club { break_down, crew, dispatcher, field, member, offer_to, with_server }
 
 with scenarios
 
@@ -11,5 +11,57 @@ test "a token that a dispatcher sends in place of its holder's id isn't logged" 
     expect dispatcher().delete("/tokens/{token}").status() == 404
     wait(5s)
     expect since.places_reached(token) == []
+  })
+}
+
+// This finds each route by itself, including any that's added later.
+test "no route logs what a caller puts in its path, unless that names a record" {
+  with_server(() => {
+    token = dispatcher().post("/members", `{"name":"Ann","phone":"555-0100"}`).text_at("token")
+    callers = [dispatcher(), member("bo").client, crew("tom", north: 1).client]
+    for (method, pattern) in served_routes() {
+      for text in [token, "alone-at-home"] {
+        path =
+          pattern.split('/').map(part => if part.starts_with(":") { text } else { part }).join("/")
+        if path == pattern { continue }
+        since = checkpoint()
+        for caller in callers {
+          expect 400
+            <= caller.call(method, path, if method == "PATCH" { `{}` } else { "" }).status()
+            <= 404
+        }
+
+        wait(5s)
+        expect since.places_reached(text) == []
+      }
+    }
+  })
+}
+
+fn expect_logged(client: TestClient, method: Str, pattern: Str, id: Str, body: Str = "") {
+  since = checkpoint()
+  expect client.call(method, pattern.replace(":id", id), body).status() < 300
+  expect since.was_logged("{method} {pattern}") and since.was_logged("on {id}")
+}
+
+// That's what lets an operator redo a write, such as a revocation, after restoring a backup.
+test "the log says which record a write was for" {
+  with_server(() => {
+    (dee, tom, ann) = (dispatcher(), crew("tom", north: 1), member("ann"))
+    job = break_down(ann)
+    expect_logged(tom.client, "POST", "/offers/:id/decline", offer_to(tom))
+    expect_logged(dee, "POST", "/jobs/:id/retry", job)
+    expect_logged(tom.client, "POST", "/offers/:id/accept", offer_to(tom))
+    expect_logged(ann.client, "POST", "/jobs/:id/cancel", job)
+
+    next = break_down(ann)
+    expect_logged(dee, "POST", "/jobs/:id/assign", next, field("truck", tom.truck))
+    expect_logged(tom.client, "POST", "/jobs/:id/arrive", next)
+    expect_logged(tom.client, "POST", "/jobs/:id/complete", next)
+
+    expect_logged(dee, "PATCH", "/members/:id", ann.id, field("name", "Anna"))
+    expect_logged(dee, "PATCH", "/drivers/:id", tom.driver, field("name", "Thomas"))
+    expect_logged(dee, "PATCH", "/trucks/:id", tom.truck, field("name", "Old Faithful"))
+    for method in ["POST", "DELETE"] { expect_logged(dee, method, "/tokens/:id", ann.id) }
   })
 }
