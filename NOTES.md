@@ -63,5 +63,7 @@
   they win it.
 - Someone else's job or offer gets 404, and a route for another role gets 403. Answering an offer that
   has ended, or repeating a step such as an arrival, gets 409, whose code says how things stand.
+- The log says who attempted each write, and once it's saved, the id in its path. A refused request's
+  path isn't logged.
 - Names and descriptions have up to 200 characters, phone numbers 40 and notes 2,000. Places are kept
   to a millionth of a degree.

@@ -37,11 +37,7 @@ fn main() {
   host = settings.host("HOST") else "127.0.0.1"
   port = settings.port("PORT") else 8080
   dispatchers = config.tokens_from_env("DISPATCHER_TOKENS")
-  http_config = http.Config {
-    max_body: 65_536,
-    logged_params: ["id"],
-    staff_role: Role.dispatcher.rank,
-  }
+  http_config = http.Config { max_body: 65_536, staff_role: Role.dispatcher.rank }
 
   // Check the settings first, since opening the data may upgrade it, and that can't be undone.
   http_config.validate(host)

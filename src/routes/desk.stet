@@ -4,6 +4,7 @@ import server/http { Request, Response }
 import server/verbs { Verbs }
 import ../access { AsDispatcher }
 import ../state { database }
+import ./audit
 import ./job_view { JobView }
 import ./paging { Page, Wanted }
 
@@ -26,6 +27,7 @@ fn list_waiting(caller: AsDispatcher, request: Request, wanted: Wanted) -> Page<
 
 fn offer_again(caller: AsDispatcher, request: Request, id: Str) -> Response {
   database.write(request, caller, (state, tx) => {
+    audit.log_record(edit tx, request, id)
     state.offer_again(edit tx, id)
     http.json_of(200, JobView.find(state, access.writer_for(tx), id))
   })
@@ -35,6 +37,7 @@ data Assignment is Json { truck: Text }
 
 fn assign(caller: AsDispatcher, request: Request, id: Str, assignment: Assignment) -> Response {
   database.write(request, caller, (state, tx) => {
+    audit.log_record(edit tx, request, id)
     state.assign(edit tx, id, assignment.truck)
     http.json_of(200, JobView.find(state, access.writer_for(tx), id))
   })

@@ -6,6 +6,7 @@ import server/http { Created, Reply, Request, Response }
 import server/verbs { Verbs }
 import ../access { AsDispatcher }
 import ../state { Driver, Name, Phone, database }
+import ./audit
 import ./paging { Page, Wanted }
 
 pub fn add_routes(edit router: http.Router<Text>) {
@@ -52,7 +53,8 @@ fn change(
   id: Str,
   patch: http.Patch<DriverFields>,
 ) -> Response {
-  database.write(request, caller, (state, _) => {
+  database.write(request, caller, (state, tx) => {
+    audit.log_record(edit tx, request, id)
     Driver { name, phone } = error.found(state.drivers.get(id))
     driver = patch.applied_to(DriverFields { name, phone }).driver()
     state.change_driver(id, driver)

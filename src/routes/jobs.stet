@@ -6,6 +6,7 @@ import ../access { AsDriver, AsMember, Viewer }
 import ../location { Degrees }
 import ../needs { Problem, Vehicle }
 import ../state { Note, Report, State, Status, database }
+import ./audit
 import ./job_view { JobView }
 import ./paging { Page, Wanted }
 
@@ -54,6 +55,7 @@ fn show(caller: SignedIn<Text>, request: Request, id: Str) -> JobView {
 
 fn cancel(caller: SignedIn<Text>, request: Request, id: Str) -> Response {
   database.write(request, caller, (state, tx) => {
+    audit.log_record(edit tx, request, id)
     state.cancel(edit tx, id)
     http.json_of(200, JobView.find(state, access.writer_for(tx), id))
   })
@@ -61,6 +63,7 @@ fn cancel(caller: SignedIn<Text>, request: Request, id: Str) -> Response {
 
 fn arrive(caller: AsDriver, request: Request, id: Str) -> Response {
   database.write(request, caller.signed_in, (state, tx) => {
+    audit.log_record(edit tx, request, id)
     state.arrive(tx, id)
     http.json_of(200, JobView.find(state, access.writer_for(tx), id))
   })
@@ -68,6 +71,7 @@ fn arrive(caller: AsDriver, request: Request, id: Str) -> Response {
 
 fn complete(caller: SignedIn<Text>, request: Request, id: Str) -> Response {
   database.write(request, caller, (state, tx) => {
+    audit.log_record(edit tx, request, id)
     state.complete(edit tx, id)
     http.json_of(200, JobView.find(state, access.writer_for(tx), id))
   })

@@ -6,6 +6,7 @@ import server/http { Created, Reply, Request, Response }
 import server/verbs { Verbs }
 import ../access { AsDispatcher, AsMember }
 import ../state { Allowance, Member, Name, Phone, State, allowance_year, database }
+import ./audit
 import ./paging { Page, Wanted }
 
 pub fn add_routes(edit router: http.Router<Text>) {
@@ -78,6 +79,7 @@ fn change(
   patch: http.Patch<MemberFields>,
 ) -> Response {
   database.write(request, caller, (state, tx) => {
+    audit.log_record(edit tx, request, id)
     Member { name, phone, allowance } = error.found(state.members.get(id))
     state.change_member(id, patch.applied_to(MemberFields { name, phone, allowance }).member())
     http.json_of(200, member_view(state, id, tx.now))

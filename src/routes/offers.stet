@@ -7,6 +7,7 @@ import ../access { AsDispatcher, AsDriver, Viewer }
 import ../location { Degrees }
 import ../needs { Needs, Problem, Vehicle }
 import ../state { OfferedJob, Outcome, PastOffer, State, database, expire_offer }
+import ./audit
 import ./job_view { JobView }
 import ./paging { Page, Wanted }
 
@@ -55,6 +56,7 @@ pub fn own_offer(state: State, viewer: Viewer, now: Moment) -> OwnOffer {
 
 fn accept(caller: AsDriver, request: Request, id: Str) -> Response {
   database.write(request, caller.signed_in, (state, tx) => {
+    audit.log_record(edit tx, request, id)
     job_id = state.accept(tx, id)
     http.json_of(200, JobView.find(state, access.writer_for(tx), job_id))
   })
@@ -62,6 +64,7 @@ fn accept(caller: AsDriver, request: Request, id: Str) -> Response {
 
 fn decline(caller: AsDriver, request: Request, id: Str) -> Response {
   database.write(request, caller.signed_in, (state, tx) => {
+    audit.log_record(edit tx, request, id)
     state.decline(edit tx, id)
     http.empty(204)
   })

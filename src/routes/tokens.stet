@@ -4,6 +4,7 @@ import server/http { Request, Response }
 import server/verbs { Verbs }
 import ../access { AsDispatcher }
 import ../state { database }
+import ./audit
 
 pub fn add_routes(edit router: http.Router<Text>) {
   router.write("POST /tokens/:id", issue)
@@ -12,7 +13,8 @@ pub fn add_routes(edit router: http.Router<Text>) {
 
 fn issue(caller: AsDispatcher, request: Request, id: Str) -> Response {
   token = auth.new_token()
-  response = database.write(request, caller, (state, _) => {
+  response = database.write(request, caller, (state, tx) => {
+    audit.log_record(edit tx, request, id)
     state.set_token(id, token.hash)
     http.empty(201)
   })
@@ -22,6 +24,7 @@ fn issue(caller: AsDispatcher, request: Request, id: Str) -> Response {
 
 fn revoke(caller: AsDispatcher, request: Request, id: Str) -> Response {
   database.write(request, caller, (state, tx) => {
+    audit.log_record(edit tx, request, id)
     state.revoke_token(edit tx, id)
     http.empty(204)
   })

@@ -8,6 +8,7 @@ import ../access { AsDispatcher, AsDriver }
 import ../location { Degrees }
 import ../needs { Equipment, Kilograms, Rig }
 import ../state { Name, State, Truck, database }
+import ./audit
 import ./paging { Page, Wanted }
 
 pub fn add_routes(edit router: http.Router<Text>) {
@@ -95,6 +96,7 @@ fn change(
   patch: http.Patch<TruckFields>,
 ) -> Response {
   database.write(request, caller, (state, tx) => {
+    audit.log_record(edit tx, request, id)
     fields = patch.applied_to(TruckFields.of(error.found(state.trucks.get(id))))
     state.change_truck(edit tx, id, fields.truck())
     http.json_of(200, truck_view(state, id))
