@@ -1,6 +1,6 @@
 // Offering jobs to trucks in turn.
 import tasks
-import server/scenarios { kill, move_clock, start, wait }
+import server/scenarios { becomes_true, kill, move_clock, set_disk_fault, start, wait }
 import ./club {
   answer, assign, break_down, decline, offer_to, outcomes, change_truck, crew, has_offer, member,
   report, status_of, step, with_server,
@@ -24,6 +24,24 @@ test "a job is offered only to the nearest truck that's on duty and can do it" {
     offer = near.client.get("/me/offer")
     expect offer.int_at("offer.distance_m") == 222_390
     expect not offer.contains("annabel") and not offer.contains("by the bridge")
+  })
+}
+
+// The other scenes all report at latitude 0 and longitude 0, and leave out `flatbed_only`.
+test "an offer goes by the place and the vehicle that the member sent" {
+  with_server(() => {
+    at_equator = crew("tom", north: 0, equipment: "flatbed")
+    (wrecker, flatbed) = (crew("uma", north: 51), crew("vic", north: 48, equipment: "flatbed"))
+    place = `{"lat":51.5,"lon":-0.12}`
+    vehicle = `{"description":"a motorcycle","weight_kg":200,"flatbed_only":true}`
+    reported = member("ann").client
+      .post("/jobs", "\{\"location\":{place},\"vehicle\":{vehicle},\"problem\":\"breakdown\"\}")
+    expect not has_offer(at_equator) and not has_offer(wrecker)
+
+    offer = flatbed.client.get("/me/offer")
+    expect (reported.json_at("location"), reported.json_at("vehicle")) == (place, vehicle)
+    expect (offer.json_at("offer.location"), offer.json_at("offer.vehicle")) == (place, vehicle)
+    expect offer.int_at("offer.distance_m") == 389_278
   })
 }
 
@@ -86,6 +104,19 @@ test "an offer that expires while the server is down moves on when it's back" {
     start([])
     wait(50s)
     expect has_offer(uma) and outcomes(job) == ["expired"]
+  })
+}
+
+test "an offer that expires while the disk is full moves on when there's room" {
+  with_server(() => {
+    (tom, uma) = (crew("tom", north: 1), crew("uma", north: 2))
+    job = break_down(member("ann"))
+    set_disk_fault(:full)
+    wait(10m)
+    expect not has_offer(tom)
+
+    set_disk_fault(:ok)
+    expect becomes_true(2m, () => has_offer(uma)) and outcomes(job) == ["expired"]
   })
 }
 
