@@ -18,6 +18,10 @@
 - **Does a driver keep seeing the jobs that they won?** They do, even after leaving the truck. That
   includes the note, and the member's and the truck's names as they are now, but no phone number
   once the job has ended.
+- **Should a repeated write get its first reply after the job has ended?** It does, for a day. So a
+  driver who repeats an acceptance under its `idempotency-key` is told `accepted`, with the member's
+  phone number, even if the job has been canceled or their token replaced. The alternative is a 409,
+  which would also go to someone who's only retrying a reply that was lost.
 
 ## Rules that must always hold
 
@@ -57,8 +61,8 @@
   what's been used, but not so as to leave a job that's awaiting a truck without a callout.
 - An offer shows the place, the vehicle and the problem. Only the winner sees the member and their
   note. The member and the winner see each other's phone numbers until the job ends.
-- A write that's repeated under its `idempotency-key` gets its first reply, with any phone number
-  that it had then, even if the job has since ended.
+- A write that's repeated under its `idempotency-key` within a day gets its first reply. If that had
+  a token, the repeat gets 409 `already_done`, and a dispatcher has to issue another.
 - A driver's own truck shows the id of the job that it's been offered, which they can't open unless
   they win it.
 - Someone else's job or offer gets 404, and a route for another role gets 403. Answering an offer that
