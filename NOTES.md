@@ -2,72 +2,80 @@
 
 ## Open questions about the spec
 
-- **May a job change trucks after it's been accepted?** The spec says that only one acceptance can
-  ever win, so it can't. If the winner can't come, a dispatcher cancels the job, which costs nothing,
-  and the member reports it again.
-- **Which year pays for a job that's reported on 31 December and reached on 1 January?** The year of
-  the report, since that's the allowance that the job was let in under.
-- **Is there a distance beyond which a truck isn't asked?** The spec gives none, so there isn't. A
-  job can go through a large fleet before it reaches the queue, but a dispatcher can assign it at any
-  time.
-- **Is a driver's word enough for an arrival?** It is. Their place isn't checked, and a callout can't
-  be given back, so a dispatcher makes up for a false one by raising the allowance.
-- **Should a driver who goes off duty with an offer be asked again when they're back?** They aren't,
-  unless a dispatcher retries the job. Each offer's record is kept for good, so asking again would
-  need a limit, or one driver could fill the store.
-- **Does a driver keep seeing the jobs that they won?** They do, even after leaving the truck. That
-  includes the note, and the member's and the truck's names as they are now, but no phone number
-  once the job has ended.
-- **Should a repeated write get its first reply after the job has ended?** It does, for a day. So a
-  driver who repeats an acceptance under its `idempotency-key` is told `accepted`, with the member's
-  phone number, even if the job has been canceled or their token replaced. The alternative is a 409,
-  which would also go to someone who's only retrying a reply that was lost.
+- **Does a step on a released job get 409 from someone who could never take it?** It doesn't. As on
+  any job, bad input gets 400 first, and then 404 and 403. So the released driver's cancel gets 403.
+  Answering one of the job's old offers again still says how that offer ended.
+- **May a dispatcher leave `eta_minutes` out of `POST /jobs/:id/due`?** They may not, and get 400. The
+  45 minutes are only for an acceptance or an assignment.
 
 ## Rules that must always hold
 
 1. I'm only offered a job that my truck has the equipment and the capacity for.
 2. My job is offered to one available truck at a time, nearest first, and moves on when the driver
    declines or the offer expires.
-3. Only one driver ever wins my job, and never by accepting an offer that has expired.
-4. I use one callout when a truck arrives, exactly once. Canceling before then costs me nothing.
+3. Only one driver ever wins my job, and never by accepting an offer that has expired. Once they're
+   released, they can do nothing more to that job.
+4. I use one callout when a truck arrives, exactly once, however many trucks are sent to my
+   breakdown. A cancel or a release before then costs me nothing.
 5. I never use more callouts in a year than my allowance.
 6. My truck never has two jobs at once.
 7. Members, drivers and dispatchers can see and do only what's theirs to see and do.
 8. My job never waits while a truck could be offered it.
 9. My offer never changes or vanishes. Its end is recorded once, as it really happened.
-10. My report is dated when I make it, so it's charged to that year.
+10. My report is dated when I make it, so it's charged to that year, even if the truck arrives in
+    the next or its job is replaced.
 11. A truck is offered my job only once, unless a dispatcher steps in.
+12. When my job is released, I'm left with exactly one open job, for the same breakdown, in the same
+    place in line, even through a race or a crash.
 
 ## Other rules
 
 - A truck is available if it's on duty and has no offer or job. Of two that are equally near, to the
   meter, the one that was added first is asked first.
+- No truck is too far away to be asked. A job can go through a large fleet before it reaches the
+  queue, but a dispatcher can assign it at any time.
 - An offer has expired at the very moment of its `expires_at`. Its time runs while the server is down.
   From then on it ends as expired, even if it would otherwise have been withdrawn.
 - A truck that declines a job or lets it expire isn't asked again, unless a dispatcher retries the job.
-- A waiting job is offered as soon as a truck can take it, oldest job first. A job that has just been
-  declined goes on to its next truck before the truck that declined gets another job.
-- A driver who goes off duty while they have an offer declines it.
+- A replacement isn't offered to the released truck, or to one that was barred from the job that it
+  replaces, until a retry. A dispatcher may assign any of them. The bar is on the truck, whoever
+  drives it.
+- A waiting job is offered as soon as a truck can take it, oldest report first. A job that has just
+  been declined, or a new replacement, goes to its next truck before the freed truck gets another job.
+- A driver who goes off duty while they have an offer declines it, so they aren't asked again when
+  they're back.
 - An offer is withdrawn if its job is canceled or assigned, or if a dispatcher takes its truck off
   duty, changes its driver or leaves it unsuited to the job. That doesn't count as the truck's turn.
   Moving a truck, or adding a nearer one, leaves an open offer as it is.
 - A truck that has won a job can't lose its driver, or what the job needs, until the job ends. It may
   go off duty, and still finishes the job.
+- A job is late from the very moment of its `due_at`. One that was won before there were due times is
+  due 45 minutes after its win. An `eta_minutes` of null gets 400.
+- A driver's word is enough for an arrival, and their place isn't checked. A callout can't be given
+  back, so a dispatcher makes up for a false arrival by raising the allowance.
 - A driver has one truck at most. A truck can only be on duty with a driver who has a token, and
   revoking the token takes it off duty.
-- Revoking a token leaves that person's job open, for a dispatcher to cancel or complete.
-- A member has one open job at a time, and may report 50 in 24 hours.
+- Revoking a token leaves that person's job open, for a dispatcher to cancel, release or complete. A
+  member whose token is revoked still gets a replacement.
+- A member has one open job at a time, and may report 50 in 24 hours. That limit neither counts a
+  replacement nor refuses it.
 - An allowance applies to every year, and unused callouts don't carry over. It may be lowered below
   what's been used, but not so as to leave a job that's awaiting a truck without a callout.
 - An offer shows the place, the vehicle and the problem. Only the winner sees the member and their
   note. The member and the winner see each other's phone numbers until the job ends.
-- A write that's repeated under its `idempotency-key` within a day gets its first reply. If that had
-  a token, the repeat gets 409 `already_done`, and a dispatcher has to issue another.
+- A driver keeps seeing the jobs that they won, even after leaving the truck. That includes the note,
+  and the member's and the truck's names as they are now.
+- A released driver is told nothing about the replacement, unless it's later offered or assigned to
+  them, and its winner is told nothing about the earlier driver. No driver sees `replaces`,
+  `replaced_by` or `release_reason`, even one who won both jobs or gave the reason.
+- A write that's repeated under its `idempotency-key` within a day gets its first reply, with any
+  phone number in it, even if the job has since ended or the caller's token has been replaced. If
+  that reply had a token, the repeat gets 409 `already_done`, and a dispatcher has to issue another.
 - A driver's own truck shows the id of the job that it's been offered, which they can't open unless
   they win it.
 - Someone else's job or offer gets 404, and a route for another role gets 403. Answering an offer that
   has ended, or repeating a step such as an arrival, gets 409, whose code says how things stand.
 - The log says who attempted each write, and once it's saved, the id in its path. A refused request's
   path isn't logged.
-- Names and descriptions have up to 200 characters, phone numbers 40 and notes 2,000. Places are kept
-  to a millionth of a degree.
+- Names and descriptions have up to 200 characters, phone numbers 40 and notes 2,000. A release's
+  reason may be any 1 to 200 characters, even spaces. Places are kept to a millionth of a degree.
