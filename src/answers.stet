@@ -65,10 +65,11 @@ fn State.record_end(edit self, tx: Tx, job_id: Str, offer: Offer, outcome: Outco
 }
 
 // Returns the job's id.
-pub fn State.accept(edit self, tx: Tx, offer_id: Str) -> Text {
+pub fn State.accept(edit self, tx: Tx, offer_id: Str, eta: Eta) -> Text {
   OpenOffer { job_id, job, offer } = @offer_to_answer(tx, offer_id)
   @record_end(tx, job_id, offer, :accepted)
-  @jobs.put(job_id, Job { ..job, stage: :accepted(Winner { crew: offer.crew, at: tx.now }) })
+  winner = Winner { crew: offer.crew, at: tx.now, due_at: due_after(tx.now, eta) }
+  @jobs.put(job_id, Job { ..job, stage: :accepted(winner) })
   job_id
 }
 

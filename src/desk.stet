@@ -36,7 +36,7 @@ pub fn State.offer_again(edit self, edit tx: Tx, id: Str) {
 
 // Gives a job that nobody has won to a truck, as after a call to its driver. The truck may be one
 // that passed, or the one that has the job's offer, but it has to be able to do the job.
-pub fn State.assign(edit self, edit tx: Tx, id: Str, truck_id: Str) {
+pub fn State.assign(edit self, edit tx: Tx, id: Str, truck_id: Str, eta: Eta) {
   claim if (old self).is_matched() { @is_matched() }
 
   viewer = access.writer_for(tx)
@@ -44,7 +44,8 @@ pub fn State.assign(edit self, edit tx: Tx, id: Str, truck_id: Str) {
   job = @job(viewer, id)
   if job.stage is not :waiting | :offered(_) { fail wrong_stage(job) }
 
-  winner = Winner { crew: @crew_to_assign(job, truck_id), at: tx.now, assigned_by: tx.user_id }
+  crew = @crew_to_assign(job, truck_id)
+  winner = Winner { crew, at: tx.now, due_at: due_after(tx.now, eta), assigned_by: tx.user_id }
   @jobs.put(id, Job { ..job, stage: :accepted(winner) })
   if job.stage is :offered(offer) {
     @record_end(tx, id, offer, offer.unanswered_outcome(tx.now))

@@ -91,6 +91,10 @@ pub State is saved_state.Stored {
     kept_true_times = tx.keeps_rule("a job's times are those of its steps", true_times)
     proved require kept_true_times
 
+    due_in_time = jobs.all_changes(before.jobs, (_, was, now) => is_due_in_time(was, now, tx.now))
+    kept_due_in_time = tx.keeps_rule("a truck is given 1 to 240 minutes", due_in_time)
+    proved require kept_due_in_time
+
     fair_offers = jobs.all_changes(before.jobs, (_, was, now) => begins_rightly(was, now, tx.now))
     kept_fair_offers =
       tx.keeps_rule("a new offer gives 60 seconds to a truck that hasn't passed", fair_offers)
@@ -185,6 +189,12 @@ fn has_true_times(was: Job?, now: Job?, moment: Moment) -> Bool {
 
   job.arrived_at == (if job.stage is :arrived(_) { some(moment) } else { earlier.arrived_at })
     and job.ended_at == (if job.is_open() { earlier.ended_at } else { some(moment) })
+}
+
+// Whether a due time that's set at `moment` is 1 to 240 minutes later.
+fn is_due_in_time(was: Job?, now: Job?, moment: Moment) -> Bool {
+  winner = now?.winner() else return true
+  was?.winner()?.due_at == winner.due_at or moment + 1m <= winner.due_at <= moment + 240m
 }
 
 // Whether the truck that's holding this job, if any, has that driver and can do it. A truck may go

@@ -24,7 +24,18 @@ pub fn Report.needs(self) -> Needs { needs.needs_of(@problem, @vehicle) }
 
 // The crew that has the job, and since when. `assigned_by` is the dispatcher who gave it to them,
 // if they didn't accept an offer.
-pub data Winner { crew: Crew, at: Moment, assigned_by: Text? = none }
+pub data Winner { crew: Crew, at: Moment, due_at: Moment, assigned_by: Text? = none }
+
+pub Winner is store.Row {
+  version = 2
+  fn upgrade(take old: WinnerV1) -> Winner {
+    Winner { crew: old.crew, at: old.at, due_at: old.at + 45m, assigned_by: old.assigned_by }
+  }
+}
+
+// A winner as it was saved before there were due times.
+data WinnerV1 { crew: Crew, at: Moment, assigned_by: Text? = none }
+pub WinnerV1 is store.Row
 
 pub type Stage =
   | waiting

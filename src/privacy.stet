@@ -10,7 +10,7 @@ import ./routes/members { MemberView }
 import ./routes/offers { OwnOffer }
 import ./routes/paging { Page, Wanted }
 import ./routes/trucks { TruckView }
-import ./state { Driver, Member, Phone, State, Status }
+import ./state { Driver, Eta, Member, Phone, State, Status }
 
 // ## People's records
 
@@ -116,7 +116,7 @@ pub fn a_driver_is_hidden(
 // ## Other people's jobs and offers
 
 // Each request by which a member or a driver can name a job or an offer.
-pub type Attempt = show | cancel | arrive | complete | accept | decline
+pub type Attempt = show | cancel | arrive | complete | accept(Eta) | decline
 
 fn refusal_of(edit state: State, edit tx: Tx, attempt: Attempt, id: Str) -> error.Error? {
   match attempt {
@@ -124,7 +124,7 @@ fn refusal_of(edit state: State, edit tx: Tx, attempt: Attempt, id: Str) -> erro
     :cancel => state.cancel(edit tx, id)
     :arrive => state.arrive(tx, id)
     :complete => state.complete(edit tx, id)
-    :accept => { _ = state.accept(tx, id) }
+    :accept(eta) => { _ = state.accept(tx, id, eta) }
     :decline => state.decline(edit tx, id)
   } catch refusal {
     return refusal
@@ -146,7 +146,7 @@ pub fn a_stranger_learns_nothing(
   claim result
 
   spec is_stranger = tx.role != Role.dispatcher.rank
-    and if attempt is :accept | :decline {
+    and if attempt is :accept(_) | :decline {
       not one.was_offered(tx.user_id, id) and not other.was_offered(tx.user_id, id)
     } else {
       not one.is_party(tx.user_id, id) and not other.is_party(tx.user_id, id)

@@ -157,8 +157,8 @@ test "an offer that has ended stays as it is" {
   expect broken == "an offer that has ended stays as it is"
 }
 
-const tom_won = Winner { crew: toms_crew, at: noon }
-const uma_won = Winner { crew: Crew { truck: "t2", driver: "uma" }, at: noon }
+const tom_won = Winner { crew: toms_crew, at: noon, due_at: noon + 45m }
+const uma_won = Winner { ..tom_won, crew: Crew { truck: "t2", driver: "uma" } }
 
 test "only the driver who has an offer accepts it, and only in time" {
   (offered, accepted) = (Stage.offered(toms_offer), Stage.accepted(tom_won))
@@ -185,8 +185,8 @@ test "a job that has been won is never offered or won again" {
 test "an offer is refused at the very moment that it expires" {
   var state = club_at(:offered(toms_offer))
   too_late = saved_state.fake_tx("tom", toms_offer.expires_at)
-  expect state.accept(too_late, "o1") fails error.Error { status: 409, .. }
-  expect state.accept(saved_state.fake_tx("tom", toms_offer.expires_at - 1ms), "o1") == "j1"
+  expect state.accept(too_late, "o1", 45) fails error.Error { status: 409, .. }
+  expect state.accept(saved_state.fake_tx("tom", toms_offer.expires_at - 1ms), "o1", 45) == "j1"
 }
 
 test "a callout is used when a truck arrives, and only then" {
@@ -422,4 +422,13 @@ test "only a dispatcher can have a truck asked twice about a job" {
     state.past_offers.put("o1", toms_record(:withdrawn))
     state.set_stage(:waiting)
   }) == rule
+}
+
+// ## Due times
+
+test "a truck is given 1 to 240 minutes" {
+  rule = "a truck is given 1 to 240 minutes"
+  (eta, broken) = each((-1h, rule), (59s, rule), (1m, ""), (240m, ""), (241m, rule))
+  assigned = Winner { ..tom_won, due_at: noon + eta, assigned_by: "dee" }
+  expect broken_by_step(:waiting, :accepted(assigned), by_dee) == broken
 }

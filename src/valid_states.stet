@@ -70,7 +70,10 @@ spec fn State.acceptances_are_winners(self) -> Bool {
   every id: Text {
     if @past_offers.row(id) is some(past) and past.outcome is :accepted {
       past.ended_at < past.offer.expires_at
-        and @jobs.row(past.job)?.winner() == Winner { crew: past.offer.crew, at: past.ended_at }
+        and @jobs.row(past.job)?.winner() is some(winner)
+        and winner.crew == past.offer.crew
+        and winner.at == past.ended_at
+        and winner.assigned_by is none
     }
   }
 }

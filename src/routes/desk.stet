@@ -3,7 +3,7 @@ import json { Json }
 import server/http { Request, Response }
 import server/verbs { Verbs }
 import ../access { AsDispatcher }
-import ../state { database }
+import ../state { Eta, database, usual_eta }
 import ./audit
 import ./job_view { JobView }
 import ./paging { Page, Wanted }
@@ -33,12 +33,12 @@ fn offer_again(caller: AsDispatcher, request: Request, id: Str) -> Response {
   })
 }
 
-data Assignment is Json { truck: Text }
+data Assignment is Json { truck: Text, eta_minutes: Eta = usual_eta }
 
 fn assign(caller: AsDispatcher, request: Request, id: Str, assignment: Assignment) -> Response {
   database.write(request, caller, (state, tx) => {
     audit.log_record(edit tx, request, id)
-    state.assign(edit tx, id, assignment.truck)
+    state.assign(edit tx, id, assignment.truck, assignment.eta_minutes)
     http.json_of(200, JobView.find(state, access.writer_for(tx), id))
   })
 }

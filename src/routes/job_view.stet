@@ -7,7 +7,14 @@ import ../state { Job, Report, State, Status, Winner }
 
 data Contact { id: Text, name: Text, phone: Text? }
 data TruckName { id: Text, name: Text }
-data WinnerView { truck: TruckName, driver: Contact, accepted_at: Moment, is_assigned: Bool }
+
+data WinnerView {
+  truck: TruckName,
+  driver: Contact,
+  accepted_at: Moment,
+  due_at: Moment,
+  is_assigned: Bool,
+}
 
 pub data JobView {
   id: Text,
@@ -69,6 +76,7 @@ fn winner_view(state: State, winner: Winner, shows_phone: Bool) -> WinnerView {
     truck: TruckName { id: winner.crew.truck, name: truck.name },
     driver: contact(winner.crew.driver, driver.name, driver.phone, shows_phone),
     accepted_at: winner.at,
+    due_at: winner.due_at,
     is_assigned: winner.assigned_by is not none,
   }
 }

@@ -6,7 +6,7 @@ import server/verbs { Verbs }
 import ../access { AsDispatcher, AsDriver, Viewer }
 import ../location { Degrees }
 import ../needs { Needs, Problem, Vehicle }
-import ../state { OfferedJob, Outcome, PastOffer, State, database, expire_offer }
+import ../state { Eta, OfferedJob, Outcome, PastOffer, State, database, expire_offer, usual_eta }
 import ./audit
 import ./job_view { JobView }
 import ./paging { Page, Wanted }
@@ -54,10 +54,19 @@ pub fn own_offer(state: State, viewer: Viewer, now: Moment) -> OwnOffer {
   }
 }
 
-fn accept(caller: AsDriver, request: Request, id: Str) -> Response {
+data Acceptance is Json { eta_minutes: Eta = usual_eta }
+
+fn accept(
+  caller: AsDriver,
+  request: Request,
+  id: Str,
+  body: http.Body,
+  sent: http.Later<Acceptance>,
+) -> Response {
+  acceptance = if body.bytes.is_empty() { Acceptance {} } else { sent.read() }
   database.write(request, caller.signed_in, (state, tx) => {
     audit.log_record(edit tx, request, id)
-    job_id = state.accept(tx, id)
+    job_id = state.accept(tx, id, acceptance.eta_minutes)
     http.json_of(200, JobView.find(state, access.writer_for(tx), job_id))
   })
 }

@@ -1,13 +1,21 @@
 // What the scenes in this folder share. They run the real server on a simulated network, disk and
 // clock, which starts on 2027-03-01.
 import json
+import time
 import server/scenarios { Reply, TestClient, as_user }
 import ../main
 
 const dispatcher_token = "a-long-token-for-the-dispatcher"
 
-pub fn with_server(scene: fn()) {
-  scenarios.run(main.main, settings: ["DISPATCHER_TOKENS=dee:{dispatcher_token}"], scene)
+pub fn with_server(scene: fn()) { with_files([], scene) }
+
+pub fn with_files(files: [(Str, [u8])], scene: fn()) {
+  scenarios.run(
+    main.main,
+    settings: ["DISPATCHER_TOKENS=dee:{dispatcher_token}"],
+    files: files,
+    scene,
+  )
 }
 
 pub fn dispatcher() -> TestClient {
@@ -114,4 +122,19 @@ pub fn used_by(member: Person) -> Int { member.client.get("/me/membership").int_
 
 pub fn assign(job: Str, crew: Crew) -> Reply {
   dispatcher().post("/jobs/{job}/assign", field("truck", crew.truck))
+}
+
+pub fn moment_at(reply: Reply, path: Str) -> Moment {
+  time.parse(reply.text_at(path)) else panic("it's a time")
+}
+
+pub fn eta(minutes: Int) -> Text { json.object().put("eta_minutes", minutes).finish() }
+
+pub fn accept_with(crew: Crew, body: Str) -> Reply {
+  crew.client.post("/offers/{offer_to(crew)}/accept", body)
+}
+
+// How long after its win this job is due.
+pub fn time_given(job: Reply) -> Duration {
+  moment_at(job, "winner.due_at") - moment_at(job, "winner.accepted_at")
 }

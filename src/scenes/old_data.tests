@@ -1,0 +1,30 @@
+// Starts the server on old_data/, which the last build without due times or releases saved. Newest
+// first, its jobs are Bob's, which waits, and three of Ann's. One is assigned to Una's truck, after
+// Tom and Una declined it, one was canceled after Tom accepted it, and one he completed.
+import server/scenarios
+import ./club { dispatcher, moment_at, with_files }
+
+with scenarios
+
+const head: [u8] = embed "old_data/state.0"
+const journal: [u8] = embed "old_data/state.1"
+const end: [u8] = embed "old_data/state.end"
+
+fn with_old_data(scene: fn()) {
+  with_files([("data/state.0", head), ("data/state.1", journal), ("data/state.end", end)], scene)
+}
+
+test "a job that was won before there were due times is due 45 minutes after its win" {
+  with_old_data(() => {
+    jobs = dispatcher().get("/jobs")
+    expect jobs.text_at("items.0.status") == "waiting"
+    for i, status in ["accepted", "canceled", "completed"] {
+      job = "items.{i + 1}"
+      expect jobs.text_at("{job}.status") == status
+      expect jobs.text_at("{job}.winner.driver.name") == if i == 0 { "una" } else { "tom" }
+      expect jobs.json_at("{job}.winner.is_assigned") == "{i == 0}"
+      expect moment_at(jobs, "{job}.winner.due_at")
+        == moment_at(jobs, "{job}.winner.accepted_at") + 45m
+    }
+  })
+}
