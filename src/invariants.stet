@@ -168,6 +168,8 @@ fn is_legal_step(was: Job?, now: Job?, tx: Tx) -> Bool {
       by_dispatcher and id == tx.user_id
     (:offered(offer), :accepted(winner)) =>
       winner.crew == offer.crew and tx.user_id == offer.crew.driver and tx.now < offer.expires_at
+    (:accepted(winner), :accepted(kept)) => by_dispatcher
+      and kept == Winner { ..winner, due_at: kept.due_at }
     (:accepted(winner), :arrived(kept)) => kept == winner and tx.user_id == winner.crew.driver
     (:arrived(winner), :completed(kept)) =>
       kept == winner and (tx.user_id == winner.crew.driver or by_dispatcher)

@@ -95,6 +95,7 @@ pub data JobIndexes {
   truck: store.Index<Text>,     // its holder's
   offer: store.Index<Text>,
   expiry: store.Due,
+  due: store.Index<Moment>,  // its winner's, until they arrive
 }
 
 pub JobIndexes is store.Indexes<Text, Job> {
@@ -108,6 +109,8 @@ pub JobIndexes is store.Indexes<Text, Job> {
       @offer.add_unique(offer.id)
       @expiry.add(offer.expires_at)
     }
+
+    if job.stage is :accepted(winner) { @due.add(winner.due_at) }
   }
 }
 

@@ -432,3 +432,40 @@ test "a truck is given 1 to 240 minutes" {
   assigned = Winner { ..tom_won, due_at: noon + eta, assigned_by: "dee" }
   expect broken_by_step(:waiting, :accepted(assigned), by_dee) == broken
 }
+
+test "only a dispatcher changes a due time, and nothing else about the winner" {
+  (on_its_way, put_off) = (Stage.accepted(tom_won), Winner { ..tom_won, due_at: noon + 1h })
+  expect broken_by_step(on_its_way, :accepted(put_off), by_dee) == ""
+  expect broken_by_step(on_its_way, :accepted(put_off), each(by_tom, by_ann)) == illegal_step
+  expect broken_by_step(:arrived(tom_won), :arrived(put_off), by_dee) == illegal_step
+  for changed in [Winner { ..put_off, crew: uma_won.crew }, Winner { ..put_off, at: noon + 1s }] {
+    expect broken_by_step(on_its_way, :accepted(changed), by_dee) == illegal_step
+  }
+}
+
+// The ids of the jobs that are late at this moment, read in pages of one.
+fn State.late_ids(self, now: Moment) -> List<Text> {
+  viewer = access.writer_for(saved_state.fake_tx("dee", now, Role.dispatcher.rank))
+  var ids = List<Text>(), cursor = ""
+  loop {
+    page = @list_late(viewer, now, cursor, 1)
+    for (id, _) in page.items { ids.push(id) }
+    cursor = page.next else return ids
+  }
+}
+
+// Adds a job that has a member and a truck of its own.
+fn State.put_due(edit self, id: Str, due_at: Moment) {
+  winner = Winner { ..tom_won, crew: Crew { truck: id, driver: id }, due_at }
+  @jobs.put(id, Job { report: Report { ..breakdown, member: id }, stage: :accepted(winner) })
+}
+
+test "a job is late from the very moment that it's due, and a tie goes to the older report" {
+  var state = State {}
+  state.put_due("j1", noon + 1ms)
+  state.put_due("j3", noon)
+  state.put_due("j2", noon)
+  expect state.late_ids(noon - 1ms) == []
+  expect state.late_ids(noon) == ["j2", "j3"]
+  expect state.late_ids(noon + 1ms) == ["j2", "j3", "j1"]
+}

@@ -1,4 +1,4 @@
-// The routes by which a dispatcher handles jobs that nobody takes.
+// The routes by which a dispatcher handles jobs that nobody takes, and trucks that are late.
 import json { Json }
 import server/http { Request, Response }
 import server/verbs { Verbs }
@@ -12,6 +12,8 @@ pub fn add_routes(edit router: http.Router<Text>) {
   router.read("GET /queue", list_waiting)
   router.write("POST /jobs/:id/retry", offer_again)
   router.write("POST /jobs/:id/assign", assign)
+  router.read("GET /late", list_late)
+  router.write("POST /jobs/:id/due", set_due)
 }
 
 fn list_waiting(caller: AsDispatcher, request: Request, wanted: Wanted) -> Page<JobView> {
@@ -39,6 +41,28 @@ fn assign(caller: AsDispatcher, request: Request, id: Str, assignment: Assignmen
   database.write(request, caller, (state, tx) => {
     audit.log_record(edit tx, request, id)
     state.assign(edit tx, id, assignment.truck, assignment.eta_minutes)
+    http.json_of(200, JobView.find(state, access.writer_for(tx), id))
+  })
+}
+
+fn list_late(caller: AsDispatcher, request: Request, wanted: Wanted) -> Page<JobView> {
+  now = Clock.now()
+  database.read(request, state => {
+    viewer = access.viewer_for(http.caller_of_staff(caller))
+    page = state.list_late(viewer, now, wanted.from, wanted.limit)
+    Page {
+      items: page.items.map(((id, job)) => JobView.of(state, viewer, id, job)),
+      next: page.next,
+    }
+  })
+}
+
+data NewDue is Json { eta_minutes: Eta }
+
+fn set_due(caller: AsDispatcher, request: Request, id: Str, due: NewDue) -> Response {
+  database.write(request, caller, (state, tx) => {
+    audit.log_record(edit tx, request, id)
+    state.set_due(tx, id, due.eta_minutes)
     http.json_of(200, JobView.find(state, access.writer_for(tx), id))
   })
 }

@@ -31,7 +31,7 @@ fn set_up_customer(name: Str) -> Customer {
     staff: [dispatcher()],
     staff_only: [
       "/members/*", "/drivers/*", "/trucks/*", "/tokens/*", "/queue", "/jobs/:id/offers",
-      "/jobs/:id/retry", "/jobs/:id/assign",
+      "/jobs/:id/retry", "/jobs/:id/assign", "/late", "/jobs/:id/due",
     ],
     leavers: [
       (own_crew.client, dispatcher().new_request("DELETE", "/tokens/{own_crew.driver}", "")),

@@ -1,11 +1,10 @@
 // Arriving, and what it costs.
 import json
 import tasks
-import time
-import server/scenarios { Reply, checkpoint, move_clock }
+import server/scenarios { Reply }
 import ./club {
-  Crew, Person, report, accept, break_down, crew, dispatcher, driver, member, status_of, step,
-  used_by, with_server,
+  Crew, Person, report, accept, break_down, crew, dispatcher, driver, member, set_clock, status_of,
+  step, used_by, with_server,
 }
 
 with scenarios
@@ -65,11 +64,6 @@ fn finish(crew: Crew, job: Str) {
 
 fn set_allowance(member: Person, allowance: Int) -> Reply {
   dispatcher().patch("/members/{member.id}", json.object().put("allowance", allowance).finish())
-}
-
-fn set_clock(to: Str) {
-  moment = time.parse(to) else panic("it's a time")
-  move_clock(moment - Moment.from_ms(checkpoint().at))
 }
 
 test "a member with no callouts left is refused, until a dispatcher raises their allowance" {

@@ -2,7 +2,7 @@
 // clock, which starts on 2027-03-01.
 import json
 import time
-import server/scenarios { Reply, TestClient, as_user }
+import server/scenarios { Reply, TestClient, as_user, checkpoint, move_clock }
 import ../main
 
 const dispatcher_token = "a-long-token-for-the-dispatcher"
@@ -137,4 +137,25 @@ pub fn accept_with(crew: Crew, body: Str) -> Reply {
 // How long after its win this job is due.
 pub fn time_given(job: Reply) -> Duration {
   moment_at(job, "winner.due_at") - moment_at(job, "winner.accepted_at")
+}
+
+pub fn set_due(client: TestClient, job: Str, minutes: Int) -> Reply {
+  client.post("/jobs/{job}/due", eta(minutes))
+}
+
+pub fn now() -> Moment { Moment.from_ms(checkpoint().at) }
+
+pub fn set_clock(to: Str) {
+  move_clock((time.parse(to) else panic("it's a time")) - now())
+}
+
+// The ids in one of a dispatcher's lists, such as "/queue", read in pages of this size.
+pub fn listed_ids(path: Str, limit: Int = 200) -> List<Text> {
+  var ids = List<Text>(), from = ""
+  loop {
+    page = dispatcher().get("{path}?limit={limit}&from={from.percent_encode()}")
+    for i in 0..page.int_at("items.size") { ids.push(page.text_at("items.{i}.id")) }
+    if page.json_at("next") == "null" { return ids }
+    from = page.text_at("next")
+  }
 }

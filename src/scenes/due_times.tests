@@ -1,9 +1,8 @@
 // When a truck is due, and what a dispatcher sees once it's late.
-import json
-import server/scenarios { Reply }
+import server/scenarios { Reply, kill, move_clock, start, wait }
 import ./club {
-  Crew, accept_with, assign, break_down, crew, dispatcher, eta, member, offer_to, outcomes,
-  time_given, with_server,
+  Crew, accept, accept_with, assign, break_down, crew, dispatcher, eta, listed_ids, member,
+  moment_at, now, set_clock, set_due, step, offer_to, outcomes, time_given, with_server,
 }
 
 with scenarios
@@ -45,5 +44,75 @@ test "an offer stays open after a bad eta_minutes" {
 
     for body in [`{"eta":10}`, "10", " "] { expect accept_with(tom, body).status() == 400 }
     expect offer_to(tom) == offer and outcomes(job) == []
+  })
+}
+
+fn move_clock_to(moment: Moment) { move_clock(moment - now()) }
+
+// A request takes a few milliseconds here, so state.tests has the very moment that a job is due.
+test "trucks are listed as they fall due, until they arrive or are given more time" {
+  with_server(() => {
+    (tom, una) = (crew("tom", north: 1), crew("una", north: 2))
+    (ann, bob) = (member("ann"), member("bob"))
+    set_clock("2027-03-01T10:00:00Z")
+    (anns, bobs) = (break_down(ann), break_down(bob))
+    expect accept_with(tom, eta(0)).status() == 400
+    expect accept_with(tom, eta(50)).text_at("winner.due_at").starts_with("2027-03-01T10:50:00")
+    expect accept(una).text_at("winner.due_at").starts_with("2027-03-01T10:45:00")
+
+    move_clock_to(due_at(bobs) - 100ms)
+    expect listed_ids("/late") == []
+    move_clock_to(due_at(bobs))
+    expect listed_ids("/late") == [bobs]
+    move_clock_to(due_at(anns))
+    expect listed_ids("/late") == [bobs, anns] and listed_ids("/late", limit: 1) == [bobs, anns]
+
+    set_clock("2027-03-01T10:55:00Z")
+    expect set_due(tom.client, anns, 10).status() == 403
+    expect set_due(dispatcher(), anns, 10)
+      .text_at("winner.due_at")
+      .starts_with("2027-03-01T11:05:00")
+    expect step(una.client, bobs, "arrive").status() == 200
+
+    kill()
+    start([])
+    move_clock_to(due_at(anns) - 100ms)
+    expect listed_ids("/late") == []
+    set_clock("2027-03-01T11:05:01Z")
+    expect listed_ids("/late") == [anns]
+  })
+}
+
+fn due_at(job: Str) -> Moment { moment_at(dispatcher().get("/jobs/{job}"), "winner.due_at") }
+
+test "being late changes nothing by itself, and a late truck may still arrive" {
+  with_server(() => {
+    (tom, _) = (crew("tom", north: 1), crew("una", north: 2))
+    job = break_down(member("ann"))
+    won = accept_with(tom, eta(1))
+    wait(5m)
+    expect listed_ids("/late") == [job] and tom.client.get("/jobs/{job}").body == won.body
+    expect step(tom.client, job, "arrive").status() == 200 and listed_ids("/late") == []
+  })
+}
+
+test "only a dispatcher sets a due time, and only while the job is accepted" {
+  with_server(() => {
+    (dee, tom, ann) = (dispatcher(), crew("tom", north: 1), member("ann"))
+    job = break_down(ann)
+    expect set_due(dee, job, 10).text_at("error") == "job_offered"
+    expect set_due(dee, "unknown", 10).status() == 404
+
+    due = moment_at(accept(tom), "winner.due_at")
+    for client in [tom.client, ann.client] {
+      expect set_due(client, job, 10).status() == 403 and client.get("/late").status() == 403
+    }
+
+    for body in ["", `{}`, eta(0), eta(241)] {
+      expect dee.post("/jobs/{job}/due", body).status() == 400
+    }
+
+    _ = step(tom.client, job, "arrive")
+    expect set_due(dee, job, 10).text_at("error") == "job_arrived" and due_at(job) == due
   })
 }

@@ -1,6 +1,6 @@
 // What the server's log may and may not hold.
 import server/scenarios { TestClient, checkpoint, served_routes, wait }
-import ./club { break_down, crew, dispatcher, field, member, offer_to, with_server }
+import ./club { break_down, crew, dispatcher, eta, field, member, offer_to, with_server }
 
 with scenarios
 
@@ -56,6 +56,7 @@ test "the log says which record a write was for" {
 
     next = break_down(ann)
     expect_logged(dee, "POST", "/jobs/:id/assign", next, field("truck", tom.truck))
+    expect_logged(dee, "POST", "/jobs/:id/due", next, eta(10))
     expect_logged(tom.client, "POST", "/jobs/:id/arrive", next)
     expect_logged(tom.client, "POST", "/jobs/:id/complete", next)
 

@@ -2,7 +2,7 @@
 // first, its jobs are Bob's, which waits, and three of Ann's. One is assigned to Una's truck, after
 // Tom and Una declined it, one was canceled after Tom accepted it, and one he completed.
 import server/scenarios
-import ./club { dispatcher, moment_at, with_files }
+import ./club { dispatcher, listed_ids, moment_at, with_files }
 
 with scenarios
 
@@ -26,5 +26,7 @@ test "a job that was won before there were due times is due 45 minutes after its
       expect moment_at(jobs, "{job}.winner.due_at")
         == moment_at(jobs, "{job}.winner.accepted_at") + 45m
     }
+
+    expect listed_ids("/late") == [jobs.text_at("items.1.id")]
   })
 }
