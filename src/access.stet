@@ -74,6 +74,7 @@ pub fn Viewer.may_see(self, job: Job) -> Bool {
     result == match job.stage {
       :accepted(winner) | :arrived(winner) | :completed(winner) | :canceled(some(winner)) =>
         winner.crew.driver == @id
+      :released(release) => release.winner.crew.driver == @id
       :waiting | :offered(_) | :canceled(none) => false
     }
   } else {
@@ -92,3 +93,4 @@ pub fn Viewer.may_see_phones(self, job: Job) -> Bool { @is_dispatcher() or job.i
 
 pub fn Viewer.may_cancel(self, job: Job) -> Bool { @is_dispatcher() or job.report.member == @id }
 pub fn Viewer.may_complete(self, job: Job) -> Bool { @is_dispatcher() or @has_won(job) }
+pub fn Viewer.may_release(self, job: Job) -> Bool { @is_dispatcher() or @has_won(job) }

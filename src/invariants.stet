@@ -40,6 +40,15 @@ pub State is saved_state.Stored {
     kept_in_order = tx.keeps_rule("a job only takes the steps that it may", in_order)
     proved require kept_in_order
 
+    replaced_once = jobs.all_changes(before.jobs, (id, was, now) => {
+      job = now else return true
+      is_replaced(id, job, before, after)
+        and (was is not none or is_true_replacement(id, job, before, after))
+    })
+
+    kept_replaced_once = tx.keeps_rule("a released job has just one replacement", replaced_once)
+    proved require kept_replaced_once
+
     suitable = jobs.all_changes(before.jobs, (_, was, now) => {
       job = now else return true
       has_same_holder = was is some(earlier) and earlier.holder() == job.holder()
@@ -159,32 +168,40 @@ pub State is saved_state.Stored {
 // Whether a change that's made for `tx`'s user may turn one row of the jobs into the other.
 fn is_legal_step(was: Job?, now: Job?, tx: Tx) -> Bool {
   job = now else return false
-  earlier = was else return job.report.member == tx.user_id and job.stage is :waiting | :offered(_)
+
+  // A replacement comes with a release, which `is_true_replacement` checks.
+  may_add = job.report.member == tx.user_id or job.origin is not none
+  earlier = was else return may_add and job.stage is :waiting | :offered(_)
   by_dispatcher = tx.role == Role.dispatcher.rank
   may_cancel = job.report.member == tx.user_id or by_dispatcher
-  job.report == earlier.report and match (earlier.stage, job.stage) {
-    (:waiting | :offered(_), :waiting | :offered(_)) => true
-    (:waiting | :offered(_), :accepted(winner)) if winner.assigned_by is some(id) =>
-      by_dispatcher and id == tx.user_id
-    (:offered(offer), :accepted(winner)) =>
-      winner.crew == offer.crew and tx.user_id == offer.crew.driver and tx.now < offer.expires_at
-    (:accepted(winner), :accepted(kept)) => by_dispatcher
-      and kept == Winner { ..winner, due_at: kept.due_at }
-    (:accepted(winner), :arrived(kept)) => kept == winner and tx.user_id == winner.crew.driver
-    (:arrived(winner), :completed(kept)) =>
-      kept == winner and (tx.user_id == winner.crew.driver or by_dispatcher)
-    (:waiting | :offered(_), :canceled(winner)) => may_cancel and winner is none
-    (:accepted(winner), :canceled(kept)) => may_cancel and kept == winner
-    else => false
-  }
+  job.report == earlier.report
+    and job.origin == earlier.origin
+    and match (earlier.stage, job.stage) {
+      (:waiting | :offered(_), :waiting | :offered(_)) => true
+      (:waiting | :offered(_), :accepted(winner)) if winner.assigned_by is some(id) =>
+        by_dispatcher and id == tx.user_id
+      (:offered(offer), :accepted(winner)) =>
+        winner.crew == offer.crew and tx.user_id == offer.crew.driver and tx.now < offer.expires_at
+      (:accepted(winner), :accepted(kept)) => by_dispatcher
+        and kept == Winner { ..winner, due_at: kept.due_at }
+      (:accepted(winner), :arrived(kept)) => kept == winner and tx.user_id == winner.crew.driver
+      (:arrived(winner), :completed(kept)) =>
+        kept == winner and (tx.user_id == winner.crew.driver or by_dispatcher)
+      (:waiting | :offered(_), :canceled(winner)) => may_cancel and winner is none
+      (:accepted(winner), :canceled(kept)) => may_cancel and kept == winner
+      (:accepted(winner), :released(release)) =>
+        release.winner == winner and (tx.user_id == winner.crew.driver or by_dispatcher)
+      else => false
+    }
 }
 
 // Whether a change that's made at `moment` gives that time to the step that it takes, and to no
-// other. The report's time matters most, since it decides which year's allowance pays.
+// other. The report's time matters most, since it decides which year's allowance pays. A
+// replacement keeps that of the job which it replaces.
 fn has_true_times(was: Job?, now: Job?, moment: Moment) -> Bool {
   job = now else return true
-  earlier =
-    was else return job.report.at == moment and job.arrived_at is none and job.ended_at is none
+  is_dated = job.report.at == moment or job.origin is not none
+  earlier = was else return is_dated and job.arrived_at is none and job.ended_at is none
   if earlier.winner() is none and job.winner() is some(winner) and winner.at != moment {
     return false
   }

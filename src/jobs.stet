@@ -44,17 +44,20 @@ pub type Stage =
   | arrived(Winner)
   | completed(Winner)
   | canceled(Winner?)
+  | released(Release)
 
 // A stage without its details.
-pub type Status = waiting | offered | accepted | arrived | completed | canceled
+pub type Status = waiting | offered | accepted | arrived | completed | canceled | released
 
 pub data Job {
   report: Report,
   stage: Stage = :waiting,
-  // the trucks that declined it or let it expire, and so aren't asked again
+  // The trucks that declined it or let it expire, and so aren't asked again. A replacement starts
+  // with those of the job that it replaces, and the released truck.
   passed: List<Text> = [],
   arrived_at: Moment? = none,
   ended_at: Moment? = none,
+  origin: Origin? = none,  // only for a replacement
 }
 
 pub fn Job.status(self) -> Status {
@@ -65,10 +68,11 @@ pub fn Job.status(self) -> Status {
     :arrived(_) => :arrived
     :completed(_) => :completed
     :canceled(_) => :canceled
+    :released(_) => :released
   }
 }
 
-pub fn Job.is_open(self) -> Bool { @stage is not :completed(_) | :canceled(_) }
+pub fn Job.is_open(self) -> Bool { @stage is not :completed(_) | :canceled(_) | :released(_) }
 fn Job.awaits_truck(self) -> Bool { @stage is :waiting | :offered(_) | :accepted(_) }
 
 pub fn Job.winner(self) -> Winner? {
@@ -76,6 +80,7 @@ pub fn Job.winner(self) -> Winner? {
     :waiting | :offered(_) => none
     :accepted(winner) | :arrived(winner) | :completed(winner) => winner
     :canceled(winner) => winner
+    :released(release) => release.winner
   }
 }
 
@@ -84,7 +89,7 @@ fn Job.holder(self) -> Crew? {
   match @stage {
     :offered(offer) => offer.crew
     :accepted(winner) | :arrived(winner) => winner.crew
-    :waiting | :completed(_) | :canceled(_) => none
+    :waiting | :completed(_) | :canceled(_) | :released(_) => none
   }
 }
 

@@ -10,7 +10,7 @@ import ./routes/members { MemberView }
 import ./routes/offers { OwnOffer }
 import ./routes/paging { Page, Wanted }
 import ./routes/trucks { TruckView }
-import ./state { Driver, Eta, Member, Phone, State, Status }
+import ./state { Driver, Eta, Member, Phone, Reason, State, Status }
 
 // ## People's records
 
@@ -116,7 +116,7 @@ pub fn a_driver_is_hidden(
 // ## Other people's jobs and offers
 
 // Each request by which a member or a driver can name a job or an offer.
-pub type Attempt = show | cancel | arrive | complete | accept(Eta) | decline
+pub type Attempt = show | cancel | arrive | complete | release(Reason) | accept(Eta) | decline
 
 fn refusal_of(edit state: State, edit tx: Tx, attempt: Attempt, id: Str) -> error.Error? {
   match attempt {
@@ -124,6 +124,7 @@ fn refusal_of(edit state: State, edit tx: Tx, attempt: Attempt, id: Str) -> erro
     :cancel => state.cancel(edit tx, id)
     :arrive => state.arrive(tx, id)
     :complete => state.complete(edit tx, id)
+    :release(reason) => state.release(edit tx, id, reason)
     :accept(eta) => { _ = state.accept(tx, id, eta) }
     :decline => state.decline(edit tx, id)
   } catch refusal {

@@ -88,7 +88,7 @@ fn job_at(stage: Stage) -> Job {
     report: breakdown,
     stage,
     arrived_at: if stage is :arrived(_) | :completed(_) { noon } else { none },
-    ended_at: if stage is :completed(_) | :canceled(_) { noon } else { none },
+    ended_at: if stage is :completed(_) | :canceled(_) | :released(_) { noon } else { none },
   }
 }
 
@@ -468,4 +468,79 @@ test "a job is late from the very moment that it's due, and a tie goes to the ol
   expect state.late_ids(noon - 1ms) == []
   expect state.late_ids(noon) == ["j2", "j3"]
   expect state.late_ids(noon + 1ms) == ["j2", "j3", "j1"]
+}
+
+// ## Releases
+
+const toms_release = Release { winner: tom_won, reason: "flat tire", replaced_by: "j2" }
+
+const replacement = Job {
+  report: breakdown,
+  passed: ["t0", "t1"],
+  origin: Origin { replaces: "j1", first: "j1" },
+}
+
+// Releases Tom's job, which the truck "t0" had declined, and saves these jobs with it.
+fn broken_by_release(by: Editor, jobs: [(Str, Job)], release: Release = toms_release) -> Text {
+  var before = club()
+  before.jobs.put("j1", Job { ..job_at(:accepted(tom_won)), passed: ["t0"] })
+  broken_by(before, by, state => {
+    state.jobs.put("j1", Job { ..job_at(:released(release)), passed: ["t0"] })
+    for (id, job) in jobs { state.jobs.put(id, job) }
+  })
+}
+
+test "only its winner or a dispatcher releases a job, and only while it's accepted" {
+  expect broken_by_release(each(by_tom, by_dee), [("j2", replacement)]) == ""
+  expect broken_by_release(each(by_ann, by_uma), [("j2", replacement)]) == illegal_step
+  expect broken_by_release(by_dee, [("j2", replacement)], Release {
+    ..toms_release,
+    winner: uma_won,
+  }) == illegal_step
+
+  for from in [Stage.waiting, :offered(toms_offer), :arrived(tom_won), :canceled(tom_won)] {
+    expect broken_by_step(from, :released(toms_release), by_dee) == illegal_step
+  }
+}
+
+test "a released job stays so" {
+  to = each(
+    Stage.waiting,
+    :accepted(tom_won),
+    :arrived(tom_won),
+    :canceled(tom_won),
+    :released(Release { ..toms_release, replaced_by: "j3" }),
+  )
+  expect broken_by_step(:released(toms_release), to, each(by_tom, by_ann, by_dee)) == illegal_step
+}
+
+const not_replaced_once = "a released job has just one replacement"
+
+test "a release makes one replacement, and nothing else makes any" {
+  expect broken_by_release(by_tom, []) == not_replaced_once
+  expect broken_by_release(by_tom, [("j3", replacement)]) == not_replaced_once
+  expect broken_by_release(by_tom, [("j2", replacement), ("j3", replacement)]) == not_replaced_once
+  for before in [club(), club_at(:accepted(tom_won)), club_at(:released(toms_release))] {
+    expect broken_by(before, by_tom, state => state.jobs.put("j2", replacement))
+      == not_replaced_once
+  }
+}
+
+test "a replacement has its job's report, place in line and bars" {
+  wrong = each(
+    Job { ..replacement, report: Report { ..breakdown, at: noon + 1s } },
+    Job { ..replacement, report: Report { ..breakdown, member: "bo" } },
+    Job { ..replacement, origin: Origin { replaces: "j1", first: "j2" } },
+    Job { ..replacement, passed: ["t0"] },
+    Job { ..replacement, passed: ["t1"] },
+    Job { ..replacement, passed: ["t0", "t1", "t2"] },
+  )
+  expect broken_by_release(by_tom, [("j2", wrong)]) == not_replaced_once
+
+  var before = club()
+  before.jobs.put("j2", replacement)
+  expect broken_by(before, by_dee, state => state.jobs.put("j2", Job {
+    ..replacement,
+    origin: none,
+  })) == illegal_step
 }

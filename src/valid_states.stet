@@ -102,7 +102,7 @@ pub proof fn no_stage_is_overlooked(job: Job) {
     :offered(offer) => job.is_open() and job.awaits_truck() and job.holder() == offer.crew
     :accepted(winner) => job.is_open() and job.awaits_truck() and job.holder() == winner.crew
     :arrived(winner) => job.is_open() and not job.awaits_truck() and job.holder() == winner.crew
-    :completed(_) | :canceled(_) =>
+    :completed(_) | :canceled(_) | :released(_) =>
       not job.is_open() and not job.awaits_truck() and job.holder() is none
   }
 
@@ -110,6 +110,7 @@ pub proof fn no_stage_is_overlooked(job: Job) {
     :waiting | :offered(_) | :canceled(none) => job.winner() is none
     :accepted(winner) | :arrived(winner) | :completed(winner) | :canceled(some(winner)) =>
       job.winner() == winner
+    :released(release) => job.winner() == release.winner
   }
 }
 

@@ -42,7 +42,8 @@ pub fn JobView.of(state: State, viewer: Viewer, id: Str, job: Job) -> JobView {
   // Every route that sends a job has to prove this, wherever it got the job.
   proved require viewer.may_see(job)
 
-  spec may_call = viewer.is_dispatcher() or job.stage is not :completed(_) | :canceled(_)
+  spec may_call =
+    viewer.is_dispatcher() or job.stage is not :completed(_) | :canceled(_) | :released(_)
   claim (result.member.phone is not none) == may_call
   claim if result.winner is some(shown) { (shown.driver.phone is not none) == may_call }
 

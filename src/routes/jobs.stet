@@ -5,7 +5,7 @@ import server/verbs { Verbs }
 import ../access { AsDriver, AsMember, Viewer }
 import ../location { Degrees }
 import ../needs { Problem, Vehicle }
-import ../state { Note, Report, State, Status, database }
+import ../state { Note, Reason, Report, State, Status, database }
 import ./audit
 import ./job_view { JobView }
 import ./paging { Page, Wanted }
@@ -17,6 +17,7 @@ pub fn add_routes(edit router: http.Router<Text>) {
   router.write("POST /jobs/:id/cancel", cancel)
   router.write("POST /jobs/:id/arrive", arrive)
   router.write("POST /jobs/:id/complete", complete)
+  router.write("POST /jobs/:id/release", release)
 }
 
 data NewJob is Json { location: Degrees, vehicle: Vehicle, problem: Problem, note: Note = "" }
@@ -73,6 +74,16 @@ fn complete(caller: SignedIn<Text>, request: Request, id: Str) -> Response {
   database.write(request, caller, (state, tx) => {
     audit.log_record(edit tx, request, id)
     state.complete(edit tx, id)
+    http.json_of(200, JobView.find(state, access.writer_for(tx), id))
+  })
+}
+
+data NewRelease is Json { reason: Reason }
+
+fn release(caller: SignedIn<Text>, request: Request, id: Str, new: NewRelease) -> Response {
+  database.write(request, caller, (state, tx) => {
+    audit.log_record(edit tx, request, id)
+    state.release(edit tx, id, new.reason)
     http.json_of(200, JobView.find(state, access.writer_for(tx), id))
   })
 }

@@ -4,13 +4,14 @@ import server/request_search
 import server/scenarios { anonymous }
 import server/two_worlds
 import ./club {
-  accept, assign, break_down, crew, decline, dispatcher, member, report, step, with_server,
+  accept, assign, break_down, crew, decline, dispatcher, latest_job, member, release, report,
+  set_due, step, with_server,
 }
 
 with scenarios
 
-// A customer here is three members and a driver who serves only them. One job has been through
-// every stage, one is on offer, and one waits for a winch.
+// A customer here is three members and a driver who serves only them. One job has been released
+// and its replacement completed, one is on offer, and one waits for a winch.
 fn set_up_customer(name: Str) -> Customer {
   (first, second, third) =
     (member("{name}-first", allowance: 2), member("{name}-second"), member("{name}-third"))
@@ -18,8 +19,13 @@ fn set_up_customer(name: Str) -> Customer {
   own_crew = crew("{name}-driver", north: 1, equipment: equipment)
   problem = if equipment == "flatbed" { "collision" } else { "breakdown" }
 
-  done = report(first, problem).text_at("id")
+  released = report(first, problem).text_at("id")
   _ = decline(own_crew)
+  _ = step(dispatcher(), released, "retry")
+  _ = accept(own_crew)
+  _ = set_due(dispatcher(), released, 10)
+  _ = release(own_crew.client, released, "{name}'s truck broke down")
+  done = latest_job(first)
   _ = step(dispatcher(), done, "retry")
   _ = accept(own_crew)
   for stage in ["arrive", "complete"] { _ = step(own_crew.client, done, stage) }

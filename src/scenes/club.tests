@@ -159,3 +159,15 @@ pub fn listed_ids(path: Str, limit: Int = 200) -> List<Text> {
     from = page.text_at("next")
   }
 }
+
+pub fn release(client: TestClient, job: Str, reason: Str = "flat tire") -> Reply {
+  client.post("/jobs/{job}/release", field("reason", reason))
+}
+
+pub fn latest_job(member: Person) -> Text { member.client.get("/jobs").text_at("items.0.id") }
+
+// The statuses of their jobs, newest first.
+pub fn statuses_of(member: Person) -> List<Text> {
+  jobs = member.client.get("/jobs?limit=200")
+  List.filled_by(jobs.int_at("items.size"), i => jobs.text_at("items.{i}.status"))
+}

@@ -1,6 +1,8 @@
 // What the server's log may and may not hold.
 import server/scenarios { TestClient, checkpoint, served_routes, wait }
-import ./club { break_down, crew, dispatcher, eta, field, member, offer_to, with_server }
+import ./club {
+  accept, break_down, crew, dispatcher, eta, field, latest_job, member, offer_to, with_server,
+}
 
 with scenarios
 
@@ -54,7 +56,11 @@ test "the log says which record a write was for" {
     expect_logged(tom.client, "POST", "/offers/:id/accept", offer_to(tom))
     expect_logged(ann.client, "POST", "/jobs/:id/cancel", job)
 
-    next = break_down(ann)
+    released = break_down(ann)
+    _ = accept(tom)
+    expect_logged(tom.client, "POST", "/jobs/:id/release", released, field("reason", "flat tire"))
+
+    next = latest_job(ann)
     expect_logged(dee, "POST", "/jobs/:id/assign", next, field("truck", tom.truck))
     expect_logged(dee, "POST", "/jobs/:id/due", next, eta(10))
     expect_logged(tom.client, "POST", "/jobs/:id/arrive", next)

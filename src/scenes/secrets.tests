@@ -4,7 +4,7 @@ import server/scenarios { Reply, TestClient, wait }
 import server/two_worlds
 import ./club {
   Crew, Person, accept, answer, assign, break_down, change_truck, crew, decline, dispatcher, driver,
-  field, member, offer_to, report, set_due, step, with_server,
+  field, member, offer_to, release, report, set_due, step, with_server,
 }
 
 with scenarios
@@ -33,6 +33,7 @@ fn pry(client: TestClient, job: Str, offer: Str) {
     expect 403 <= step(client, job, name).status() <= 409
   }
 
+  expect 403 <= release(client, job).status() <= 409
   expect set_due(client, job, 10).status() == 403
   for word in ["accept", "decline"] {
     expect 403 <= client.post("/offers/{offer}/{word}", "").status() <= 409

@@ -1,0 +1,126 @@
+// Releasing a job whose winner doesn't come, and the replacement that takes its place.
+import server/scenarios
+import ./club {
+  accept, assign, break_down, crew, decline, dispatcher, has_offer, latest_job, member, moment_at,
+  outcomes, release, report, set_due, statuses_of, step, used_by, with_server,
+}
+
+with scenarios
+
+test "a released job is replaced, and the truck that arrives uses the one callout" {
+  with_server(() => {
+    (tom, una, vic) = (crew("tom", north: 1), crew("una", north: 2), crew("vic", north: 3))
+    ann = member("ann")
+    first = break_down(ann)
+    _ = decline(tom)
+    _ = accept(una)
+    released = release(una.client, first, "flat tire")
+    expect released.status() == 200 and released.text_at("status") == "released"
+    expect moment_at(released, "ended_at") >= moment_at(released, "winner.accepted_at")
+    expect [tom, una, vic].map(has_offer) == [false, false, true]
+
+    (jobs, second) = (ann.client.get("/jobs"), latest_job(ann))
+    expect statuses_of(ann) == ["offered", "released"] and jobs.text_at("items.1.id") == first
+    for name in ["reported_at", "location", "vehicle", "problem", "note"] {
+      expect jobs.json_at("items.0.{name}") == jobs.json_at("items.1.{name}")
+    }
+
+    expect outcomes(first) == ["declined", "accepted"] and outcomes(second) == []
+    expect used_by(ann) == 0 and report(ann).status() == 409
+
+    _ = accept(vic)
+    expect step(vic.client, second, "arrive").status() == 200 and used_by(ann) == 1
+    expect step(una.client, first, "arrive").text_at("error") == "job_released"
+    expect step(una.client, second, "arrive").status() == 404
+  })
+}
+
+test "only the winner or a dispatcher releases a job, and only while it's accepted" {
+  with_server(() => {
+    (tom, una, ann) = (crew("tom", north: 1), crew("una", north: 2), member("ann"))
+    job = break_down(ann)
+    expect release(dispatcher(), job).text_at("error") == "job_offered"
+    expect release(tom.client, job).status() == 404
+
+    _ = accept(tom)
+    expect release(ann.client, job).status() == 403 and release(una.client, job).status() == 404
+    for reason in ["", "é".repeat(201)] { expect release(tom.client, job, reason).status() == 400 }
+    expect step(tom.client, job, "release").status() == 400
+
+    _ = step(tom.client, job, "arrive")
+    expect release(tom.client, job).text_at("error") == "job_arrived"
+    expect statuses_of(ann) == ["arrived"]
+  })
+}
+
+test "every step on a released job is refused" {
+  with_server(() => {
+    (dee, tom, ann) = (dispatcher(), crew("tom", north: 1), member("ann"))
+    job = break_down(ann)
+    _ = accept(tom)
+    expect release(dee, job, each(" ", "é".repeat(200))).status() == 200
+
+    refusals = [
+      step(ann.client, job, "cancel"),
+      step(tom.client, job, "arrive"),
+      step(tom.client, job, "complete"),
+      release(tom.client, job),
+      step(dee, job, "cancel"),
+      step(dee, job, "complete"),
+      step(dee, job, "retry"),
+      assign(job, tom),
+      set_due(dee, job, 10),
+      release(dee, job),
+    ]
+    for refusal in refusals {
+      expect refusal.status() == 409 and refusal.text_at("error") == "job_released"
+    }
+
+    expect step(tom.client, job, "cancel").status() == 403
+    for client in [dee, tom.client, ann.client] {
+      released = client.get("/jobs?status=released")
+      expect released.int_at("items.size") == 1 and released.text_at("items.0.id") == job
+    }
+  })
+}
+
+test "a replacement goes to its next truck before the freed truck gets another job" {
+  with_server(() => {
+    (tom, ann) = (crew("tom", north: 1), member("ann"))
+    first = break_down(ann)
+    _ = accept(tom)
+    bobs = break_down(member("bob"))
+    una = crew("una", north: 2)
+    _ = decline(una)
+
+    _ = release(tom.client, first)
+    expect accept(una).text_at("id") == latest_job(ann) and accept(tom).text_at("id") == bobs
+  })
+}
+
+test "a dispatcher may assign a replacement to a barred truck, and the bars still carry on" {
+  with_server(() => {
+    (tom, una, ann) = (crew("tom", north: 1), crew("una", north: 2), member("ann"))
+    first = break_down(ann)
+    _ = decline(tom)
+    _ = accept(una)
+    _ = release(dispatcher(), first)
+
+    second = latest_job(ann)
+    expect assign(second, each(tom, una)).status() == 200
+    expect release(dispatcher(), second).status() == 200
+    expect statuses_of(ann) == ["waiting", "released", "released"]
+    expect step(dispatcher(), latest_job(ann), "retry").status() == 200
+    expect decline(tom).status() == 204 and has_offer(una)
+  })
+}
+
+test "a member whose token is revoked still gets a replacement" {
+  with_server(() => {
+    (tom, una, ann) = (crew("tom", north: 1), crew("una", north: 2), member("ann"))
+    job = break_down(ann)
+    _ = accept(tom)
+    expect dispatcher().delete("/tokens/{ann.id}").status() == 204
+    expect release(tom.client, job).status() == 200 and accept(una).text_at("member.id") == ann.id
+  })
+}
