@@ -6,7 +6,7 @@ import server/saved_state { Tx }
 import server/store
 import ./access { Viewer }
 
-// Returns a page of the jobs that no truck can be offered, with their ids, oldest first.
+// Returns a page of the jobs that no truck can be offered, with their ids, oldest report first.
 pub fn State.list_waiting(
   self,
   viewer: Viewer,
@@ -19,9 +19,7 @@ pub fn State.list_waiting(
   }
 
   viewer.must_be_dispatcher()
-  @jobs
-    .all_with_key(it => it.status, Status.waiting.name)
-    .page(cursor, limit, (id, job) => (id, job))
+  @jobs.all_by(it => it.queue).page(cursor, limit, (id, job) => (id, job))
 }
 
 // Starts the offers again, so that the trucks that passed are asked once more.

@@ -100,11 +100,14 @@ pub data JobIndexes {
   truck: store.Index<Text>,     // its holder's
   offer: store.Index<Text>,
   expiry: store.Due,
-  due: store.Index<Moment>,  // its winner's, until they arrive
+
+  // These keep a replacement in the place of its breakdown's first job, since ids are in order.
+  queue: store.Index<Text>,          // that job's id, while it waits
+  due: store.Index<(Moment, Text)>,  // when its winner is due and that id, until they arrive
 }
 
 pub JobIndexes is store.Indexes<Text, Job> {
-  fn add_keys(edit self, _id: Text, job: Job) {
+  fn add_keys(edit self, id: Text, job: Job) {
     @status.add(job.status().name)
     @party.add(job.report.member)
     if job.winner() is some(winner) { @party.add(winner.crew.driver) }
@@ -115,7 +118,8 @@ pub JobIndexes is store.Indexes<Text, Job> {
       @expiry.add(offer.expires_at)
     }
 
-    if job.stage is :accepted(winner) { @due.add(winner.due_at) }
+    if job.stage is :waiting { @queue.add(job.first_id(id)) }
+    if job.stage is :accepted(winner) { @due.add((winner.due_at, job.first_id(id))) }
   }
 }
 

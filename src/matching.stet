@@ -119,7 +119,7 @@ fn State.offer_next(edit self, edit tx: Tx, id: Str) {
   @jobs.put(id, Job { ..job, stage: :offered(offer) })
 }
 
-// Offers the oldest waiting job that this truck can take, if there is one.
+// Offers the first job in the queue that this truck can take, if there is one.
 fn State.find_work_for(edit self, edit tx: Tx, truck_id: Str) {
   claim if (old self).is_matched_except(truck_id) { @is_matched() }
 
@@ -151,7 +151,7 @@ fn State.oldest_job_for(self, truck_id: Str) -> Text? {
   truck = @trucks.get(truck_id) else panic("trucks are never removed")
   if not @is_available(truck_id, truck) { return none }
 
-  for row in @jobs.all_with_key(it => it.status, Status.waiting.name) {
+  for row in @jobs.all_by(it => it.queue) {
     invariant every id: Text {
       if @waits_for(id, truck_id) { _rest.rows_left().has(id) }
     }

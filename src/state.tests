@@ -455,9 +455,13 @@ fn State.late_ids(self, now: Moment) -> List<Text> {
 }
 
 // Adds a job that has a member and a truck of its own.
-fn State.put_due(edit self, id: Str, due_at: Moment) {
+fn State.put_due(edit self, id: Str, due_at: Moment, origin: Origin? = none) {
   winner = Winner { ..tom_won, crew: Crew { truck: id, driver: id }, due_at }
-  @jobs.put(id, Job { report: Report { ..breakdown, member: id }, stage: :accepted(winner) })
+  @jobs.put(id, Job {
+    report: Report { ..breakdown, member: id },
+    stage: :accepted(winner),
+    origin,
+  })
 }
 
 test "a job is late from the very moment that it's due, and a tie goes to the older report" {
@@ -465,9 +469,10 @@ test "a job is late from the very moment that it's due, and a tie goes to the ol
   state.put_due("j1", noon + 1ms)
   state.put_due("j3", noon)
   state.put_due("j2", noon)
+  state.put_due("j5", noon, Origin { replaces: "j4", first: "j0" })
   expect state.late_ids(noon - 1ms) == []
-  expect state.late_ids(noon) == ["j2", "j3"]
-  expect state.late_ids(noon + 1ms) == ["j2", "j3", "j1"]
+  expect state.late_ids(noon) == ["j5", "j2", "j3"]
+  expect state.late_ids(noon + 1ms) == ["j5", "j2", "j3", "j1"]
 }
 
 // ## Releases
