@@ -96,6 +96,7 @@ fn Job.holder(self) -> Crew? {
 pub data JobIndexes {
   status: store.Index<Text>,
   party: store.Index<Text>,     // its member, and its winner's driver
+  reporter: store.Index<Text>,  // its member, unless it's a replacement
   open_for: store.Index<Text>,  // its member, until it ends
   truck: store.Index<Text>,     // its holder's
   offer: store.Index<Text>,
@@ -111,6 +112,7 @@ pub JobIndexes is store.Indexes<Text, Job> {
     @status.add(job.status().name)
     @party.add(job.report.member)
     if job.winner() is some(winner) { @party.add(winner.crew.driver) }
+    if job.origin is none { @reporter.add(job.report.member) }
     if job.is_open() { @open_for.add_unique(job.report.member) }
     if job.holder() is some(crew) { @truck.add_unique(crew.truck) }
     if job.stage is :offered(offer) {
@@ -185,7 +187,8 @@ pub fn State.report(edit self, edit tx: Tx, take report: Report) -> Text {
   }
 
   @check_cover(report)
-  latest = @jobs.all_with_key(it => it.party, report.member).reversed().limit(max_reports_per_day)
+  latest =
+    @jobs.all_with_key(it => it.reporter, report.member).reversed().limit(max_reports_per_day)
   if latest.values().count(job => report.at - job.report.at < 24h) == max_reports_per_day {
     fail error.new(429, "you've reported too many jobs today", code: "too_many_reports")
   }

@@ -2,7 +2,7 @@
 import server/scenarios
 import ./club {
   accept, assign, break_down, crew, decline, dispatcher, has_offer, latest_job, member, moment_at,
-  outcomes, release, report, set_due, statuses_of, step, used_by, with_server,
+  outcomes, release, report, set_clock, set_due, statuses_of, step, used_by, with_server,
 }
 
 with scenarios
@@ -122,5 +122,42 @@ test "a member whose token is revoked still gets a replacement" {
     _ = accept(tom)
     expect dispatcher().delete("/tokens/{ann.id}").status() == 204
     expect release(tom.client, job).status() == 200 and accept(una).text_at("member.id") == ann.id
+  })
+}
+
+test "the day's fiftieth report is still replaced, and the year of the report pays" {
+  with_server(() => {
+    (tom, una, ann) = (crew("tom", north: 1), crew("una", north: 2), member("ann", allowance: 1))
+    set_clock("2027-12-31T23:00:00Z")
+    for _ in 0..49 {
+      expect step(ann.client, break_down(ann), "cancel").status() == 200
+    }
+
+    set_clock("2027-12-31T23:50:00Z")
+    job = break_down(ann)
+    _ = accept(tom)
+
+    set_clock("2028-01-01T00:10:00Z")
+    expect release(tom.client, job).status() == 200
+    expect step(una.client, accept(una).text_at("id"), "arrive").status() == 200
+    own = ann.client.get("/me/membership")
+    expect (own.int_at("year"), own.int_at("used"), own.int_at("remaining")) == (2028, 0, 1)
+
+    set_clock("2027-12-31T23:59:00Z")
+    expect used_by(ann) == 1
+  })
+}
+
+test "a replacement isn't one of the day's 50 reports, and doesn't hide one" {
+  with_server(() => {
+    (tom, ann) = (crew("tom", north: 1), member("ann"))
+    for _ in 0..50 {
+      job = break_down(ann)
+      _ = accept(tom)
+      _ = release(tom.client, job)
+      expect step(ann.client, latest_job(ann), "cancel").status() == 200
+    }
+
+    expect report(ann).text_at("error") == "too_many_reports"
   })
 }
