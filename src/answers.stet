@@ -60,6 +60,12 @@ fn Offer.unanswered_outcome(self, now: Moment) -> Outcome {
   if now < @expires_at { :withdrawn } else { :expired }
 }
 
+// The trucks that have passed, once this offer has ended without being taken. One whose offer was
+// withdrawn hasn't had its turn.
+fn Job.passed_after(self, offer: Offer, outcome: Outcome) -> List<Text> {
+  if outcome is :withdrawn { @passed } else { @passed + [offer.crew.truck] }
+}
+
 fn State.record_end(edit self, tx: Tx, job_id: Str, offer: Offer, outcome: Outcome) {
   @past_offers.insert(offer.id, PastOffer { job: job_id, offer, outcome, ended_at: tx.now })
 }
@@ -95,10 +101,7 @@ fn State.move_on(edit self, edit tx: Tx, open: OpenOffer, outcome: Outcome) {
 
   OpenOffer { job_id, job, offer } = open
   @record_end(tx, job_id, offer, outcome)
-
-  // A truck whose offer was withdrawn hasn't had its turn.
-  passed = if outcome is :withdrawn { job.passed } else { job.passed + [offer.crew.truck] }
-  @jobs.put(job_id, Job { ..job, stage: :waiting, passed })
+  @jobs.put(job_id, Job { ..job, stage: :waiting, passed: job.passed_after(offer, outcome) })
   spec freed = self
   @offer_next(edit tx, job_id)
   spec moved = self

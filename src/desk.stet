@@ -44,11 +44,14 @@ pub fn State.assign(edit self, edit tx: Tx, id: Str, truck_id: Str, eta: Eta) {
 
   crew = @crew_to_assign(job, truck_id)
   winner = Winner { crew, at: tx.now, due_at: due_after(tx.now, eta), assigned_by: tx.user_id }
-  @jobs.put(id, Job { ..job, stage: :accepted(winner) })
-  if job.stage is :offered(offer) {
-    @record_end(tx, id, offer, offer.unanswered_outcome(tx.now))
-    @find_work_for(edit tx, offer.crew.truck)
-  }
+  assigned = Job { ..job, stage: :accepted(winner) }
+  :offered(offer) = job.stage else return @jobs.put(id, assigned)
+
+  // A truck that let its offer expire has passed, which matters if the job is later released.
+  outcome = offer.unanswered_outcome(tx.now)
+  @jobs.put(id, Job { ..assigned, passed: job.passed_after(offer, outcome) })
+  @record_end(tx, id, offer, outcome)
+  @find_work_for(edit tx, offer.crew.truck)
 }
 
 fn State.crew_to_assign(self, job: Job, truck_id: Str) -> Crew {

@@ -549,3 +549,20 @@ test "a replacement has its job's report, place in line and bars" {
     origin: none,
   })) == illegal_step
 }
+
+// The timer may not yet have ended an offer that has expired, when a dispatcher assigns its job.
+test "a truck whose offer had expired at an assignment isn't offered the replacement" {
+  (now, is_barred) = each((toms_offer.expires_at - 1ms, false), (toms_offer.expires_at, true))
+  var state = club_at(:offered(toms_offer)), tx = saved_state.fake_tx("dee", now, by_dee.role.rank)
+  state.trucks.put("t2", Truck { ..wrecker, driver: "uma" })
+  state.assign(edit tx, "j1", "t2", 45)
+  state.release(edit tx, "j1", "not answering")
+  expect state.is_held("t1") == not is_barred
+}
+
+test "an assignment can't forget that a truck let its offer expire" {
+  late = Editor { ..by_dee, now: toms_offer.expires_at }
+  assigned = job_at(:accepted(Winner { ..tom_won, at: late.now, assigned_by: "dee" }))
+  expect broken_by_ending(:expired, assigned, late) == forgotten_turn
+  expect broken_by_ending(:expired, Job { ..assigned, passed: ["t1"] }, late) == ""
+}
