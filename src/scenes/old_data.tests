@@ -2,7 +2,7 @@
 // first, its jobs are Bob's, which waits, and three of Ann's. One is assigned to Una's truck, after
 // Tom and Una declined it, one was canceled after Tom accepted it, and one he completed.
 import server/scenarios
-import ./club { dispatcher, listed_ids, moment_at, with_files }
+import ./club { accept, crew, dispatcher, listed_ids, moment_at, release, with_files }
 
 with scenarios
 
@@ -28,5 +28,18 @@ test "a job that was won before there were due times is due 45 minutes after its
     }
 
     expect listed_ids("/late") == [jobs.text_at("items.1.id")]
+  })
+}
+
+test "such a job can be released, and its replacement keeps its bars" {
+  with_old_data(() => {
+    [bobs, anns, ..] = listed_ids("/jobs") else panic("there are four jobs")
+    expect release(dispatcher(), anns).status() == 200
+
+    // Una is offered Bob's job, which only Tom had declined.
+    replacement = listed_ids("/jobs")[0]
+    expect listed_ids("/queue") == [replacement]
+    expect dispatcher().get("/trucks").text_at("items.1.job") == bobs
+    expect accept(crew("vic", north: 3)).text_at("id") == replacement
   })
 }

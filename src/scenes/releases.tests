@@ -1,8 +1,8 @@
 // Releasing a job whose winner doesn't come, and the replacement that takes its place.
-import server/scenarios
+import server/scenarios { kill, move_clock, start }
 import ./club {
-  accept, assign, break_down, crew, decline, dispatcher, has_offer, latest_job, member, moment_at,
-  outcomes, release, report, set_clock, set_due, statuses_of, step, used_by, with_server,
+  accept, assign, break_down, crew, decline, dispatcher, has_offer, latest_job, listed_ids, member,
+  moment_at, outcomes, release, report, set_clock, set_due, statuses_of, step, used_by, with_server,
 }
 
 with scenarios
@@ -159,5 +159,40 @@ test "a replacement isn't one of the day's 50 reports, and doesn't hide one" {
     }
 
     expect report(ann).text_at("error") == "too_many_reports"
+  })
+}
+
+test "a replacement keeps its place in the queue, but is the newest of the jobs" {
+  with_server(() => {
+    (tom, ann) = (crew("tom", north: 1), member("ann"))
+    first = break_down(ann)
+    _ = accept(tom)
+    (bobs, cys) = (break_down(member("bob")), break_down(member("cy")))
+    _ = release(dispatcher(), first)
+    second = latest_job(ann)
+    expect dispatcher().get("/trucks/{tom.truck}").text_at("job") == bobs and has_offer(tom)
+    expect listed_ids("/queue") == [second, cys] and listed_ids("/queue", limit: 1) == [second, cys]
+    expect listed_ids("/jobs") == [second, cys, bobs, first]
+
+    kill()
+    start([])
+    expect listed_ids("/queue") == [second, cys]
+    expect accept(crew("una", north: 2)).text_at("id") == second
+  })
+}
+
+test "a second replacement keeps the first report's place, even if the clock was set back" {
+  with_server(() => {
+    (tom, ann) = (crew("tom", north: 1), member("ann"))
+    older = report(member("bob"), "stuck").text_at("id")
+    move_clock(-1h)
+    _ = break_down(ann)
+    move_clock(-1h)
+    newer = report(member("cy"), "stuck").text_at("id")
+    for _ in 0..2 {
+      _ = release(tom.client, accept(tom).text_at("id"))
+      expect listed_ids("/queue", limit: 1) == [older, latest_job(ann), newer]
+      _ = step(dispatcher(), latest_job(ann), "retry")
+    }
   })
 }
