@@ -91,6 +91,9 @@ pub fn Viewer.has_won(self, job: Job) -> Bool {
 // A member and their driver can call each other until the job ends.
 pub fn Viewer.may_see_phones(self, job: Job) -> Bool { @is_dispatcher() or job.is_open() }
 
+// Whether they may know which job replaces which. No driver may, even one who won both.
+pub fn Viewer.may_see_links(self, job: Job) -> Bool { @is_dispatcher() or job.report.member == @id }
+
 pub fn Viewer.may_cancel(self, job: Job) -> Bool { @is_dispatcher() or job.report.member == @id }
 pub fn Viewer.may_complete(self, job: Job) -> Bool { @is_dispatcher() or @has_won(job) }
 pub fn Viewer.may_release(self, job: Job) -> Bool { @is_dispatcher() or @has_won(job) }

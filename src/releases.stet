@@ -16,6 +16,10 @@ pub data Origin { replaces: Text, first: Text }
 // The id of the job that the member reported. It's the same for all the jobs of one breakdown.
 fn Job.first_id(self, own_id: Str) -> Text { @origin?.first else own_id }
 
+pub fn Job.release(self) -> Release? {
+  if @stage is :released(release) { release } else { none }
+}
+
 pub fn State.release(edit self, edit tx: Tx, id: Str, reason: Reason) {
   claim if (old self).is_matched() { @is_matched() }
 

@@ -29,6 +29,9 @@ pub data JobView {
   reported_at: Moment,
   arrived_at: Moment?,
   ended_at: Moment?,
+  replaces: Text?,
+  replaced_by: Text?,
+  release_reason: Text?,
 }
 
 pub JobView is Json { writes_null = true }
@@ -47,9 +50,20 @@ pub fn JobView.of(state: State, viewer: Viewer, id: Str, job: Job) -> JobView {
   claim (result.member.phone is not none) == may_call
   claim if result.winner is some(shown) { (shown.driver.phone is not none) == may_call }
 
+  spec may_follow = viewer.is_dispatcher() or viewer.id == job.report.member
+  claim result.replaces == if may_follow { job.origin?.replaces } else { none }
+  claim if job.stage is :released(release) {
+    result.replaced_by == (if may_follow { some(release.replaced_by) } else { none })
+      and result.release_reason
+        == (if viewer.is_dispatcher() { some(release.reason) } else { none })
+  } else {
+    result.replaced_by is none and result.release_reason is none
+  }
+
   Report { member: member_id, at, location, vehicle, problem, note } = job.report
   member = state.members.get(member_id) else panic("members are never removed")
   shows_phones = viewer.may_see_phones(job)
+  shows_links = viewer.may_see_links(job)
   JobView {
     id,
     status: job.status(),
@@ -63,6 +77,9 @@ pub fn JobView.of(state: State, viewer: Viewer, id: Str, job: Job) -> JobView {
     reported_at: at,
     arrived_at: job.arrived_at,
     ended_at: job.ended_at,
+    replaces: if shows_links { job.origin?.replaces } else { none },
+    replaced_by: if shows_links { job.release()?.replaced_by } else { none },
+    release_reason: if viewer.is_dispatcher() { job.release()?.reason } else { none },
   }
 }
 

@@ -10,8 +10,8 @@ import ./club {
 
 with scenarios
 
-// A customer here is three members and a driver who serves only them. One job has been released
-// and its replacement completed, one is on offer, and one waits for a winch.
+// A customer here is three members and a driver who serves only them. One job has been completed,
+// one has been released and its replacement is on offer, and one waits for a winch.
 fn set_up_customer(name: Str) -> Customer {
   (first, second, third) =
     (member("{name}-first", allowance: 2), member("{name}-second"), member("{name}-third"))
@@ -19,17 +19,17 @@ fn set_up_customer(name: Str) -> Customer {
   own_crew = crew("{name}-driver", north: 1, equipment: equipment)
   problem = if equipment == "flatbed" { "collision" } else { "breakdown" }
 
-  released = report(first, problem).text_at("id")
+  done = report(first, problem).text_at("id")
   _ = decline(own_crew)
-  _ = step(dispatcher(), released, "retry")
-  _ = accept(own_crew)
-  _ = set_due(dispatcher(), released, 10)
-  _ = release(own_crew.client, released, "{name}'s truck broke down")
-  done = latest_job(first)
   _ = step(dispatcher(), done, "retry")
   _ = accept(own_crew)
   for stage in ["arrive", "complete"] { _ = step(own_crew.client, done, stage) }
-  _ = report(second, problem)
+
+  released = report(second, problem).text_at("id")
+  _ = accept(own_crew)
+  _ = set_due(dispatcher(), released, 10)
+  _ = release(own_crew.client, released, "{name}'s truck broke down")
+  _ = step(dispatcher(), latest_job(second), "retry")
   _ = report(third, "stuck")
 
   Customer {

@@ -1,5 +1,5 @@
 // Releasing a job whose winner doesn't come, and the replacement that takes its place.
-import server/scenarios { kill, move_clock, start }
+import server/scenarios { Reply, kill, move_clock, start }
 import ./club {
   accept, assign, break_down, crew, decline, dispatcher, has_offer, latest_job, listed_ids, member,
   moment_at, outcomes, release, report, set_clock, set_due, statuses_of, step, used_by, with_server,
@@ -194,5 +194,70 @@ test "a second replacement keeps the first report's place, even if the clock was
       expect listed_ids("/queue", limit: 1) == [older, latest_job(ann), newer]
       _ = step(dispatcher(), latest_job(ann), "retry")
     }
+  })
+}
+
+// A job's `replaces`, `replaced_by` and `release_reason`.
+fn links(job: Reply) -> List<Text?> {
+  ["replaces", "replaced_by", "release_reason"].map(name => if job.json_at(name) == "null" {
+    none
+  } else {
+    some(job.text_at(name))
+  })
+}
+
+test "a released truck is only offered the replacement after a retry, and may be released again" {
+  with_server(() => {
+    (tom, ann) = (crew("tom", north: 1), member("ann"))
+    first = break_down(ann)
+    _ = accept(tom)
+    expect links(release(tom.client, first)) == [none, none, none]
+    for patch in [`{"on_duty":false}`, `{"on_duty":true}`] {
+      expect tom.client.patch("/me/truck", patch).status() == 200
+    }
+
+    second = latest_job(ann)
+    expect statuses_of(ann) == ["waiting", "released"]
+    _ = step(dispatcher(), second, "retry")
+    expect links(accept(tom)) == [none, none, none]
+    _ = release(tom.client, second)
+    expect statuses_of(ann) == ["waiting", "released", "released"]
+
+    third = latest_job(ann)
+    seen = [first, second, third].map(job => ann.client.get("/jobs/{job}"))
+    expect links(seen[1]) == [first, third, none] and links(seen[2]) == [second, none, none]
+    expect seen[2].text_at("reported_at") == seen[0].text_at("reported_at")
+    expect step(ann.client, first, "cancel").text_at("error") == "job_released"
+    expect step(ann.client, third, "cancel").status() == 200 and used_by(ann) == 0
+  })
+}
+
+test "the member sees the links, a dispatcher the reason too, and a driver neither" {
+  with_server(() => {
+    (dee, ann) = (dispatcher(), member("ann"))
+    (tom, una) = (crew("tom", north: 1), crew("una", north: 2))
+    first = break_down(ann)
+    _ = accept(tom)
+    _ = release(dee, first, "not answering")
+    second = accept(una).text_at("id")
+    if each(false, true) {
+      kill()
+      start([])
+    }
+
+    expect links(dee.get("/jobs/{first}")) == [none, second, "not answering"]
+    expect links(dee.get("/jobs/{second}")) == [first, none, none]
+
+    expect links(ann.client.get("/jobs/{first}")) == [none, second, none]
+    expect links(ann.client.get("/jobs/{second}")) == [first, none, none]
+    anns = ann.client.get("/jobs")
+    expect anns.contains("una's phone") and not anns.contains("tom's phone")
+
+    toms = tom.client.get("/jobs/{first}")
+    expect links(toms) == [none, none, none] and not toms.contains("'s phone")
+
+    unas = una.client.get("/jobs/{second}")
+    expect unas.contains("ann's phone") and unas.text_at("note") == "by the bridge"
+    expect links(unas) == [none, none, none] and una.client.get("/jobs/{first}").status() == 404
   })
 }

@@ -4,7 +4,7 @@ import server/scenarios { Reply, TestClient, wait }
 import server/two_worlds
 import ./club {
   Crew, Person, accept, answer, assign, break_down, change_truck, crew, decline, dispatcher, driver,
-  field, member, offer_to, release, report, set_due, step, with_server,
+  field, latest_job, member, offer_to, release, report, set_due, step, with_server,
 }
 
 with scenarios
@@ -170,5 +170,59 @@ test "once a job has ended, neither side can tell that the other has a new numbe
       () => dispatcher().patch(path, field("phone", "555-0199")),
     )
     pry(other, job, offer)
+  })
+}
+
+test "a released driver can't tell what became of the replacement" {
+  set_time_limit(5m)
+  two_worlds.run(with_server, worlds => {
+    (tom, uma, ann) = (crew("tom", north: 1), crew("uma", north: 2), member("ann"))
+    first = break_down(ann)
+    offer = offer_to(tom)
+    _ = accept(tom)
+    _ = release(tom.client, first)
+    second = latest_job(ann)
+    _ = worlds.secretly_either(
+      ann.client,
+      [tom.client],
+      () => accept(uma),
+      () => step(ann.client, second, "cancel"),
+    )
+    for job in [first, second] { pry(tom.client, job, offer) }
+  })
+}
+
+test "a replacement's winner can't tell who had the job before" {
+  set_time_limit(5m)
+  two_worlds.run(with_server, worlds => {
+    (tom, uma, ann) = (crew("tom", north: 1), crew("uma", north: 2), member("ann"))
+    vic = crew("vic", north: 3)
+    first = break_down(ann)
+    _ = worlds.secretly_either(
+      ann.client,
+      [vic.client],
+      () => assign(first, tom),
+      () => assign(first, uma),
+    )
+    expect release(dispatcher(), first).status() == 200
+    expect assign(latest_job(ann), vic).status() == 200
+    pry(vic.client, first, "unknown")
+  })
+}
+
+test "only a dispatcher can tell why a job was released" {
+  set_time_limit(5m)
+  two_worlds.run(with_server, worlds => {
+    (tom, uma, ann) = (crew("tom", north: 1), crew("uma", north: 2), member("ann"))
+    job = break_down(ann)
+    _ = accept(tom)
+    _ = worlds.secretly_either(
+      dispatcher(),
+      [ann.client, tom.client, uma.client],
+      () => release(dispatcher(), job, "not answering"),
+      () => release(dispatcher(), job, "seems to be drunk"),
+    )
+    expect accept(uma).status() == 200
+    for client in [ann.client, tom.client, uma.client] { pry(client, job, "unknown") }
   })
 }
