@@ -2,9 +2,10 @@
 // model is written from the spec and NOTES.md, and calls nothing of the server's.
 import json
 import time
-import server/scenarios { Reply, kill, start, wait }
+import server/scenarios { Reply, TestClient, kill, start, wait }
 import ./club {
-  Person, add_truck, dispatcher, driver, field, member, report, signed_in, step, with_server,
+  Person, add_truck, dispatcher, driver, field, listed_ids, member, release, report, set_due,
+  signed_in, step, with_server,
 }
 
 // A member, a driver and a truck. A run starts with three trucks, so that jobs often have to wait.
@@ -30,6 +31,9 @@ type Action =
   | decline(Driver)
   | arrive(Driver)
   | complete(Driver)
+  | release(Driver)
+  | release_by_desk(Who)
+  | set_due(Who, is_soon: Bool)
   | cancel(Who)
   | retry(Who)
   | assign(Who, truck: Which)
@@ -50,8 +54,9 @@ type TruckChange =
   | set_driver(Driver)
   | remove_driver
 
-// Few random actions are allowed, so `carry_on` takes a member's job its usual next step.
-type Move = act(Action) | carry_on(Who)
+// Few random actions are allowed, so `carry_on` takes a member's job its usual next step. So does
+// `let_down`, except that a truck which is on its way doesn't come.
+type Move = act(Action) | carry_on(Who) | let_down(Who)
 type Moves = List<Move> where it.size == 100
 
 data ModelTruck {
@@ -68,6 +73,8 @@ data ModelDriver { has_token: Bool = true, was_asked: Bool = false }
 data ModelJob {
   member: Int,
   trouble: Trouble,
+  turn: Int,  // its place in line
+  replaces: Int? = none,
   status: Text = "waiting",
   truck: Int? = none,
   driver: Int? = none,
@@ -79,9 +86,14 @@ data Model {
   drivers: List<ModelDriver>,
   trucks: List<ModelTruck> = [],
   jobs: List<ModelJob> = [],
+
+  // The model has no clock. A job is due in a minute, and so is late after the next `expire`, or
+  // else not until after the run. These are in the order that they fall due.
+  due_soon: List<Int> = [],
+  overdue: List<Int> = [],
 }
 
-fn ModelJob.is_open(self) -> Bool { @status != "completed" and @status != "canceled" }
+fn ModelJob.is_open(self) -> Bool { not ["completed", "canceled", "released"].has(@status) }
 fn ModelJob.is_won_by(self, who: Int) -> Bool { @driver == who and @status != "offered" }
 
 fn ModelTruck.can_handle(self, trouble: Trouble) -> Bool {
@@ -149,8 +161,15 @@ fn Model.move_on(edit self, at: Int, outcome: Str) {
   @offer(at)
 }
 
+fn Model.queue(self) -> List<Int> {
+  List
+    .filled_by(@jobs.size, at => at)
+    .filter(at => @jobs[at].status == "waiting")
+    .sorted_by(at => @jobs[at].turn)
+}
+
 fn Model.offer_all(edit self) {
-  for at in 0..@jobs.size { @offer(at) }
+  for at in @queue() { @offer(at) }
 }
 
 // ## Actions
@@ -201,11 +220,25 @@ fn Model.answer(edit self, who: Int, accepts: Bool) -> Int {
   204
 }
 
+fn Model.release(edit self, job: Int?) -> Int {
+  at = job else return 404
+  if @advance(at, ["accepted"], "released") != 200 { return 409 }
+  ModelJob { member, trouble, turn, truck, passed, .. } = @jobs[at]
+  barred = passed + [truck else panic("an accepted job has a truck")]
+  @jobs.push(ModelJob { member, trouble, turn, replaces: at, passed: barred })
+  @offer(@jobs.size - 1)
+  200
+}
+
 fn Model.is_signed_in_for(self, action: Action) -> Bool {
   match action {
     :report(who, _) | :cancel(who) => @members[who].has_token
-    :accept(who) | :decline(who) | :arrive(who) | :complete(who) | :switch_own_duty(who) =>
-      @drivers[who].has_token
+    :accept(who)
+      | :decline(who)
+      | :arrive(who)
+      | :complete(who)
+      | :release(who)
+      | :switch_own_duty(who) => @drivers[who].has_token
     else => true
   }
 }
@@ -216,7 +249,7 @@ fn Model.apply(edit self, action: Action) -> Int {
     :report(who, trouble) => {
       has_open = @jobs.any(job => job.member == who and job.is_open())
       if has_open or @members[who].used >= @members[who].allowance { return 409 }
-      @jobs.push(ModelJob { member: who, trouble })
+      @jobs.push(ModelJob { member: who, trouble, turn: @jobs.size })
       201
     }
     :accept(who) => @answer(who, accepts: true)
@@ -227,6 +260,16 @@ fn Model.apply(edit self, action: Action) -> Int {
       @advance(at, ["accepted"], "arrived")
     }
     :complete(who) => @advance(@job_won_by(who), ["arrived"], "completed")
+    :release(who) => @release(@job_won_by(who))
+    :release_by_desk(who) => @release(@job_of_member(who))
+    :set_due(who, is_soon) => {
+      at = @job_of_member(who) else return 404
+      if @jobs[at].status != "accepted" { return 409 }
+      @overdue.retain(other => other != at)
+      @due_soon.retain(other => other != at)
+      if is_soon { @due_soon.push(at) }
+      200
+    }
     :cancel(who) => {
       at = @job_of_member(who) else return 404
       if @jobs[at].status == "offered" { @jobs[at].driver = none }
@@ -278,7 +321,7 @@ fn Model.apply(edit self, action: Action) -> Int {
   }
 }
 
-fn Model.usual_action(self, who: Who) -> Action {
+fn Model.usual_action(self, who: Who, comes: Bool) -> Action {
   if not @members[who].has_token { return :switch_member_token(who) }
   job = @jobs.first_where(job => job.member == who and job.is_open())
     else return :report(who, :light_tow)
@@ -286,7 +329,7 @@ fn Model.usual_action(self, who: Who) -> Action {
   if not @drivers[its_driver].has_token { return :switch_driver_token(its_driver) }
   match job.status {
     "offered" => :accept(its_driver)
-    "accepted" => :arrive(its_driver)
+    "accepted" => if comes { :arrive(its_driver) } else { :release(its_driver) }
     else => :complete(its_driver)
   }
 }
@@ -329,6 +372,15 @@ fn switch_token(edit person: Person, has_token: Bool) -> Reply {
   issued
 }
 
+fn Real.release(edit self, client: TestClient, at: Int?) -> Reply {
+  reply = release(client, @job(at))
+  if reply.status() == 200 {
+    @jobs.push(dispatcher().get("/jobs/{@job(at)}").text_at("replaced_by"))
+  }
+
+  reply
+}
+
 // Sends the action, given the model as it was before it.
 fn Real.send(edit self, model: Model, action: Action) -> Reply {
   match action {
@@ -341,6 +393,10 @@ fn Real.send(edit self, model: Model, action: Action) -> Reply {
     :decline(who) => @drivers[who].client.post("/offers/{@last_offers[who]}/decline", "")
     :arrive(who) => step(@drivers[who].client, @job(model.job_of_driver(who)), "arrive")
     :complete(who) => step(@drivers[who].client, @job(model.job_of_driver(who)), "complete")
+    :release(who) => @release(@drivers[who].client, model.job_of_driver(who))
+    :release_by_desk(who) => @release(dispatcher(), model.job_of_member(who))
+    :set_due(who, is_soon) =>
+      set_due(dispatcher(), @job(model.job_of_member(who)), if is_soon { 1 } else { 240 })
     :cancel(who) => step(@members[who].client, @job(model.job_of_member(who)), "cancel")
     :retry(who) => step(dispatcher(), @job(model.job_of_member(who)), "retry")
     :assign(who, truck) => dispatcher()
@@ -382,6 +438,7 @@ fn Real.expire(self, edit model: Model) {
     model.offer_all()
   }
 
+  model.overdue.append(replace(edit model.due_soon, []))
   wait(61s)
 }
 
@@ -393,6 +450,10 @@ fn Real.compare(edit self, model: Model) {
       @last_offers[who] = @drivers[who].client.get("/me/offer").text_at("offer.id")
     }
   }
+
+  expect listed_ids("/queue") == model.queue().map(at => @job(at))
+  late = model.overdue.filter(at => model.jobs[at].status == "accepted")
+  expect listed_ids("/late") == late.map(at => @job(at))
 
   (trucks, members) = (dispatcher().get("/trucks"), dispatcher().get("/members"))
   for i, person in model.members {
@@ -408,7 +469,13 @@ fn Real.compare(edit self, model: Model) {
 }
 
 // Their list has just these jobs, newest first, with phone numbers only on those that are open.
-fn Real.compare_list(self, model: Model, person: Person, is_theirs: fn(ModelJob) -> Bool) {
+fn Real.compare_list(
+  self,
+  model: Model,
+  person: Person,
+  sees_links: Bool,
+  is_theirs: fn(ModelJob) -> Bool,
+) {
   listed = person.client.get("/jobs?limit=200")
   var shown = 0
   for at, job in reverse model.jobs {
@@ -420,6 +487,13 @@ fn Real.compare_list(self, model: Model, person: Person, is_theirs: fn(ModelJob)
       expect item.contains("driver{who}'s phone") == (job.is_open() and job.is_won_by(who))
     }
 
+    replaced_by = model.jobs.find_where(other => other.replaces == at)
+    for (name, link) in [("replaces", job.replaces), ("replaced_by", replaced_by)] {
+      expect listed.json_at("items.{shown}.{name}")
+        == if sees_links and link is not none { json.quote(@job(link)) } else { "null" }
+    }
+
+    expect listed.json_at("items.{shown}.release_reason") == "null"
     shown += 1
   }
 
@@ -429,12 +503,12 @@ fn Real.compare_list(self, model: Model, person: Person, is_theirs: fn(ModelJob)
 // Compares what the member and the driver who have this number are shown.
 fn Real.compare_views(self, model: Model, who: Int) {
   if model.members[who].has_token {
-    @compare_list(model, @members[who], job => job.member == who)
+    @compare_list(model, @members[who], sees_links: true, job => job.member == who)
   }
 
   if not model.drivers[who].has_token { return }
 
-  @compare_list(model, @drivers[who], job => job.is_won_by(who))
+  @compare_list(model, @drivers[who], sees_links: false, job => job.is_won_by(who))
   has_offer = model.jobs.any(job => job.driver == who and job.status == "offered")
   expect (@drivers[who].client.get("/me/offer").json_at("offer") != "null") == has_offer
 }
@@ -468,7 +542,8 @@ fn play(moves: [Move]) {
     for turn, move in opening + moves {
       action = match move {
         :act(action) => action
-        :carry_on(who) => model.usual_action(who)
+        :carry_on(who) => model.usual_action(who, comes: true)
+        :let_down(who) => model.usual_action(who, comes: false)
       }
 
       match action {
@@ -523,6 +598,7 @@ test "the server agrees with a plain model on each pair of changes to a truck" w
     Action.switch_driver_token(which),
     :switch_own_duty(which),
     :decline(which),
+    :release(which),
     :add_truck(which, north: 0),
   ]
 
