@@ -1,5 +1,5 @@
-// Runs the built server with real sockets and files: a large fleet, the largest report, drivers'
-// replies that really race, and a kill. Its path is in PROGRAM, and its address in URL.
+// Runs the built server with real sockets and files: a large fleet, the largest report and
+// release, requests that really race, and a kill. Its path is in PROGRAM, and its address in URL.
 import exec
 import json { Json }
 import settings
@@ -13,6 +13,7 @@ data Enrolled is Json { id: Text, token: Text }
 data Row is Json { id: Text }
 data OwnOffer is Json { offer: Row }
 data Job is Json { status: Text, note: Text }
+data Released is Json { replaced_by: Text, release_reason: Text }
 data Membership is Json { used: Int }
 
 // Starts the server, and waits until it says that it's ready.
@@ -57,9 +58,9 @@ fn add_truck(dispatcher: web.Client, north: F64) -> Text {
 }
 
 // Posts the same request eight times at once, and panics unless just one succeeds.
-fn race(caller: web.Client, path: Url) {
-  statuses =
-    tasks.map_index(8, _ => caller.send(path, web.Request { method: "POST" }).status() else 0)
+fn race(caller: web.Client, path: Url, body: Str = "") {
+  request = web.Request { method: "POST", body: :bytes("application/json", copy body.bytes) }
+  statuses = tasks.map_index(8, _ => caller.send(path, request).status() else 0)
   if statuses.sorted() != [200, 409, 409, 409, 409, 409, 409, 409] {
     panic("a race ended as {statuses}")
   }
@@ -82,14 +83,22 @@ fn main() {
     .put("problem", "collision")
     .put("note", note)
 
-  job = member.post_json<Row>("/jobs", report.finish()).id
+  first = member.post_json<Row>("/jobs", report.finish()).id
 
   // Reading an offer fails unless it's this driver's turn.
-  for token in drivers[..fleet_size - 1] {
+  for token in drivers[..fleet_size - 2] {
     driver = client(token)
     offer = driver.get_json<OwnOffer>("/me/offer").offer.id
     _ = driver.request("/offers/{offer}/decline", web.Request { method: "POST" })
   }
+
+  // The replacement has to skip every truck but the last.
+  stranded = client(drivers[fleet_size - 2])
+  accept = json.object().put("eta_minutes", 240).finish()
+  race(stranded, "/offers/{stranded.get_json<OwnOffer>("/me/offer").offer.id}/accept", accept)
+  reason = "🔧".repeat(200)
+  race(stranded, "/jobs/{first}/release", json.object().put("reason", reason).finish())
+  job = dispatcher.get_json<Released>("/jobs/{first}").replaced_by
 
   farthest = client(drivers[fleet_size - 1])
   race(farthest, "/offers/{farthest.get_json<OwnOffer>("/me/offer").offer.id}/accept")
@@ -99,6 +108,10 @@ fn main() {
   server = start()
   if member.get_json<Job>("/jobs/{job}") != (Job { status: "arrived", note }) {
     panic("the arrival is lost")
+  }
+
+  if dispatcher.get_json<Released>("/jobs/{first}").release_reason != reason {
+    panic("the release is lost")
   }
 
   if member.get_json<Membership>("/me/membership").used != 1 { panic("the charge is wrong") }

@@ -4,8 +4,8 @@
 import tasks
 import server/scenarios { power_loss, start, wait }
 import ./club {
-  Person, accept, answer, break_down, crew, has_offer, member, offer_to, outcomes, report,
-  status_of, step, used_by, with_server,
+  Person, accept, answer, break_down, crew, dispatcher, has_offer, latest_job, listed_ids, member,
+  offer_to, outcomes, release, report, status_of, statuses_of, step, used_by, with_server,
 }
 
 with scenarios
@@ -54,5 +54,25 @@ test "whatever fails, an arrival that's sent again uses exactly one callout" {
     power_loss()
     start([])
     expect used_by(ann) == 1
+  })
+}
+
+test "whatever fails, a release that's sent again leaves one open job, in the same place in line" {
+  with_server(() => {
+    (tom, ann) = (crew("tom", north: 1), member("ann"))
+    job = break_down(ann)
+    _ = accept(tom)
+    later = report(member("bob"), "stuck").text_at("id")
+    callers = [tom.client, dispatcher()]
+    replies = simulate(() => tasks.map_index(2, i => release(callers[i], job)))
+    is_released = status_of(job) == "released"
+    if replies.any(reply => reply.end is :status(200)) { expect is_released }
+    expect statuses_of(ann).join(" ") == if is_released { "waiting released" } else { "accepted" }
+
+    expect release(tom.client, job).status() == if is_released { 409 } else { 200 }
+    power_loss()
+    start([])
+    expect statuses_of(ann) == ["waiting", "released"] and used_by(ann) == 0
+    expect listed_ids("/queue") == [latest_job(ann), later]
   })
 }

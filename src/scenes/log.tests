@@ -1,7 +1,8 @@
 // What the server's log may and may not hold.
 import server/scenarios { TestClient, checkpoint, served_routes, wait }
 import ./club {
-  accept, break_down, crew, dispatcher, eta, field, latest_job, member, offer_to, with_server,
+  accept, break_down, crew, dispatcher, eta, field, latest_job, member, offer_to, release,
+  with_server,
 }
 
 with scenarios
@@ -70,5 +71,20 @@ test "the log says which record a write was for" {
     expect_logged(dee, "PATCH", "/drivers/:id", tom.driver, field("name", "Thomas"))
     expect_logged(dee, "PATCH", "/trucks/:id", tom.truck, field("name", "Old Faithful"))
     for method in ["POST", "DELETE"] { expect_logged(dee, method, "/tokens/:id", ann.id) }
+  })
+}
+
+test "a release's reason isn't logged, even if it's refused" {
+  with_server(() => {
+    tom = crew("tom", north: 1)
+    job = break_down(member("ann"))
+    _ = accept(tom)
+    since = checkpoint()
+    for (repeats, status) in [(20, 400), (1, 200), (1, 409)] {
+      expect release(dispatcher(), job, "seems to be drunk".repeat(repeats)).status() == status
+    }
+
+    wait(5s)
+    expect since.places_reached("seems to be drunk") == []
   })
 }

@@ -1,4 +1,5 @@
 // Releasing a job whose winner doesn't come, and the replacement that takes its place.
+import tasks
 import server/scenarios { Reply, kill, move_clock, start }
 import ./club {
   accept, assign, break_down, crew, decline, dispatcher, has_offer, latest_job, listed_ids, member,
@@ -259,5 +260,60 @@ test "the member sees the links, a dispatcher the reason too, and a driver neith
     unas = una.client.get("/jobs/{second}")
     expect unas.contains("ann's phone") and unas.text_at("note") == "by the bridge"
     expect links(unas) == [none, none, none] and una.client.get("/jobs/{first}").status() == 404
+  })
+}
+
+test "when an arrival races with a release, just one succeeds" {
+  with_server(() => {
+    (tom, ann) = (crew("tom", north: 1), member("ann"))
+    job = break_down(ann)
+    _ = accept(tom)
+    (arrived, released) = simulate(
+      only: [],
+      () => tasks.all(() => step(tom.client, job, "arrive"), () => release(dispatcher(), job)),
+    )
+    if arrived.status() == 200 {
+      expect released.text_at("error") == "job_arrived"
+      expect statuses_of(ann) == ["arrived"] and used_by(ann) == 1
+    } else {
+      expect released.status() == 200 and arrived.text_at("error") == "job_released"
+      expect statuses_of(ann) == ["waiting", "released"] and used_by(ann) == 0
+    }
+  })
+}
+
+test "two releases at once make one replacement, and a new report can't slip in" {
+  with_server(() => {
+    (tom, ann) = (crew("tom", north: 1), member("ann"))
+    job = break_down(ann)
+    _ = accept(tom)
+    replies = simulate(only: [], () => tasks.map_index(3, i => match i {
+      0 => release(tom.client, job)
+      1 => release(dispatcher(), job)
+      else => report(ann)
+    }))
+
+    ends =
+      replies.map(reply => reply.text_at(if reply.status() == 409 { "error" } else { "status" }))
+    expect ends.sorted() == ["job_open", "job_released", "released"]
+    expect statuses_of(ann) == ["waiting", "released"]
+  })
+}
+
+test "when a cancel races with a release, the member is told which one happened" {
+  with_server(() => {
+    (tom, ann) = (crew("tom", north: 1), member("ann"))
+    job = break_down(ann)
+    _ = accept(tom)
+    (canceled, released) = simulate(
+      only: [],
+      () => tasks.all(() => step(ann.client, job, "cancel"), () => release(tom.client, job)),
+    )
+    if canceled.status() == 200 {
+      expect released.text_at("error") == "job_canceled" and statuses_of(ann) == ["canceled"]
+    } else {
+      expect canceled.text_at("error") == "job_released"
+      expect statuses_of(ann) == ["waiting", "released"]
+    }
   })
 }
