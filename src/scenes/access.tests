@@ -11,7 +11,7 @@ import ./club {
 with scenarios
 
 // A customer here is three members and a driver who serves only them. One job has been completed,
-// one has been released and its replacement is on offer, and one waits for a winch.
+// and one released and its replacement canceled. One is on offer, and one waits for a winch.
 fn set_up_customer(name: Str) -> Customer {
   (first, second, third) =
     (member("{name}-first", allowance: 2), member("{name}-second"), member("{name}-third"))
@@ -25,11 +25,13 @@ fn set_up_customer(name: Str) -> Customer {
   _ = accept(own_crew)
   for stage in ["arrive", "complete"] { _ = step(own_crew.client, done, stage) }
 
-  released = report(second, problem).text_at("id")
+  released = report(first, problem).text_at("id")
   _ = accept(own_crew)
   _ = set_due(dispatcher(), released, 10)
   _ = release(own_crew.client, released, "{name}'s truck broke down")
-  _ = step(dispatcher(), latest_job(second), "retry")
+  _ = step(first.client, latest_job(first), "cancel")
+
+  _ = report(second, problem)
   _ = report(third, "stuck")
 
   Customer {
