@@ -19,7 +19,11 @@ pub fn State.list_waiting(
   }
 
   viewer.must_be_dispatcher()
-  @jobs.all_by(it => it.queue).page(cursor, limit, (id, job) => (id, job))
+
+  // A proof doesn't know which rows are on a page from `all_by`, so this tests each one again.
+  @jobs
+    .all_by(it => it.queue)
+    .page(cursor, limit, (id, job) => if job.stage is :waiting { some((id, job)) } else { none })
 }
 
 // Starts the offers again, so that the trucks that passed are asked once more.

@@ -13,6 +13,8 @@ pub const usual_eta: Eta = 45
 
 fn due_after(now: Moment, eta: Eta) -> Moment { now + 1m * eta }
 
+fn Job.is_late(self, now: Moment) -> Bool { @stage is :accepted(winner) and winner.due_at <= now }
+
 // Gives the truck that's on its way a new due time, counting from now.
 pub fn State.set_due(edit self, tx: Tx, id: Str, eta: Eta) {
   viewer = access.writer_for(tx)
@@ -42,5 +44,10 @@ pub fn State.list_late(
   }
 
   viewer.must_be_dispatcher()
-  @jobs.all_by(it => it.due).through(now).page(cursor, limit, (id, job) => (id, job))
+
+  // This tests each row again for the proof's sake, as `list_waiting` does.
+  @jobs
+    .all_by(it => it.due)
+    .through(now)
+    .page(cursor, limit, (id, job) => if job.is_late(now) { some((id, job)) } else { none })
 }

@@ -161,6 +161,10 @@ pub State is saved_state.Stored {
       proved require if before.is_valid() { after.jobs_have_one_acceptance() }
       proved require if before.is_valid() { after.is_matched() }
       proved require if before.is_valid() { after.offers_nearest_since(before) }
+      proved require if before.is_valid() { after.first_jobs_exist() }
+      proved require if before.is_valid() { after.breakdowns_have_one_unreleased_job() }
+      proved require if before.is_valid() { after.callouts_are_arrivals() }
+      proved require after.strands_nobody_since(before)
     }
   }
 }

@@ -118,7 +118,20 @@ pub fn a_driver_is_hidden(
 // Each request by which a member or a driver can name a job or an offer.
 pub type Attempt = show | cancel | arrive | complete | release(Reason) | accept(Eta) | decline
 
+spec fn is_stranger_in(state: State, person: Str, attempt: Attempt, id: Str) -> Bool {
+  if attempt is :accept(_) | :decline {
+    not state.was_offered(person, id)
+  } else {
+    not state.is_party(person, id)
+  }
+}
+
 fn refusal_of(edit state: State, edit tx: Tx, attempt: Attempt, id: Str) -> error.Error? {
+  claim if (old tx).role != Role.dispatcher.rank
+      and is_stranger_in(old state, (old tx).user_id, attempt, id) {
+    identical(result, some(error.not_found())) and identical(tx, old tx)
+  }
+
   match attempt {
     :show => { _ = JobView.find(state, access.writer_for(tx), id) }
     :cancel => state.cancel(edit tx, id)
@@ -147,11 +160,8 @@ pub fn a_stranger_learns_nothing(
   claim result
 
   spec is_stranger = tx.role != Role.dispatcher.rank
-    and if attempt is :accept(_) | :decline {
-      not one.was_offered(tx.user_id, id) and not other.was_offered(tx.user_id, id)
-    } else {
-      not one.is_party(tx.user_id, id) and not other.is_party(tx.user_id, id)
-    }
+    and is_stranger_in(one, tx.user_id, attempt, id)
+    and is_stranger_in(other, tx.user_id, attempt, id)
 
   first = refusal_of(edit one, edit tx, attempt, id)
   second = refusal_of(edit other, edit tx, attempt, id)

@@ -23,3 +23,18 @@ fn is_true_replacement(id: Str, job: Job, before: State, after: State) -> Bool {
     and origin.first == (earlier.origin?.first else origin.replaces)
     and job.passed == if was_barred { earlier.passed } else { earlier.passed + [winner.crew.truck] }
 }
+
+// Whether each member whose job has been released since `before` has an open job for the same
+// breakdown. This is proved and never run. `members_have_one_job` says that they have no other.
+spec fn State.strands_nobody_since(self, before: State) -> Bool {
+  every id: Text {
+    if before.jobs.row(id) is some(earlier)
+        and earlier.is_open()
+        and @jobs.row(id)?.stage is some(:released(release)) {
+      @jobs.row(release.replaced_by) is some(job)
+        and job.is_open()
+        and job.report == earlier.report
+        and job.origin?.first == (earlier.origin?.first else id)
+    }
+  }
+}

@@ -22,6 +22,7 @@ pub fn Job.release(self) -> Release? {
 
 pub fn State.release(edit self, edit tx: Tx, id: Str, reason: Reason) {
   claim if (old self).is_matched() { @is_matched() }
+  claim if (old self).is_matched() { @offers_nearest_since(old self) }
 
   viewer = access.writer_for(tx)
   job = @job(viewer, id)
@@ -38,6 +39,24 @@ pub fn State.release(edit self, edit tx: Tx, id: Str, reason: Reason) {
   passed = if job.passed.has(truck_id) { job.passed } else { job.passed + [truck_id] }
   origin = Origin { replaces: id, first: job.first_id(id) }
   @jobs.insert(replaced_by, Job { report: job.report, passed, origin })
+  spec freed = self
   @offer_next(edit tx, replaced_by)
+  spec moved = self
   @find_work_for(edit tx, truck_id)
+
+  // As in `move_on`, the first offer was chosen from all the free trucks, and the second from all
+  // but the first's.
+  prove every other: Text {
+    if @was_free_since(old self, other) { freed.has_no_job(other) }
+  }
+
+  prove every other: Text {
+    if freed.has_no_job(other) {
+      moved.has_no_job(other) or moved.jobs.row(replaced_by)?.holder()?.truck == other
+    }
+  }
+
+  prove every other: Text {
+    if freed.has_no_job(other) { (old self).has_no_job(other) or other == truck_id }
+  }
 }

@@ -13,6 +13,9 @@ spec fn State.is_valid(self) -> Bool {
     and @acceptances_are_winners()
     and @jobs_have_one_acceptance()
     and @is_matched()
+    and @first_jobs_exist()
+    and @breakdowns_have_one_unreleased_job()
+    and @callouts_are_arrivals()
 }
 
 pub proof fn new_state_is_valid() { claim State {}.is_valid() }
@@ -92,6 +95,51 @@ spec fn State.jobs_have_one_acceptance(self) -> Bool {
 // A change that frees a truck or leaves a job waiting, and forgets to look for a match, fails this.
 spec fn State.is_matched(self) -> Bool {
   every id: Text, truck_id: Text { not @waits_for(id, truck_id) }
+}
+
+// So a new report's id isn't already that of a breakdown.
+spec fn State.first_jobs_exist(self) -> Bool {
+  every id: Text {
+    if @jobs.row(id)?.origin is some(origin) { @jobs.row(origin.first) is not none }
+  }
+}
+
+spec fn State.breakdowns_have_one_unreleased_job(self) -> Bool {
+  every a: Text, b: Text {
+    if @jobs.row(a) is some(one)
+        and @jobs.row(b) is some(other)
+        and one.stage is not :released(_)
+        and other.stage is not :released(_) {
+      a == b or (one.origin?.first else a) != (other.origin?.first else b)
+    }
+  }
+}
+
+spec fn State.callouts_are_arrivals(self) -> Bool {
+  every member: Text, year: Int, id: Text {
+    if @callouts.row((member, year, id)) is not none {
+      @jobs.row(id) is some(job)
+        and job.stage is :arrived(_) | :completed(_)
+        and member == job.report.member
+        and year == job.report.year()
+    }
+  }
+}
+
+// However many trucks are sent, two callouts are never for the same breakdown.
+pub proof fn a_breakdown_uses_one_callout(
+  state: State,
+  a: (Text, Int, Text),
+  b: (Text, Int, Text),
+) {
+  claim if state.is_valid()
+      and a != b
+      and state.callouts.row(a) is not none
+      and state.callouts.row(b) is not none {
+    state.jobs.row(a.2) is some(one)
+      and state.jobs.row(b.2) is some(other)
+      and (one.origin?.first else a.2) != (other.origin?.first else b.2)
+  }
 }
 
 // The code and the claims above both call these helpers, so only this would notice a slip that left
