@@ -64,6 +64,10 @@ pub fn a_member_is_hidden(
   if get is :jobs(status, wanted) {
     spec page = state.list_jobs(viewer, status, wanted.from, wanted.limit)
     prove identical(page, (old state).list_jobs(viewer, status, wanted.from, wanted.limit))
+    prove may_know or every (_, job) in page.items {
+      job.report.member != id or (changed.name == member.name and not job.is_open())
+    }
+
     prove may_know or every (job_id, job) in page.items {
       identical(JobView.of(old state, viewer, job_id, job), JobView.of(state, viewer, job_id, job))
     }
