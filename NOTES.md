@@ -37,9 +37,8 @@
 - An offer has expired at the very moment of its `expires_at`. Its time runs while the server is down.
   From then on it ends as expired, even if it would otherwise have been withdrawn.
 - A truck that declines a job or lets it expire isn't asked again, unless a dispatcher retries the job.
-- A replacement isn't offered to the released truck, or to one that was barred from the job that it
-  replaces, until a retry. A dispatcher may assign any of them. The bar is on the truck, whoever
-  drives it.
+- A replacement's bars are on trucks, whoever drives them. They include a truck whose offer had
+  expired when the earlier job was assigned.
 - A waiting job is offered as soon as a truck can take it, oldest report first. A job that has just
   been declined, or a new replacement, goes to its next truck before the freed truck gets another job.
 - A driver who goes off duty while they have an offer declines it, so they aren't asked again when
@@ -49,8 +48,8 @@
   Moving a truck, or adding a nearer one, leaves an open offer as it is.
 - A truck that has won a job can't lose its driver, or what the job needs, until the job ends. It may
   go off duty, and still finishes the job.
-- A job is late from the very moment of its `due_at`. One that was won before there were due times is
-  due 45 minutes after its win. An `eta_minutes` of null gets 400.
+- An `eta_minutes` of null gets 400. An acceptance's body has to be empty, or a JSON object with no
+  other field.
 - A driver's word is enough for an arrival, and their place isn't checked. A callout can't be given
   back, so a dispatcher makes up for a false arrival by raising the allowance.
 - A driver has one truck at most. A truck can only be on duty with a driver who has a token, and
@@ -65,9 +64,8 @@
   note. The member and the winner see each other's phone numbers until the job ends.
 - A driver keeps seeing the jobs that they won, even after leaving the truck. That includes the note,
   and the member's and the truck's names as they are now.
-- A released driver is told nothing about the replacement, unless it's later offered or assigned to
-  them, and its winner is told nothing about the earlier driver. No driver sees `replaces`,
-  `replaced_by` or `release_reason`, even one who won both jobs or gave the reason.
+- No driver sees `replaces`, `replaced_by` or `release_reason`, even one who won both jobs or gave
+  the reason.
 - A write that's repeated under its `idempotency-key` within a day gets its first reply, with any
   phone number in it, even if the job has since ended or the caller's token has been replaced. If
   that reply had a token, the repeat gets 409 `already_done`, and a dispatcher has to issue another.

@@ -3,6 +3,7 @@
 An auto club's HTTP service. A member reports a breakdown, and the service offers the job to one suitable truck at a time, nearest first, until a driver accepts. One of the member's yearly callouts is used when the truck arrives.
 
 - A driver has **60 seconds** to answer an offer.
+- A truck that wins a job is **due in 45 minutes**, unless it's given another time. If it doesn't come, the job is **released**, and another truck is sent.
 - **Distance** is the straight line over the Earth's surface, and not by road.
 - The **allowance year** is the calendar year in UTC. A member has 4 callouts unless a dispatcher sets another number.
 - A member with **none left** is refused until the new year, or until a dispatcher raises their allowance.
@@ -16,6 +17,8 @@ NOTES.md has the finer rules.
     DISPATCHER_TOKENS="dee:$DEE" tmp/main &
 
 `DISPATCHER_TOKENS` lists the dispatchers, as `name:token,name:token`. The server listens on `HOST` and `PORT` (127.0.0.1 and 8080), and keeps its data in the folder `DATA` (./data). If it's called by a domain name, list that in `HOSTS`. It speaks plain HTTP, so put it behind a proxy that has TLS.
+
+Data that was saved before there were due times still loads, and its jobs are due 45 minutes after their win. Back up `DATA` before that upgrade, since the older build can't read what this one saves.
 
 Once it says that it's listening, this takes one job from report to arrival:
 
@@ -44,15 +47,18 @@ Once it says that it's listening, this takes one job from report to arrival:
 | Member | `GET /me/membership` | Their record, and this year's `used` and `remaining` |
 | Member, dispatcher | `POST /jobs/:id/cancel` | Ends a job before the truck arrives, at no cost |
 | Driver | `GET /me/offer` | Their open offer, or null. Drivers poll this |
-| Driver | `POST /offers/:id/accept`, `…/decline` | Answers it |
+| Driver | `POST /offers/:id/accept`, `…/decline` | Answers it. An acceptance may have `eta_minutes` |
 | Driver | `POST /jobs/:id/arrive` | Uses one of the member's callouts |
 | Driver, dispatcher | `POST /jobs/:id/complete` | Ends a job after the arrival, and frees the truck |
+| Driver, dispatcher | `POST /jobs/:id/release` | Ends an accepted job with a `reason`, frees the truck and makes a replacement |
 | Driver | `GET`, `PATCH /me/truck` | Their truck. They may set its `location` and `on_duty` |
 | All three | `GET /jobs?status=…`, `GET /jobs/:id` | The jobs that they reported or won, or all for a dispatcher. Newest first |
-| Dispatcher | `GET /queue` | The jobs that no truck can be offered, oldest first |
+| Dispatcher | `GET /queue` | The jobs that no truck can be offered, oldest report first |
+| Dispatcher | `GET /late` | The accepted jobs whose `due_at` is now or past, earliest due first, and then oldest report first |
+| Dispatcher | `POST /jobs/:id/due` | Makes an accepted job due `eta_minutes` from now |
 | Dispatcher | `GET /jobs/:id/offers` | A job's past offers, and how each ended |
-| Dispatcher | `POST /jobs/:id/retry` | Offers a waiting job again, to the trucks that passed too |
-| Dispatcher | `POST /jobs/:id/assign` | Gives a job that nobody has won to a suitable, available `truck` |
+| Dispatcher | `POST /jobs/:id/retry` | Offers a waiting job again, to the trucks that passed or were released too |
+| Dispatcher | `POST /jobs/:id/assign` | Gives a job that nobody has won to a suitable, available `truck`, with an optional `eta_minutes` |
 | Dispatcher | `POST`, `GET /members`; `GET`, `PATCH /members/:id` | `name`, `phone` and `allowance` |
 | Dispatcher | `POST`, `GET /drivers`; `GET`, `PATCH /drivers/:id` | `name` and `phone` |
 | Dispatcher | `POST`, `GET /trucks`; `GET`, `PATCH /trucks/:id` | `name`, `equipment`, `capacity_kg`, `location`, `driver` and `on_duty` |
@@ -61,7 +67,7 @@ Once it says that it's listening, this takes one job from report to arrival:
 
 Enrolling a member or a driver returns their `token`, which is shown only once. A list returns `items` and `next`, and takes `limit` (up to 200) and `from` (the last page's `next`). A write that repeats an `idempotency-key` header within a day isn't done twice. Each key takes about half a kilobyte of memory for that day, so leave it off a truck's frequent `location` updates. A refusal has a code, as in `{"error": "offer_expired", "message": "…"}`.
 
-A job's `status` is `waiting` or `offered`, and then `accepted`, `arrived` and `completed`, or else `canceled`. A `vehicle` has a `description`, a `weight_kg` and an optional `flatbed_only`.
+A job's `status` is `waiting` or `offered`, and then `accepted`, `arrived` and `completed`, or else `canceled` or `released`. A `vehicle` has a `description`, a `weight_kg` and an optional `flatbed_only`.
 
 | `problem` | The truck's `equipment` has to include | Its `capacity_kg` has to be |
 |-|-|-|
@@ -73,6 +79,29 @@ A job's `status` is `waiting` or `offered`, and then `accepted`, `arrived` and `
 | `breakdown` | `flatbed`, or `wheel_lift` unless the vehicle is `flatbed_only` | At least the vehicle's weight |
 | `collision` | `flatbed` | At least the vehicle's weight |
 
+### When a truck doesn't come
+
+`eta_minutes` is a whole number from 1 to 240. An acceptance or an assignment that leaves it out gets 45, and the job's `winner` shows the resulting `due_at`. Being late changes nothing by itself, and a late truck may still arrive. A dispatcher watches `GET /late`, and either gives the truck more time or releases the job:
+
+    call $DEE /late
+    call $DEE /jobs/$JOB/due '{"eta_minutes": 10}'
+    call $DEE /jobs/$JOB/release '{"reason": "not answering"}'
+
+The job's winner may release it too. That's only possible while it's `accepted`, and takes a `reason` of 1 to 200 characters. The job ends as `released`, and any later step on it gets 409 `job_released`. In the same change the member gets a **replacement**, with the same place, vehicle, problem, note and `reported_at`. It's an ordinary job, with an id and a list of offers of its own, and may be released in its turn. But:
+
+- It keeps the first report's place in line, and is offered onward before the freed truck gets another job. In `GET /jobs` it's the newest.
+- It isn't offered to the released truck, or to one that was barred from the job it replaces. A retry lifts those bars, and a dispatcher may assign any of those trucks.
+- It's made even if the member's token is revoked, and doesn't count toward their 50 reports a day.
+- A release costs nothing. The truck that does arrive uses one callout, in the year of the first report.
+
+| A job's field | Has | Is shown to |
+|-|-|-|
+| `replaced_by` | A released job's replacement, by id | Its member and dispatchers |
+| `replaces` | The id of the job that a replacement replaces | Its member and dispatchers |
+| `release_reason` | Why it was released | Dispatchers |
+
+Those are null for anyone else, and where they don't apply. A released job hides phone numbers as any ended job does. The released driver is told nothing about the replacement, unless it's later offered or assigned to them, and the new winner is told nothing about the earlier driver.
+
 ## What's proved, and what's tested
 
 These are **proved** of what every route and the expiry timer can save. The proofs trust the server library's store and clock, and take the caller's id and role as given. They start from an empty store, and nothing checks rows that an older build saved.
@@ -83,34 +112,40 @@ These are **proved** of what every route and the expiry timer can save. The proo
 - No change leaves a job waiting while there's such a truck.
 - An offer's deadline is 60 seconds after it's made. The offer stays as it is until its end is recorded, and that record never changes.
 - The record is true. An offer ends as expired exactly when it ends at or after its deadline. Before then, its own driver accepts or declines it, which includes going off duty, or it's withdrawn because the job was canceled or assigned, or the truck can no longer take it.
-- A truck passes by declining or by letting its offer expire, and in no other way. That's only forgotten in a retry, which to the proof is a dispatcher's change that does nothing but restart waiting jobs.
+- A truck passes by declining or by letting its offer expire, and in no other way, except that a replacement starts out barring the released truck and those that were barred from its job. That's only forgotten in a retry, which to the proof is a dispatcher's change that does nothing but restart waiting jobs.
 - A truck is offered a job only once, unless a dispatcher retries the job or changes the truck so that its offer is withdrawn.
-- A job is won only by the driver who has its offer, before that offer's deadline, or by a dispatcher's assignment. Its winner never changes. Its history has one acceptance at most, which is the winner's.
-- A report, a win, an arrival and an end each carry the time when they were made.
-- A job's arrival saves exactly one callout, for its member, in the year of its report. Nothing else adds, changes or removes one.
+- A job is won only by the driver who has its offer, before that offer's deadline, or by a dispatcher's assignment. Its winner never changes, apart from the due time. Its history has one acceptance at most, which is the winner's.
+- A due time is 1 to 240 minutes after it was set. Only a dispatcher changes it, and only while the job is accepted.
+- Only a job's winner or a dispatcher releases it, and only while it's accepted. After that, nobody can change it.
+- The change that releases a job leaves its member with exactly one open job: a new one, with the same report, that names the same first job. Nothing else makes a replacement.
+- A report, a win, an arrival and an end each carry the time when they were made. A replacement keeps the time of the first report.
+- A job's arrival saves exactly one callout, for its member, in the year of its report. Nothing else adds, changes or removes one. However many trucks are sent, no two callouts are for the same breakdown.
 - No arrival takes a member over their allowance.
 - Only a job's member or a dispatcher cancels it, and only before the arrival. Only its driver arrives.
 
 These are **proved** of the functions that make the replies. They trust each handler to pass its real caller and to send what it gets back. They don't cover a new route that builds a reply of its own, or timing, or what the time in an id gives away.
 
-- A job is shown only to its member, its winner or a dispatcher, whether alone, in a list or in the reply to a write. Only a dispatcher gets the queue or a job's past offers.
+- A job is shown only to its member, its winner or a dispatcher, whether alone, in a list or in the reply to a write. Only a dispatcher gets the queue, the late list or a job's past offers.
+- `replaces`, `replaced_by` and `release_reason` hold the right value for those who may see them, and are null for the rest.
 - A job shows its member and its winner the phone numbers until it ends, and not afterward. But a write that's repeated under its `idempotency-key` gets the reply that was saved, with any number that was in it.
 - A driver is only shown an offer that's their own and hasn't expired. Of the report, it has just the place, the vehicle and the problem.
 - No GET's reply to a member or a driver depends on another person's phone number or allowance, unless one of the two has won the other's job and it's still open. Nor does it depend on their name, unless one has ever won the other's job.
-- A member or a driver who asks for, cancels, arrives at or completes someone else's job, or answers someone else's offer, gets the very same refusal as if it didn't exist.
+- A member or a driver who asks for, cancels, releases, arrives at or completes someone else's job, or answers someone else's offer, gets the very same refusal as if it didn't exist.
 
 **Checked on every write:** only a dispatcher changes people's records and tokens, a driver changes only their own truck's place and duty, and a new offer never has the id of one that has ended. The proof that a truck is asked only once relies on the check of a driver's changes.
 
 **Only tested:**
 
 - That the timer ends an offer when it's due, and that a truck which comes free gets the oldest waiting job.
-- That a request which should succeed does, that a list leaves nothing out and is in order, and that a driver is shown the offer that they have. Runs of the whole server are compared with a plain model, while trucks are added and equipment, drivers, tokens and allowances change.
+- That the queue, and a truck that comes free, put a replacement in its first job's place. That it's offered before the freed truck gets another job, and isn't counted or refused by the limit of 50 reports.
+- That a due time is the one that was asked for, and that data from before there were due times loads.
+- That a request which should succeed does, that a list leaves nothing out and is in order, and that a driver is shown the offer that they have. Runs of the whole server are compared with a plain model, while trucks are added and equipment, drivers, tokens and allowances change, and jobs run late and are released.
 - That a token signs in its own holder, in their own role, and stops working when it's revoked.
 - That a route does the thing that it names, with the values that were sent. No proof sees a request.
 - That a job is only assigned to a truck that's on duty.
 - Which roles may call each route, and the rest of what each reply holds.
 - That the log has nothing from a request's path but the id of a record that was written.
-- That no route at all tells a driver whose job they were offered, or what became of one that they declined or lost, or what their truck did before they had it or after they left it.
+- That no route at all tells a driver whose job they were offered, or what became of one that they declined or lost, or what their truck did before they had it or after they left it. Nor does any tell a released driver what became of the replacement, its winner who came before, or anyone but a dispatcher the reason.
 - The distance formula, and that the year begins on 1 January.
 - Races, crashes, power losses and disk faults, in simulation. test/run.stet also races and kills the built server, with 1,000 trucks.
 
@@ -118,4 +153,4 @@ All records stay in memory as well as on disk, and none is ever removed. Each of
 
 ## The code
 
-src/routes/ has the HTTP API, and src/access.stet says who may do what. src/state.stet and its parts have the data: start at jobs.stet, matching.stet and answers.stet. src/invariants.stet has the rules that every change has to pass, with their details in offer_rules.stet and valid_states.stet. src/privacy.stet proves what replies keep hidden. The tests in src/scenes/ run the whole server.
+src/routes/ has the HTTP API, and src/access.stet says who may do what. src/state.stet and its parts have the data: start at jobs.stet, matching.stet, answers.stet and releases.stet. src/invariants.stet has the rules that every change has to pass, with their details in offer_rules.stet, release_rules.stet and valid_states.stet. src/privacy.stet proves what replies keep hidden. The tests in src/scenes/ run the whole server.
