@@ -2,11 +2,15 @@
 
 ## Open questions about the spec
 
-- **Does a step on a released job get 409 from someone who could never take it?** It doesn't. As on
-  any job, bad input gets 400 first, and then 404 and 403. So the released driver's cancel gets 403.
-  Answering one of the job's old offers again still says how that offer ended.
-- **May a dispatcher leave `eta_minutes` out of `POST /jobs/:id/due`?** They may not, and get 400. The
-  45 minutes are only for an acceptance or an assignment.
+- **What if a correction needs more than the truck that's on its way has?** It gets 409
+  `truck_unsuitable`, since rule 1 outranks the ticket. The winner or a dispatcher has to release the
+  job, and then its replacement can be corrected.
+- **Does an open offer show a correction?** It doesn't, because of rule 9. If its truck can still do
+  the job, it keeps the place, vehicle, problem and distance that it was made with, even if another
+  truck is now nearer. Its driver sees the correction on accepting, and later offers have it.
+- **Is a truck asked again if a correction cost it its offer?** An offer is withdrawn if its truck
+  can't do the corrected job. After the member's correction that's the truck's turn, because of rule
+  11, even if they correct it back. After a dispatcher's it isn't.
 
 ## Rules that must always hold
 
@@ -27,6 +31,8 @@
 11. A truck is offered my job only once, unless a dispatcher steps in.
 12. When my job is released, I'm left with exactly one open job, for the same breakdown, in the same
     place in line, even through a race or a crash.
+13. Correcting my report never costs me a callout or my place in line, or changes the year that pays.
+14. Only I or a dispatcher can correct my report, and only before a truck arrives.
 
 ## Other rules
 
@@ -46,10 +52,11 @@
 - An offer is withdrawn if its job is canceled or assigned, or if a dispatcher takes its truck off
   duty, changes its driver or leaves it unsuited to the job. That doesn't count as the truck's turn.
   Moving a truck, or adding a nearer one, leaves an open offer as it is.
+- A correction lifts no bars, so a truck that passed on the mistaken report isn't asked again.
 - A truck that has won a job can't lose its driver, or what the job needs, until the job ends. It may
   go off duty, and still finishes the job.
 - An `eta_minutes` of null gets 400. An acceptance's body has to be empty, or a JSON object with no
-  other field.
+  other field. `POST /jobs/:id/due` needs an `eta_minutes`, and gets 400 without one.
 - A driver's word is enough for an arrival, and their place isn't checked. A callout can't be given
   back, so a dispatcher makes up for a false arrival by raising the allowance.
 - A driver has one truck at most. A truck can only be on duty with a driver who has a token, and
@@ -73,6 +80,9 @@
   they win it.
 - Someone else's job or offer gets 404, and a route for another role gets 403. Answering an offer that
   has ended, or repeating a step such as an arrival, gets 409, whose code says how things stand.
+- On any job, even a released one, bad input gets 400 first, then come 404 and 403, and 409 is last.
+  So the released driver's cancel gets 403. Answering one of a released job's old offers again still
+  says how that offer ended.
 - The log says who attempted each write, and once it's saved, the id in its path. A refused request's
   path isn't logged.
 - Names and descriptions have up to 200 characters, phone numbers 40 and notes 2,000. A release's
