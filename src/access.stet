@@ -95,5 +95,6 @@ pub fn Viewer.may_see_phones(self, job: Job) -> Bool { @is_dispatcher() or job.i
 pub fn Viewer.may_see_links(self, job: Job) -> Bool { @is_dispatcher() or job.report.member == @id }
 
 pub fn Viewer.may_cancel(self, job: Job) -> Bool { @is_dispatcher() or job.report.member == @id }
+pub fn Viewer.may_correct(self, job: Job) -> Bool { @is_dispatcher() or job.report.member == @id }
 pub fn Viewer.may_complete(self, job: Job) -> Bool { @is_dispatcher() or @has_won(job) }
 pub fn Viewer.may_release(self, job: Job) -> Bool { @is_dispatcher() or @has_won(job) }

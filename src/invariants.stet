@@ -178,25 +178,28 @@ fn is_legal_step(was: Job?, now: Job?, tx: Tx) -> Bool {
   earlier = was else return may_add and job.stage is :waiting | :offered(_)
   by_dispatcher = tx.role == Role.dispatcher.rank
   may_cancel = job.report.member == tx.user_id or by_dispatcher
-  job.report == earlier.report
-    and job.origin == earlier.origin
-    and match (earlier.stage, job.stage) {
-      (:waiting | :offered(_), :waiting | :offered(_)) => true
-      (:waiting | :offered(_), :accepted(winner)) if winner.assigned_by is some(id) =>
-        by_dispatcher and id == tx.user_id
-      (:offered(offer), :accepted(winner)) =>
-        winner.crew == offer.crew and tx.user_id == offer.crew.driver and tx.now < offer.expires_at
-      (:accepted(winner), :accepted(kept)) => by_dispatcher
-        and kept == Winner { ..winner, due_at: kept.due_at }
-      (:accepted(winner), :arrived(kept)) => kept == winner and tx.user_id == winner.crew.driver
-      (:arrived(winner), :completed(kept)) =>
-        kept == winner and (tx.user_id == winner.crew.driver or by_dispatcher)
-      (:waiting | :offered(_), :canceled(winner)) => may_cancel and winner is none
-      (:accepted(winner), :canceled(kept)) => may_cancel and kept == winner
-      (:accepted(winner), :released(release)) =>
-        release.winner == winner and (tx.user_id == winner.crew.driver or by_dispatcher)
-      else => false
-    }
+  if job.report != earlier.report {
+    may_correct = earlier.report.member == tx.user_id or by_dispatcher
+    return may_correct and job.origin == earlier.origin and is_legal_correction(earlier, job)
+  }
+
+  job.origin == earlier.origin and match (earlier.stage, job.stage) {
+    (:waiting | :offered(_), :waiting | :offered(_)) => true
+    (:waiting | :offered(_), :accepted(winner)) if winner.assigned_by is some(id) =>
+      by_dispatcher and id == tx.user_id
+    (:offered(offer), :accepted(winner)) =>
+      winner.crew == offer.crew and tx.user_id == offer.crew.driver and tx.now < offer.expires_at
+    (:accepted(winner), :accepted(kept)) => by_dispatcher
+      and kept == Winner { ..winner, due_at: kept.due_at }
+    (:accepted(winner), :arrived(kept)) => kept == winner and tx.user_id == winner.crew.driver
+    (:arrived(winner), :completed(kept)) =>
+      kept == winner and (tx.user_id == winner.crew.driver or by_dispatcher)
+    (:waiting | :offered(_), :canceled(winner)) => may_cancel and winner is none
+    (:accepted(winner), :canceled(kept)) => may_cancel and kept == winner
+    (:accepted(winner), :released(release)) =>
+      release.winner == winner and (tx.user_id == winner.crew.driver or by_dispatcher)
+    else => false
+  }
 }
 
 // Whether a change that's made at `moment` gives that time to the step that it takes, and to no

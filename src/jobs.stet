@@ -10,7 +10,7 @@ import ./needs { Needs, Problem, Vehicle }
 
 pub type Note = Text where it.char_count() <= 2000, "must have at most 2,000 characters"
 
-// What the member said, which never changes.
+// What the member said. All but `member` and `at` can be corrected.
 pub data Report {
   member: Text,
   at: Moment,

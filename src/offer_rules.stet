@@ -71,6 +71,7 @@ fn starts_over(was: Job?, now: Job?) -> Bool {
     and now is some(job)
     and job.stage is :waiting | :offered(_)
     and job.passed.is_empty()
+    and was?.report == job.report
 }
 
 // ## Nearest first

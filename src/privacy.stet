@@ -10,7 +10,7 @@ import ./routes/members { MemberView }
 import ./routes/offers { OwnOffer }
 import ./routes/paging { Page, Wanted }
 import ./routes/trucks { TruckView }
-import ./state { Driver, Eta, Member, Phone, Reason, State, Status }
+import ./state { Correction, Driver, Eta, Member, Phone, Reason, State, Status }
 
 // ## People's records
 
@@ -120,7 +120,15 @@ pub fn a_driver_is_hidden(
 // ## Other people's jobs and offers
 
 // Each request by which a member or a driver can name a job or an offer.
-pub type Attempt = show | cancel | arrive | complete | release(Reason) | accept(Eta) | decline
+pub type Attempt =
+  | show
+  | correct(Correction)
+  | cancel
+  | arrive
+  | complete
+  | release(Reason)
+  | accept(Eta)
+  | decline
 
 spec fn is_stranger_in(state: State, person: Str, attempt: Attempt, id: Str) -> Bool {
   if attempt is :accept(_) | :decline {
@@ -138,6 +146,7 @@ fn refusal_of(edit state: State, edit tx: Tx, attempt: Attempt, id: Str) -> erro
 
   match attempt {
     :show => { _ = JobView.find(state, access.writer_for(tx), id) }
+    :correct(correction) => state.correct(edit tx, id, correction)
     :cancel => state.cancel(edit tx, id)
     :arrive => state.arrive(tx, id)
     :complete => state.complete(edit tx, id)

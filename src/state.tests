@@ -100,7 +100,7 @@ fn broken_by_step(from: Stage, to: Stage, by: Editor) -> Text {
 
 const illegal_step = "a job only takes the steps that it may"
 
-test "a report is its member's, and is never changed or removed" {
+test "a report is its member's, and isn't removed, or changed as its job ends" {
   expect broken_by(club(), by_ann, state => state.set_stage(:waiting)) == ""
   expect broken_by(club(), by_tom, state => state.set_stage(:waiting)) == illegal_step
   expect broken_by(club_at(:waiting), by_ann, state => state.jobs.remove("j1")) == illegal_step
@@ -565,4 +565,42 @@ test "an assignment can't forget that a truck let its offer expire" {
   assigned = job_at(:accepted(Winner { ..tom_won, at: late.now, assigned_by: "dee" }))
   expect broken_by_ending(:expired, assigned, late) == forgotten_turn
   expect broken_by_ending(:expired, Job { ..assigned, passed: ["t1"] }, late) == ""
+}
+
+// ## Corrections
+
+const noted = Report { ..breakdown, note: "gate code 4411" }
+
+fn broken_by_correction(from: Stage, to: Stage, by: Editor, report: Report = noted) -> Text {
+  broken_by(club_at(from), by, state => state.jobs.put("j1", Job { ..job_at(to), report }))
+}
+
+test "only its member or a dispatcher corrects a report" {
+  stage = Stage.waiting
+  expect broken_by_correction(stage, stage, each(by_ann, by_dee)) == ""
+  expect broken_by_correction(stage, stage, each(by_tom, Editor { ..by_ann, id: "bo" }))
+    == illegal_step
+}
+
+test "a report isn't corrected once its truck has arrived or its job has ended" {
+  stage =
+    each(Stage.arrived(tom_won), :completed(tom_won), :canceled(none), :released(toms_release))
+  expect broken_by_correction(stage, stage, each(by_ann, by_dee)) == illegal_step
+}
+
+test "a correction can't change a job's member, its year or its place in line" {
+  by = each(by_ann, by_dee)
+  for report in [Report { ..noted, member: "bo" }, Report { ..noted, at: noon + 1ms }] {
+    expect broken_by_correction(:waiting, :waiting, by, report) == illegal_step
+  }
+
+  moved_up = Job { report: noted, origin: Origin { replaces: "j0", first: "j0" } }
+  expect broken_by(club_at(:waiting), by, state => state.jobs.put("j1", moved_up)) == illegal_step
+}
+
+test "a correction isn't a retry" {
+  var before = club()
+  before.jobs.put("j1", tom_passed)
+  expect broken_by(before, by_dee, state => state.jobs.put("j1", Job { report: noted }))
+    == forgotten_turn
 }

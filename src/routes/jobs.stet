@@ -5,7 +5,7 @@ import server/verbs { Verbs }
 import ../access { AsDriver, AsMember, Viewer }
 import ../location { Degrees }
 import ../needs { Problem, Vehicle }
-import ../state { Note, Reason, Report, State, Status, database }
+import ../state { Correction, Note, Reason, Report, State, Status, database }
 import ./audit
 import ./job_view { JobView }
 import ./paging { Page, Wanted }
@@ -14,6 +14,7 @@ pub fn add_routes(edit router: http.Router<Text>) {
   router.write("POST /jobs", report)
   router.read("GET /jobs", list)
   router.read("GET /jobs/:id", show)
+  router.write("PATCH /jobs/:id", correct)
   router.write("POST /jobs/:id/cancel", cancel)
   router.write("POST /jobs/:id/arrive", arrive)
   router.write("POST /jobs/:id/complete", complete)
@@ -52,6 +53,20 @@ pub fn job_page(state: State, viewer: Viewer, status: Status?, wanted: Wanted) -
 
 fn show(caller: SignedIn<Text>, request: Request, id: Str) -> JobView {
   database.read(request, state => JobView.find(state, access.viewer_for(caller), id))
+}
+
+// This isn't an `http.Patch`, which would merge a location or a vehicle with the old one.
+data JobChanges { location: Degrees?, vehicle: Vehicle?, problem: Problem?, note: Note? }
+JobChanges is Json { null_is_none = false }
+
+fn correct(caller: SignedIn<Text>, request: Request, id: Str, changes: JobChanges) -> Response {
+  database.write(request, caller, (state, tx) => {
+    audit.log_record(edit tx, request, id)
+    JobChanges { location, vehicle, problem, note } = changes
+    correction = Correction { location: location?.location(), vehicle, problem, note }
+    state.correct(edit tx, id, correction)
+    http.json_of(200, JobView.find(state, access.writer_for(tx), id))
+  })
 }
 
 fn cancel(caller: SignedIn<Text>, request: Request, id: Str) -> Response {

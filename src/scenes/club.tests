@@ -171,3 +171,7 @@ pub fn statuses_of(member: Person) -> List<Text> {
   jobs = member.client.get("/jobs?limit=200")
   List.filled_by(jobs.int_at("items.size"), i => jobs.text_at("items.{i}.status"))
 }
+
+pub fn correct(client: TestClient, job: Str, changes: Str) -> Reply {
+  client.patch("/jobs/{job}", changes)
+}

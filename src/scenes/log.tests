@@ -53,6 +53,7 @@ test "the log says which record a write was for" {
     (dee, tom, ann) = (dispatcher(), crew("tom", north: 1), member("ann"))
     job = break_down(ann)
     expect_logged(tom.client, "POST", "/offers/:id/decline", offer_to(tom))
+    expect_logged(ann.client, "PATCH", "/jobs/:id", job, field("note", "blue door"))
     expect_logged(dee, "POST", "/jobs/:id/retry", job)
     expect_logged(tom.client, "POST", "/offers/:id/accept", offer_to(tom))
     expect_logged(ann.client, "POST", "/jobs/:id/cancel", job)

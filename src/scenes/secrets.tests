@@ -3,8 +3,9 @@
 import server/scenarios { Reply, TestClient, wait }
 import server/two_worlds
 import ./club {
-  Crew, Person, accept, answer, assign, break_down, change_truck, crew, decline, dispatcher, driver,
-  field, latest_job, member, offer_to, release, report, set_due, step, with_server,
+  Crew, Person, accept, answer, assign, break_down, change_truck, correct, crew, decline,
+  dispatcher, driver, field, latest_job, member, offer_to, release, report, set_due, step,
+  with_server,
 }
 
 with scenarios
@@ -34,6 +35,7 @@ fn pry(client: TestClient, job: Str, offer: Str) {
   }
 
   expect 403 <= release(client, job).status() <= 409
+  expect 403 <= correct(client, job, field("note", "new")).status() <= 409
   expect set_due(client, job, 10).status() == 403
   for word in ["accept", "decline"] {
     expect 403 <= client.post("/offers/{offer}/{word}", "").status() <= 409

@@ -1,0 +1,14 @@
+// The rules about a correction, which `State.rules` runs after every change. They call none of the
+// code that makes one, so that a slip there can't change them too.
+part of state
+
+// Whether a change to a report keeps its member and its time, and comes before the arrival. It
+// can't come with another step, such as a win or a cancel, or move the due time.
+fn is_legal_correction(earlier: Job, job: Job) -> Bool {
+  job.report.member == earlier.report.member
+    and job.report.at == earlier.report.at
+    and match (earlier.stage, job.stage) {
+      (:waiting, :waiting | :offered(_)) => true
+      else => false
+    }
+}

@@ -1,0 +1,151 @@
+// Correcting a report.
+import server/scenarios { kill, start }
+import ./club {
+  Crew, accept, break_down, correct, crew, decline, dispatcher, driver, field, has_offer,
+  listed_ids, member, report, set_clock, status_of, statuses_of, step, used_by, with_server,
+}
+
+with scenarios
+
+fn flatbed(name: Str, north: Int = 1) -> Crew { crew(name, north, "flatbed", capacity_kg: 3500) }
+
+test "a correction replaces the fields that it has, keeps the rest and outlasts a restart" {
+  with_server(() => {
+    ann = member("ann")
+    reported = report(ann, weight_kg: 1400)
+    job = reported.text_at("id")
+    van = `{"problem":"collision","vehicle":{"description":"a van","weight_kg":2600}}`
+    corrected = correct(ann.client, job, van)
+    expect corrected.status() == 200 and corrected.text_at("status") == "waiting"
+    for name in ["id", "reported_at", "location", "note"] {
+      expect corrected.json_at(name) == reported.json_at(name)
+    }
+
+    expect corrected.text_at("problem") == "collision"
+    expect corrected.text_at("vehicle.description") == "a van"
+    expect corrected.json_at("needs") == `{"equipment":"flatbed","capacity_kg":2600}`
+    if each(false, true) {
+      kill()
+      start([])
+    }
+
+    expect ann.client.get("/jobs").json_at("items") == "[{corrected.body}]" and used_by(ann) == 0
+  })
+}
+
+test "a corrected job keeps its place in line, and is offered at its new place" {
+  with_server(() => {
+    (anns, bobs) = (break_down(member("ann")), break_down(member("bob")))
+    expect correct(dispatcher(), anns, `{"location":{"lat":5,"lon":0}}`).status() == 200
+    expect listed_ids("/queue") == [anns, bobs]
+
+    tom = flatbed("tom", north: 5)
+    shown = tom.client.get("/me/offer")
+    expect shown.json_at("offer.location") == `{"lat":5,"lon":0}`
+    expect shown.int_at("offer.distance_m") == 0 and accept(tom).text_at("id") == anns
+  })
+}
+
+test "a field is replaced whole, and a correction with a bad one changes nothing" {
+  with_server(() => {
+    ann = member("ann")
+    reported = ann.client.post(
+      "/jobs",
+      `{"location":{"lat":0,"lon":0},"problem":"breakdown","note":"by the bridge",`
+        + `"vehicle":{"description":"a car","weight_kg":1400,"flatbed_only":true}}`,
+    )
+    expect reported.text_at("needs.equipment") == "flatbed"
+
+    job = reported.text_at("id")
+    corrected = correct(ann.client, job, `{"vehicle":{"description":"a car","weight_kg":1400}}`)
+    expect corrected.json_at("vehicle.flatbed_only") == "false"
+    expect corrected.text_at("needs.equipment") == "wheel_lift"
+
+    bad_bodies: List<Text> = [
+      `{"note":null}`,
+      `{"location":null}`,
+      `{"vehicle":null}`,
+      `{"problem":null}`,
+      `{"vehicle":{"description":"a car"}}`,
+      `{"vehicle":{"description":"a car","weight_kg":1400,"flatbed_only":null}}`,
+      `{"vehicle":{"description":"a car","weight_kg":1400,"color":"red"}}`,
+      `{"location":{"lat":1}}`,
+      `{"location":{"lat":91,"lon":0}}`,
+      `{"problem":"bored"}`,
+      `{"reported_at":"2027-01-01T00:00:00Z"}`,
+      `{"note":"good","vehicle":{"description":"a car","weight_kg":0}}`,
+      field("note", "é".repeat(2001)),
+      "null",
+      "[]",
+      "",
+    ]
+    for body in bad_bodies {
+      expect correct(ann.client, job, body).status() == 400
+      expect ann.client.get("/jobs/{job}").body == corrected.body
+    }
+
+    expect correct(ann.client, job, field("note", "é".repeat(2000))).status() == 200
+  })
+}
+
+test "a waiting job is offered as soon as it's corrected to suit a truck that hasn't passed" {
+  with_server(() => {
+    (tom, ann) = (flatbed("tom"), member("ann"))
+    job = break_down(ann)
+    _ = decline(tom)
+    una = crew("una", north: 2, capacity_kg: 1400)
+    expect status_of(job) == "waiting"
+
+    lighter = `{"vehicle":{"description":"a car","weight_kg":1400}}`
+    expect correct(each(ann.client, dispatcher()), job, lighter).text_at("status") == "offered"
+    expect [tom, una].map(has_offer) == [false, true]
+  })
+}
+
+test "nobody else can correct a job, and nor can its member once it's canceled" {
+  with_server(() => {
+    ann = member("ann")
+    (job, note) = (break_down(ann), field("note", "new"))
+    for other in [member("bob"), driver("una")] {
+      expect correct(other.client, job, note).status() == 404
+    }
+
+    canceled = step(ann.client, job, "cancel")
+    expect correct(ann.client, job, each(note, `{}`)).text_at("error") == "job_canceled"
+    expect ann.client.get("/jobs/{job}").body == canceled.body
+    expect canceled.text_at("note") == "by the bridge"
+  })
+}
+
+test "a correction isn't one of the day's 50 reports, and isn't refused by that limit" {
+  with_server(() => {
+    ann = member("ann")
+    corrects_all = each(false, true)
+    for _ in 0..49 {
+      job = break_down(ann)
+      if corrects_all { _ = correct(ann.client, job, field("note", "new")) }
+      expect step(ann.client, job, "cancel").status() == 200
+    }
+
+    fiftieth = break_down(ann)
+    for note in ["one", "two", "three"] {
+      expect correct(ann.client, fiftieth, field("note", note)).status() == 200
+    }
+  })
+}
+
+test "a job that's corrected in the new year is still charged to the year of its report" {
+  with_server(() => {
+    ann = member("ann", allowance: 1)
+    set_clock("2027-12-31T23:50:00Z")
+    job = break_down(ann)
+    set_clock("2028-01-01T00:10:00Z")
+    expect correct(ann.client, job, field("problem", "collision")).status() == 200
+
+    tom = flatbed("tom")
+    _ = accept(tom)
+    expect step(tom.client, job, "arrive").status() == 200 and used_by(ann) == 0
+    set_clock("2027-12-31T23:59:00Z")
+    expect used_by(ann) == 1
+  })
+}
