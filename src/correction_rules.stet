@@ -9,6 +9,7 @@ fn is_legal_correction(earlier: Job, job: Job) -> Bool {
     and job.report.at == earlier.report.at
     and match (earlier.stage, job.stage) {
       (:waiting, :waiting | :offered(_)) => true
+      (:accepted(winner), :accepted(kept)) => kept == winner
       else => false
     }
 }

@@ -25,6 +25,8 @@ fn Report.corrected_by(self, correction: Correction) -> Report {
   }
 }
 
+// A job that has been won can't go to another truck, so a correction that its truck couldn't do is
+// refused.
 pub fn State.correct(edit self, edit tx: Tx, id: Str, correction: Correction) {
   viewer = access.writer_for(tx)
   job = @job(viewer, id)
@@ -32,10 +34,18 @@ pub fn State.correct(edit self, edit tx: Tx, id: Str, correction: Correction) {
     fail error.forbidden("only its member or a dispatcher may correct a job")
   }
 
-  if job.stage is not :waiting { fail wrong_stage(job) }
+  if job.stage is not :waiting | :accepted(_) { fail wrong_stage(job) }
   report = job.report.corrected_by(correction)
   if report == job.report { return }
 
-  @jobs.put(id, Job { ..job, report })
-  @offer_next(edit tx, id)
+  corrected = Job { ..job, report }
+  @jobs.put(id, corrected)
+  crew = job.holder() else return @offer_next(edit tx, id)
+  truck = @trucks.get(crew.truck) else panic("trucks are never removed")
+  if truck.can_keep(corrected) { return }
+
+  fail error.conflict(
+    "the truck on its way can't do that, so ask its driver or a dispatcher to release the job",
+    code: "truck_unsuitable",
+  )
 }

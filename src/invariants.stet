@@ -51,8 +51,9 @@ pub State is saved_state.Stored {
 
     suitable = jobs.all_changes(before.jobs, (_, was, now) => {
       job = now else return true
-      has_same_holder = was is some(earlier) and earlier.holder() == job.holder()
-      (has_same_holder and job.stage is not :offered(_)) or after.has_right_truck(job)
+      is_same_work =
+        was is some(earlier) and earlier.holder() == job.holder() and earlier.report == job.report
+      (is_same_work and job.stage is not :offered(_)) or after.has_right_truck(job)
     })
 
     kept_suitable = tx.keeps_rule("a job only goes to a truck that can do it", suitable)

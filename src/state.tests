@@ -576,7 +576,7 @@ fn broken_by_correction(from: Stage, to: Stage, by: Editor, report: Report = not
 }
 
 test "only its member or a dispatcher corrects a report" {
-  stage = Stage.waiting
+  stage = each(Stage.waiting, :accepted(tom_won))
   expect broken_by_correction(stage, stage, each(by_ann, by_dee)) == ""
   expect broken_by_correction(stage, stage, each(by_tom, Editor { ..by_ann, id: "bo" }))
     == illegal_step
@@ -603,4 +603,18 @@ test "a correction isn't a retry" {
   before.jobs.put("j1", tom_passed)
   expect broken_by(before, by_dee, state => state.jobs.put("j1", Job { report: noted }))
     == forgotten_turn
+}
+
+test "a correction can't move the due time, or come with another step" {
+  put_off = Winner { ..tom_won, due_at: noon + 1h }
+  to = each(Stage.waiting, :accepted(put_off), :canceled(tom_won), :released(toms_release))
+  expect broken_by_correction(:accepted(tom_won), to, by_dee) == illegal_step
+}
+
+const wreck = Report { ..breakdown, problem: :collision }
+
+test "a correction can't leave a job with a truck that can't do it" {
+  stage = Stage.accepted(tom_won)
+  expect broken_by_correction(stage, stage, each(by_ann, by_dee), wreck)
+    == "a job only goes to a truck that can do it"
 }

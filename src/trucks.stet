@@ -16,6 +16,14 @@ pub TruckIndexes is store.Indexes<Text, Truck> {
   }
 }
 
+// Whether this truck can keep the job that it's holding. It may go off duty once it has won.
+fn Truck.can_keep(self, job: Job) -> Bool {
+  crew = job.holder() else panic("only a job with a holder is kept")
+  @driver == crew.driver
+    and @rig.meets(job.report.needs())
+    and (@on_duty or job.stage is not :offered(_))
+}
+
 // Returns the truck that this driver drives, and its id.
 pub fn State.truck_of(self, driver: Str) -> (Text, Truck) {
   @trucks.find(it => it.driver, driver) else fail error.not_found("you have no truck")
@@ -45,21 +53,16 @@ pub fn State.change_truck(edit self, edit tx: Tx, id: Str, truck: Truck) {
   if truck == Truck { ..was, location: truck.location } { return }
 
   (job_id, job) = @job_holding(id) else return @find_work_for(edit tx, id)
-  crew = job.holder() else panic("only a job with a holder is in that index")
-  can_do_it = truck.driver == crew.driver and truck.rig.meets(job.report.needs())
-  if job.stage is :offered(offer) {
-    if not (can_do_it and truck.on_duty) {
-      // A driver who goes off duty declines, or going back on would bring them the job again.
-      declines = tx.user_id == offer.crew.driver and tx.now < offer.expires_at
-      outcome = if declines { Outcome.declined } else { offer.unanswered_outcome(tx.now) }
-      @move_on(edit tx, OpenOffer { job_id, job, offer }, outcome)
-    }
-  } else if not can_do_it {
-    fail error.conflict(
-      "the truck has a job that needs that driver and equipment",
-      code: "truck_on_job",
-    )
-  }
+  if truck.can_keep(job) { return }
+  :offered(offer) = job.stage else fail error.conflict(
+    "the truck has a job that needs that driver and equipment",
+    code: "truck_on_job",
+  )
+
+  // A driver who goes off duty declines, or going back on would bring them the job again.
+  declines = tx.user_id == offer.crew.driver and tx.now < offer.expires_at
+  outcome = if declines { Outcome.declined } else { offer.unanswered_outcome(tx.now) }
+  @move_on(edit tx, OpenOffer { job_id, job, offer }, outcome)
 }
 
 // Returns the id of the job that this truck has been offered or is doing.

@@ -1,8 +1,9 @@
 // Correcting a report.
 import server/scenarios { kill, start }
 import ./club {
-  Crew, accept, break_down, correct, crew, decline, dispatcher, driver, field, has_offer,
-  listed_ids, member, report, set_clock, status_of, statuses_of, step, used_by, with_server,
+  Crew, accept, accept_with, break_down, correct, crew, decline, dispatcher, driver, eta, field,
+  has_offer, latest_job, listed_ids, member, release, report, set_clock, status_of, statuses_of,
+  step, used_by, with_server,
 }
 
 with scenarios
@@ -147,5 +148,109 @@ test "a job that's corrected in the new year is still charged to the year of its
     expect step(tom.client, job, "arrive").status() == 200 and used_by(ann) == 0
     set_clock("2027-12-31T23:59:00Z")
     expect used_by(ann) == 1
+  })
+}
+
+// ## Once a truck has won
+
+test "the winner sees a correction, and is due at the same time" {
+  with_server(() => {
+    (tom, ann) = (flatbed("tom"), member("ann"))
+    job = break_down(ann)
+    won = accept_with(tom, eta(30))
+    for note in ["gate code 4411", ""] {
+      expect correct(ann.client, job, field("note", note)).status() == 200
+      seen = tom.client.get("/jobs/{job}")
+      expect seen.text_at("note") == note and seen.text_at("status") == "accepted"
+      expect seen.json_at("winner") == won.json_at("winner")
+    }
+
+    as_it_was = ann.client.get("/jobs/{job}")
+    unchanged = correct(ann.client, job, `{}`)
+    expect unchanged.status() == 200 and unchanged.body == as_it_was.body
+  })
+}
+
+test "the winner can't correct a job, and nobody can once the truck has arrived" {
+  with_server(() => {
+    (tom, ann) = (flatbed("tom"), member("ann"))
+    (job, note) = (break_down(ann), field("note", "new"))
+    _ = accept(tom)
+    others = [tom.client, member("bob").client, driver("una").client]
+    expect others.map(other => correct(other, job, note).status()) == [403, 404, 404]
+
+    _ = step(tom.client, job, "arrive")
+    too_late = correct(ann.client, job, note)
+    expect too_late.status() == 409 and too_late.text_at("error") == "job_arrived"
+    expect others.map(other => correct(other, job, note).status()) == [403, 404, 404]
+
+    _ = step(tom.client, job, "complete")
+    expect correct(dispatcher(), job, note).text_at("error") == "job_completed"
+    expect ann.client.get("/jobs/{job}").text_at("note") == "by the bridge"
+  })
+}
+
+test "a release copies the corrected report, and the replacement can be corrected in its turn" {
+  with_server(() => {
+    (tom, ann) = (flatbed("tom"), member("ann"))
+    first = break_down(ann)
+    won = accept(tom)
+    _ = correct(ann.client, first, field("note", "blue door"))
+    _ = release(tom.client, first)
+
+    second = latest_job(ann)
+    copied = ann.client.get("/jobs/{second}")
+    expect copied.text_at("status") == "waiting" and copied.text_at("note") == "blue door"
+    expect copied.text_at("reported_at") == won.text_at("reported_at")
+
+    red_door = field("note", "red door")
+    expect correct(ann.client, first, red_door).text_at("error") == "job_released"
+    expect correct(ann.client, second, red_door).status() == 200
+    expect ann.client.get("/jobs/{second}").text_at("note") == "red door"
+    expect tom.client.get("/jobs/{first}").text_at("note") == "blue door" and not has_offer(tom)
+  })
+}
+
+test "a corrected replacement keeps the first report's place in line" {
+  with_server(() => {
+    (tom, ann) = (flatbed("tom"), member("ann"))
+    first = break_down(ann)
+    _ = accept(tom)
+    bobs = report(member("bob"), "stuck").text_at("id")
+    _ = release(tom.client, first)
+    expect correct(ann.client, latest_job(ann), field("problem", "stuck")).status() == 200
+    expect listed_ids("/queue") == [latest_job(ann), bobs]
+  })
+}
+
+test "a correction that the winner's truck can do is made, even if it has gone off duty" {
+  with_server(() => {
+    (tom, ann) = (flatbed("tom"), member("ann"))
+    job = break_down(ann)
+    _ = accept(tom)
+    expect tom.client.patch("/me/truck", `{"on_duty":false}`).status() == 200
+    corrected = correct(ann.client, job, `{"vehicle":{"description":"a van","weight_kg":3500}}`)
+    expect corrected.int_at("needs.capacity_kg") == 3500
+    expect corrected.text_at("winner.truck.id") == tom.truck
+  })
+}
+
+test "one that it can't do is refused whole, until the job is released" {
+  with_server(() => {
+    (tom, ann) = (flatbed("tom"), member("ann"))
+    job = break_down(ann)
+    won = accept(tom)
+    client = each(ann.client, dispatcher())
+    changes = each(
+      `{"note":"new","problem":"stuck"}`,
+      `{"note":"new","vehicle":{"description":"a van","weight_kg":3501}}`,
+    )
+    refused = correct(client, job, changes)
+    expect refused.status() == 409 and refused.text_at("error") == "truck_unsuitable"
+    expect tom.client.get("/jobs/{job}").body == won.body
+
+    _ = release(tom.client, job)
+    expect correct(client, latest_job(ann), changes).status() == 200
+    expect statuses_of(ann) == ["waiting", "released"] and used_by(ann) == 0
   })
 }
