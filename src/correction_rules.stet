@@ -8,7 +8,7 @@ fn is_legal_correction(earlier: Job, job: Job) -> Bool {
   job.report.member == earlier.report.member
     and job.report.at == earlier.report.at
     and match (earlier.stage, job.stage) {
-      (:waiting, :waiting | :offered(_)) => true
+      (:waiting | :offered(_), :waiting | :offered(_)) => true
       (:accepted(winner), :accepted(kept)) => kept == winner
       else => false
     }

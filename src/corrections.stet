@@ -25,8 +25,8 @@ fn Report.corrected_by(self, correction: Correction) -> Report {
   }
 }
 
-// A job that has been won can't go to another truck, so a correction that its truck couldn't do is
-// refused.
+// Ends an offer whose truck can't do the corrected job, and leaves any other as it was made. But a
+// job that has been won can't go to another truck, so there such a correction is refused.
 pub fn State.correct(edit self, edit tx: Tx, id: Str, correction: Correction) {
   viewer = access.writer_for(tx)
   job = @job(viewer, id)
@@ -34,18 +34,27 @@ pub fn State.correct(edit self, edit tx: Tx, id: Str, correction: Correction) {
     fail error.forbidden("only its member or a dispatcher may correct a job")
   }
 
-  if job.stage is not :waiting | :accepted(_) { fail wrong_stage(job) }
+  if not job.awaits_truck() { fail wrong_stage(job) }
   report = job.report.corrected_by(correction)
   if report == job.report { return }
 
-  corrected = Job { ..job, report }
+  as_offered = if job.stage is :offered(_) { some(job.outline()) } else { none }
+  var corrected = Job { ..job, report, as_offered }
   @jobs.put(id, corrected)
   crew = job.holder() else return @offer_next(edit tx, id)
   truck = @trucks.get(crew.truck) else panic("trucks are never removed")
   if truck.can_keep(corrected) { return }
-
-  fail error.conflict(
+  :offered(offer) = job.stage else fail error.conflict(
     "the truck on its way can't do that, so ask its driver or a dispatcher to release the job",
     code: "truck_unsuitable",
   )
+
+  // The truck has had its turn, or a member could have it asked again by correcting the job back.
+  outcome = offer.unanswered_outcome(tx.now)
+  if outcome is :withdrawn and not viewer.is_dispatcher() {
+    corrected.passed.push(crew.truck)
+    @jobs.put(id, corrected)
+  }
+
+  @move_on(edit tx, OpenOffer { job_id: id, job: corrected, offer }, outcome)
 }

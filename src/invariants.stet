@@ -110,6 +110,11 @@ pub State is saved_state.Stored {
       tx.keeps_rule("a new offer gives 60 seconds to a truck that hasn't passed", fair_offers)
     proved require kept_fair_offers
 
+    steady_offers = jobs.all_changes(before.jobs, (_, was, now) => shows_rightly(was, now))
+    kept_steady_offers =
+      tx.keeps_rule("an offer shows the report as it was when the offer was made", steady_offers)
+    proved require kept_steady_offers
+
     ends_recorded = jobs.all_changes(before.jobs, (id, was, now) => {
       offer = offer_only_in(was, now) else return true
       not before.past_offers.has(offer.id) and past_offers.get(offer.id)?.job == id
@@ -141,7 +146,11 @@ pub State is saved_state.Stored {
       and jobs.all_changes(before.jobs, (_, was, now) => starts_over(was, now))
     kept_turns = tx.keeps_rule(
       "the trucks that passed are remembered until a retry",
-      is_retry or jobs.all_changes(before.jobs, (_, was, now) => after.remembers_turns(was, now)),
+      is_retry
+        or jobs.all_changes(
+          before.jobs,
+          (_, was, now) => after.remembers_turns(was, now, by_dispatcher),
+        ),
     )
     proved require kept_turns
 

@@ -116,7 +116,7 @@ fn State.offer_next(edit self, edit tx: Tx, id: Str) {
   if job.stage is not :waiting { panic("only a waiting job is offered") }
   Candidate { crew, meters } = @nearest_candidate(job) else return
   offer = Offer { id: tx.new_id(), crew, meters, made_at: tx.now, expires_at: tx.now + offer_time }
-  @jobs.put(id, Job { ..job, stage: :offered(offer) })
+  @jobs.put(id, Job { ..job, stage: :offered(offer), as_offered: none })
 }
 
 // Offers the first job in the queue that this truck can take, if there is one.
@@ -164,7 +164,14 @@ fn State.oldest_job_for(self, truck_id: Str) -> Text? {
 
 // What a driver needs to decide. It leaves out the member and their note, so no route can show
 // those with an offer.
-pub data OfferedJob { offer: Offer, location: Location, vehicle: Vehicle, problem: Problem }
+pub data Outline { location: Location, vehicle: Vehicle, problem: Problem }
+pub data OfferedJob { offer: Offer, outline: Outline }
+
+// What the job's open offer shows. An offer never changes, so that's the report as it was then.
+fn Job.outline(self) -> Outline {
+  Report { location, vehicle, problem, .. } = @report
+  @as_offered else Outline { location, vehicle, problem }
+}
 
 // Returns the offer that this driver has to answer.
 pub fn State.offer_to(self, driver: Viewer, now: Moment) -> OfferedJob? {
@@ -172,8 +179,7 @@ pub fn State.offer_to(self, driver: Viewer, now: Moment) -> OfferedJob? {
     shown.offer.crew.driver == driver.id and now < shown.offer.expires_at and any id: Text {
       @jobs.row(id) is some(job)
         and job.stage == :offered(shown.offer)
-        and (shown.location, shown.vehicle, shown.problem)
-          == (job.report.location, job.report.vehicle, job.report.problem)
+        and shown.outline == outline_on_offer(job)
     }
   }
 
@@ -182,6 +188,5 @@ pub fn State.offer_to(self, driver: Viewer, now: Moment) -> OfferedJob? {
   :offered(offer) = job.stage else return none
   if offer.crew.driver != driver.id or now >= offer.expires_at { return none }
 
-  Report { location, vehicle, problem, .. } = job.report
-  OfferedJob { offer, location, vehicle, problem }
+  OfferedJob { offer, outline: job.outline() }
 }

@@ -25,6 +25,23 @@ fn begins_rightly(was: Job?, now: Job?, moment: Moment) -> Bool {
     and not job.passed.has(offer.crew.truck)
 }
 
+// Whether a new offer shows the report as it is now, and one that stays open shows what it did.
+fn shows_rightly(was: Job?, now: Job?) -> Bool {
+  job = now else return true
+  offer = job.open_offer() else return true
+  if was is some(earlier) and earlier.open_offer() == offer {
+    outline_on_offer(job) == outline_on_offer(earlier)
+  } else {
+    outline_on_offer(job) == outline_of(job.report)
+  }
+}
+
+fn outline_on_offer(job: Job) -> Outline { job.as_offered else outline_of(job.report) }
+
+fn outline_of(report: Report) -> Outline {
+  Outline { location: report.location, vehicle: report.vehicle, problem: report.problem }
+}
+
 // Whether a record that this change adds to the history is of an offer that was open, and says
 // truly how it ended.
 fn is_true_record(past: PastOffer, before: State, after: State, tx: Tx) -> Bool {
@@ -35,23 +52,26 @@ fn is_true_record(past: PastOffer, before: State, after: State, tx: Tx) -> Bool 
   is_in_time = tx.now < past.offer.expires_at
   has_won = job.winner() is some(winner) and winner.assigned_by is none
   moves_on = job.stage is :waiting | :offered(_)
+  could_stay = after.has_right_truck(Job { ..earlier, report: job.report })
   match past.outcome {
     :accepted => is_in_time and has_won
     :declined => is_in_time and moves_on and tx.user_id == past.offer.crew.driver
     :expired => not is_in_time and not has_won
-    :withdrawn => is_in_time and not has_won and not (moves_on and after.has_right_truck(earlier))
+    :withdrawn => is_in_time and not has_won and not (moves_on and could_stay)
   }
 }
 
 // Whether a job that's still awaiting a truck remembers each one that had passed, and adds just
-// the one whose offer this change records as declined or expired. `is_true_replacement` says
-// which ones a replacement starts with.
-fn State.remembers_turns(self, was: Job?, now: Job?) -> Bool {
+// the one whose offer this change records as declined or expired, or ends by the member's
+// correction. `is_true_replacement` says which ones a replacement starts with.
+fn State.remembers_turns(self, was: Job?, now: Job?, by_dispatcher: Bool) -> Bool {
   job = now else return true
   earlier = was else return job.passed.is_empty() or job.origin is not none
+  is_members_correction = job.report != earlier.report and not by_dispatcher
   if job.stage is :waiting | :offered(_) | :accepted(_)
       and offer_only_in(was, now) is some(offer)
-      and @past_offers.get(offer.id)?.outcome is some(:declined | :expired) {
+      and (is_members_correction
+        or @past_offers.get(offer.id)?.outcome is some(:declined | :expired)) {
     job.passed == earlier.passed + [offer.crew.truck]
   } else {
     job.passed == earlier.passed

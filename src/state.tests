@@ -572,11 +572,12 @@ test "an assignment can't forget that a truck let its offer expire" {
 const noted = Report { ..breakdown, note: "gate code 4411" }
 
 fn broken_by_correction(from: Stage, to: Stage, by: Editor, report: Report = noted) -> Text {
-  broken_by(club_at(from), by, state => state.jobs.put("j1", Job { ..job_at(to), report }))
+  corrected = Job { ..job_at(to), report, as_offered: outline_of(breakdown) }
+  broken_by(club_at(from), by, state => state.jobs.put("j1", corrected))
 }
 
 test "only its member or a dispatcher corrects a report" {
-  stage = each(Stage.waiting, :accepted(tom_won))
+  stage = each(Stage.waiting, :offered(toms_offer), :accepted(tom_won))
   expect broken_by_correction(stage, stage, each(by_ann, by_dee)) == ""
   expect broken_by_correction(stage, stage, each(by_tom, Editor { ..by_ann, id: "bo" }))
     == illegal_step
@@ -614,7 +615,41 @@ test "a correction can't move the due time, or come with another step" {
 const wreck = Report { ..breakdown, problem: :collision }
 
 test "a correction can't leave a job with a truck that can't do it" {
-  stage = Stage.accepted(tom_won)
+  stage = each(Stage.offered(toms_offer), :accepted(tom_won))
   expect broken_by_correction(stage, stage, each(by_ann, by_dee), wreck)
     == "a job only goes to a truck that can do it"
+}
+
+test "an offer shows the report as it was when the offer was made" {
+  rule = "an offer shows the report as it was when the offer was made"
+  moved = Job {
+    report: Report { ..breakdown, location: Location { lat: 1, lon: 0 } },
+    stage: :offered(toms_offer),
+  }
+
+  as_first_reported = Job { ..moved, as_offered: outline_of(breakdown) }
+  (from, right, wrong) = each(
+    (Stage.offered(toms_offer), as_first_reported, moved),
+    (Stage.waiting, moved, as_first_reported),
+  )
+  expect broken_by(club_at(from), by_ann, state => state.jobs.put("j1", right)) == ""
+  expect broken_by(club_at(from), by_ann, state => state.jobs.put("j1", wrong)) == rule
+}
+
+test "a correction only withdraws an offer that no longer suits, and only a member's is a turn" {
+  (barred, unbarred) = (Job { ..tom_passed, report: wreck }, Job { report: wreck })
+  (by, right, wrong) = each((by_ann, barred, unbarred), (by_dee, unbarred, barred))
+  expect broken_by_ending(:withdrawn, right, by) == ""
+  expect broken_by_ending(:withdrawn, wrong, by) == forgotten_turn
+  expect broken_by_ending(:withdrawn, Job { ..right, report: noted }, by) == false_record
+}
+
+// The timer may not yet have ended it.
+test "an offer that had expired at a correction ends as expired, and its truck has passed once" {
+  by = each(by_ann, by_dee)
+  var state = club_at(:offered(toms_offer))
+  var tx = saved_state.fake_tx(by.id, toms_offer.expires_at, by.role.rank)
+  state.correct(edit tx, "j1", Correction { problem: :collision })
+  expect state.past_offers.get("o1")?.outcome is some(:expired)
+  expect state.jobs.get("j1")?.passed == tom_passed.passed
 }

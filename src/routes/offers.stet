@@ -6,7 +6,9 @@ import server/verbs { Verbs }
 import ../access { AsDispatcher, AsDriver, Viewer }
 import ../location { Degrees }
 import ../needs { Needs, Problem, Vehicle }
-import ../state { Eta, OfferedJob, Outcome, PastOffer, State, database, expire_offer, usual_eta }
+import ../state {
+  Eta, OfferedJob, Outcome, Outline, PastOffer, State, database, expire_offer, usual_eta,
+}
 import ./audit
 import ./job_view { JobView }
 import ./paging { Page, Wanted }
@@ -39,8 +41,8 @@ fn show_own(caller: AsDriver, request: Request) -> OwnOffer {
 }
 
 pub fn own_offer(state: State, viewer: Viewer, now: Moment) -> OwnOffer {
-  OfferedJob { offer, location, vehicle, problem } = state.offer_to(viewer, now)
-    else return OwnOffer { offer: none }
+  OfferedJob { offer, outline } = state.offer_to(viewer, now) else return OwnOffer { offer: none }
+  Outline { location, vehicle, problem } = outline
   OwnOffer {
     offer: OfferView {
       id: offer.id,

@@ -1,9 +1,9 @@
 // Correcting a report.
-import server/scenarios { kill, start }
+import server/scenarios { kill, start, wait }
 import ./club {
-  Crew, accept, accept_with, break_down, correct, crew, decline, dispatcher, driver, eta, field,
-  has_offer, latest_job, listed_ids, member, release, report, set_clock, status_of, statuses_of,
-  step, used_by, with_server,
+  Crew, accept, accept_with, answer, break_down, correct, crew, decline, dispatcher, driver, eta,
+  field, has_offer, latest_job, listed_ids, member, offer_to, outcomes, release, report, set_clock,
+  status_of, statuses_of, step, used_by, with_server,
 }
 
 with scenarios
@@ -252,5 +252,97 @@ test "one that it can't do is refused whole, until the job is released" {
     _ = release(tom.client, job)
     expect correct(client, latest_job(ann), changes).status() == 200
     expect statuses_of(ann) == ["waiting", "released"] and used_by(ann) == 0
+  })
+}
+
+// ## While a truck has the offer
+
+const moved_and_heavier =
+  `{"location":{"lat":2,"lon":0},"vehicle":{"description":"a van","weight_kg":2600}}`
+
+test "an offer that still suits its truck stays as it was, and its winner gets the correction" {
+  with_server(() => {
+    (tom, _, ann) = (flatbed("tom"), flatbed("una", north: 2), member("ann"))
+    job = break_down(ann)
+    offered = tom.client.get("/me/offer")
+    client = each(ann.client, dispatcher())
+    for changes in [field("note", "new"), moved_and_heavier, field("problem", "collision"), `{}`] {
+      expect correct(client, job, changes).text_at("status") == "offered"
+      expect tom.client.get("/me/offer").body == offered.body
+    }
+
+    kill()
+    start([])
+    expect tom.client.get("/me/offer").body == offered.body and outcomes(job) == []
+    expect correct(tom.client, job, field("note", "mine")).status() == 404
+
+    won = accept(tom)
+    expect won.int_at("location.lat") == 2 and won.text_at("note") == "new"
+    expect won.json_at("needs") == `{"equipment":"flatbed","capacity_kg":2600}`
+  })
+}
+
+test "the next offer has the correction, and goes to the truck that's nearest to the new place" {
+  with_server(() => {
+    (tom, _, una) = (flatbed("tom", north: 0), flatbed("vic", north: -1), flatbed("una", north: 2))
+    ann = member("ann")
+    _ = correct(ann.client, break_down(ann), moved_and_heavier)
+    if each(true, false) { _ = decline(tom) } else { wait(61s) }
+
+    shown = una.client.get("/me/offer")
+    expect shown.int_at("offer.location.lat") == 2 and shown.int_at("offer.distance_m") == 0
+    expect shown.int_at("offer.needs.capacity_kg") == 2600
+  })
+}
+
+test "an offer that no longer suits is withdrawn, and the job and the truck both move on" {
+  with_server(() => {
+    (tom, una, ann) = (crew("tom", north: 1), flatbed("una", north: 2), member("ann"))
+    anns = break_down(ann)
+    offer = offer_to(tom)
+    bobs = break_down(member("bob"))
+    _ = decline(una)
+
+    changes =
+      each(`{"problem":"collision"}`, `{"vehicle":{"description":"a van","weight_kg":3001}}`)
+    expect correct(each(ann.client, dispatcher()), anns, changes).text_at("status") == "offered"
+    expect answer(tom, offer, "accept").text_at("error") == "offer_withdrawn"
+    expect outcomes(anns) == ["withdrawn"]
+    expect accept(una).text_at("id") == anns and accept(tom).text_at("id") == bobs
+  })
+}
+
+test "a job whose offer is withdrawn keeps its place in line" {
+  with_server(() => {
+    (_, ann) = (flatbed("tom"), member("ann"))
+    anns = break_down(ann)
+    bobs = report(member("bob"), "stuck").text_at("id")
+    expect correct(ann.client, anns, field("problem", "stuck")).text_at("status") == "waiting"
+    expect listed_ids("/queue") == [anns, bobs]
+  })
+}
+
+test "a member who keeps correcting a job back and forth has a truck asked only once" {
+  with_server(() => {
+    (tom, ann) = (flatbed("tom"), member("ann"))
+    job = break_down(ann)
+    for _ in 0..20 {
+      for problem in ["stuck", "breakdown"] {
+        expect correct(ann.client, job, field("problem", problem)).status() == 200
+      }
+    }
+
+    expect outcomes(job) == ["withdrawn"] and not has_offer(tom)
+    expect step(dispatcher(), job, "retry").status() == 200 and has_offer(tom)
+  })
+}
+
+test "an offer that a dispatcher's correction withdraws isn't the truck's turn" {
+  with_server(() => {
+    (tom, ann) = (flatbed("tom"), member("ann"))
+    job = break_down(ann)
+    expect correct(dispatcher(), job, field("problem", "stuck")).text_at("status") == "waiting"
+    expect correct(ann.client, job, field("problem", "collision")).text_at("status") == "offered"
+    expect tom.client.get("/me/offer").text_at("offer.problem") == "collision"
   })
 }
