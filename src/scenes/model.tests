@@ -4,8 +4,8 @@ import json
 import time
 import server/scenarios { Reply, TestClient, kill, start, wait }
 import ./club {
-  Person, add_truck, dispatcher, driver, field, listed_ids, member, release, report, set_due,
-  signed_in, step, with_server,
+  Person, add_truck, correct, dispatcher, driver, field, listed_ids, member, release, report,
+  set_due, signed_in, step, with_server,
 }
 
 // A member, a driver and a truck. A run starts with three trucks, so that jobs often have to wait.
@@ -27,6 +27,7 @@ type Gear = wheel_lift | flatbed | tire_kit
 // An action on a job is on that member's latest, and an answer is to that driver's latest offer.
 type Action =
   | report(Who, trouble: Trouble)
+  | correct(Who, fix: Fix, by_desk: Bool)
   | accept(Driver)
   | decline(Driver)
   | arrive(Driver)
@@ -45,6 +46,8 @@ type Action =
   | set_allowance(Who, allowance: Small)
   | expire
   | crash
+
+type Fix = set_trouble(Trouble) | move_to(north: Small)
 
 type TruckChange =
   | switch_duty
@@ -74,6 +77,8 @@ data ModelJob {
   member: Int,
   trouble: Trouble,
   turn: Int,  // its place in line
+  north: Int = 0,
+  shown: (Trouble, Int)? = none,  // the trouble and the place in its latest offer
   replaces: Int? = none,
   status: Text = "waiting",
   truck: Int? = none,
@@ -145,11 +150,12 @@ fn Model.offer(edit self, at: Int) {
     .filter(
       truck => @fits(at, truck) and @job_of_truck(truck) is none and not @jobs[at].passed.has(truck)
     )
-  nearest = free.min_by(truck => @trucks[truck].north) else return
+  nearest = free.min_by(truck => (@trucks[truck].north - @jobs[at].north).abs()) else return
   who = @trucks[nearest].driver else panic("a truck on duty has a driver")
   @jobs[at].status = "offered"
   @jobs[at].truck = nearest
   @jobs[at].driver = who
+  @jobs[at].shown = (@jobs[at].trouble, @jobs[at].north)
   @drivers[who].was_asked = true
 }
 
@@ -223,16 +229,35 @@ fn Model.answer(edit self, who: Int, accepts: Bool) -> Int {
 fn Model.release(edit self, job: Int?) -> Int {
   at = job else return 404
   if @advance(at, ["accepted"], "released") != 200 { return 409 }
-  ModelJob { member, trouble, turn, truck, passed, .. } = @jobs[at]
+  ModelJob { member, trouble, turn, north, truck, passed, .. } = @jobs[at]
   barred = passed + [truck else panic("an accepted job has a truck")]
-  @jobs.push(ModelJob { member, trouble, turn, replaces: at, passed: barred })
+  @jobs.push(ModelJob { member, trouble, turn, north, replaces: at, passed: barred })
   @offer(@jobs.size - 1)
+  200
+}
+
+fn Model.correct(edit self, who: Int, fix: Fix, by_desk: Bool) -> Int {
+  at = @job_of_member(who) else return 404
+  if not ["waiting", "offered", "accepted"].has(@jobs[at].status) { return 409 }
+  match fix {
+    :move_to(north) => @jobs[at].north = north
+    :set_trouble(trouble) => {
+      loses_truck = @jobs[at].truck is some(truck) and not @trucks[truck].can_handle(trouble)
+      if loses_truck and @jobs[at].status == "accepted" { return 409 }
+      @jobs[at].trouble = trouble
+      if loses_truck {
+        @move_on(at, if by_desk { "withdrawn" } else { "withdrawn by its member" })
+      }
+    }
+  }
+
   200
 }
 
 fn Model.is_signed_in_for(self, action: Action) -> Bool {
   match action {
     :report(who, _) | :cancel(who) => @members[who].has_token
+    :correct(who, _, by_desk) => by_desk or @members[who].has_token
     :accept(who)
       | :decline(who)
       | :arrive(who)
@@ -252,6 +277,7 @@ fn Model.apply(edit self, action: Action) -> Int {
       @jobs.push(ModelJob { member: who, trouble, turn: @jobs.size })
       201
     }
+    :correct(who, fix, by_desk) => @correct(who, fix, by_desk)
     :accept(who) => @answer(who, accepts: true)
     :decline(who) => @answer(who, accepts: false)
     :arrive(who) => {
@@ -364,6 +390,20 @@ fn Real.patch(self, change: TruckChange, wanted: ModelTruck) -> Text {
   }
 }
 
+fn Fix.body(self) -> Text {
+  match self {
+    :set_trouble(trouble) => json.object()
+      .put("problem", trouble.problem)
+      .object(
+        "vehicle",
+        json.object().put("description", "a van").put("weight_kg", trouble.weight_kg),
+      )
+      .finish()
+    :move_to(north) =>
+      json.object().object("location", json.object().put("lat", north).put("lon", 0)).finish()
+  }
+}
+
 // Revokes their token, or issues a new one if they have none.
 fn switch_token(edit person: Person, has_token: Bool) -> Reply {
   if has_token { return dispatcher().delete("/tokens/{person.id}") }
@@ -388,6 +428,10 @@ fn Real.send(edit self, model: Model, action: Action) -> Reply {
       reply = report(@members[who], trouble.problem, trouble.weight_kg)
       if reply.status() == 201 { @jobs.push(reply.text_at("id")) }
       reply
+    }
+    :correct(who, fix, by_desk) => {
+      client = if by_desk { dispatcher() } else { @members[who].client }
+      correct(client, @job(model.job_of_member(who)), fix.body())
     }
     :accept(who) => @drivers[who].client.post("/offers/{@last_offers[who]}/accept", "")
     :decline(who) => @drivers[who].client.post("/offers/{@last_offers[who]}/decline", "")
@@ -442,12 +486,23 @@ fn Real.expire(self, edit model: Model) {
   wait(61s)
 }
 
+fn expect_shows(reply: Reply, path: Str, trouble: Trouble, north: Int) {
+  expect reply.text_at("{path}.problem") == trouble.problem
+  expect reply.int_at("{path}.vehicle.weight_kg") == trouble.weight_kg
+  expect reply.int_at("{path}.location.lat") == north
+}
+
 fn Real.compare(edit self, model: Model) {
   listed = dispatcher().get("/jobs?limit=200")
   for at, job in reverse model.jobs {
-    expect listed.text_at("items.{model.jobs.size - 1 - at}.status") == job.status
+    item = "items.{model.jobs.size - 1 - at}"
+    expect listed.text_at("{item}.status") == job.status
+    if job.is_open() { expect_shows(listed, item, job.trouble, job.north) }
     if job.status == "offered" and job.driver is some(who) {
-      @last_offers[who] = @drivers[who].client.get("/me/offer").text_at("offer.id")
+      offered = @drivers[who].client.get("/me/offer")
+      (trouble, north) = job.shown else panic("an offer shows something")
+      expect_shows(offered, "offer", trouble, north)
+      @last_offers[who] = offered.text_at("offer.id")
     }
   }
 
@@ -603,5 +658,26 @@ test "the server agrees with a plain model on each pair of changes to a truck" w
   ]
 
   actions = set_up + [each(choices), each(choices), :accept(which), :accept(4), :expire]
+  play(actions.map(action => Move.act(action)))
+}
+
+// Nor does it often correct one job twice. Here the first member's job has been won and the
+// second's is on offer, the third's waits for a tire kit, and the third truck is a free flatbed.
+test "the server agrees with a plain model on each pair of corrections" with scenarios {
+  set_time_limit(5m)
+  set_up: List<Action> = [
+    :accept(1),
+    :cancel(3),
+    :cancel(4),
+    :cancel(2),
+    :report(2, :puncture),
+    :change_truck(2, :set_gear(:flatbed)),
+  ]
+
+  who = each(0..3)
+  fixes = Trouble.all.map(trouble => Fix.set_trouble(trouble)) + [Fix.move_to(north: 3)]
+  first = Action.correct(who, each(fixes), by_desk: each(false, true))
+  second = Action.correct(who, each(fixes), by_desk: false)
+  actions = set_up + [first, second, :release(1), :expire]
   play(actions.map(action => Move.act(action)))
 }
