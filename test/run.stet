@@ -1,5 +1,6 @@
-// Runs the built server with real sockets and files: a large fleet, the largest report and
-// release, requests that really race, and a kill. Its path is in PROGRAM, and its address in URL.
+// Runs the built server with real sockets and files: a large fleet, the largest report,
+// correction and release, requests that really race, and a kill. Its path is in PROGRAM, and its
+// address in URL.
 import exec
 import json { Json }
 import settings
@@ -66,24 +67,32 @@ fn race(caller: web.Client, path: Url, body: Str = "") {
   }
 }
 
+// The largest report or correction, with this character as its text.
+fn largest_report(character: Str, lon: Int) -> Text {
+  json
+    .object()
+    .object("location", json.object().put("lat", 0).put("lon", lon))
+    .object(
+      "vehicle",
+      json.object().put("description", character.repeat(200)).put("weight_kg", 1_000_000),
+    )
+    .put("problem", "collision")
+    .put("note", character.repeat(2000))
+    .finish()
+}
+
 fn main() {
   var server = start()
   dispatcher = client(dispatcher_token)
   drivers = tasks.map_index(fleet_size, i => add_truck(dispatcher, F64(i) / 100.0))
   member = client(enroll(dispatcher, "/members").token)
 
-  note = "🚗".repeat(2000)
-  report = json
-    .object()
-    .object("location", json.object().put("lat", 0).put("lon", 0))
-    .object(
-      "vehicle",
-      json.object().put("description", "🚗".repeat(200)).put("weight_kg", 1_000_000),
-    )
-    .put("problem", "collision")
-    .put("note", note)
-
-  first = member.post_json<Row>("/jobs", report.finish()).id
+  first = member.post_json<Row>("/jobs", largest_report("🚙", lon: 1)).id
+  correction = largest_report("🚗", lon: 0).into_bytes()
+  _ = member.request("/jobs/{first}", web.Request {
+    method: "PATCH",
+    body: :bytes("application/json", correction),
+  })
 
   // Reading an offer fails unless it's this driver's turn.
   for token in drivers[..fleet_size - 2] {
@@ -106,8 +115,8 @@ fn main() {
 
   _ = exec.stop(server, :kill, 0s)
   server = start()
-  if member.get_json<Job>("/jobs/{job}") != (Job { status: "arrived", note }) {
-    panic("the arrival is lost")
+  if member.get_json<Job>("/jobs/{job}") != (Job { status: "arrived", note: "🚗".repeat(2000) }) {
+    panic("the arrival or the correction is lost")
   }
 
   if dispatcher.get_json<Released>("/jobs/{first}").release_reason != reason {

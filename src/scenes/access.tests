@@ -4,14 +4,15 @@ import server/request_search
 import server/scenarios { anonymous }
 import server/two_worlds
 import ./club {
-  accept, assign, break_down, crew, decline, dispatcher, latest_job, member, release, report,
-  set_due, step, with_server,
+  accept, assign, break_down, correct, crew, decline, dispatcher, field, latest_job, member,
+  release, report, set_due, step, with_server,
 }
 
 with scenarios
 
 // A customer here is three members and a driver who serves only them. One job has been completed,
-// and one released and its replacement canceled. One is on offer, and one waits for a winch.
+// and one released and its replacement canceled. One is corrected while on offer, and one waits
+// for a winch.
 fn set_up_customer(name: Str) -> Customer {
   (first, second, third) =
     (member("{name}-first", allowance: 2), member("{name}-second"), member("{name}-third"))
@@ -31,7 +32,8 @@ fn set_up_customer(name: Str) -> Customer {
   _ = release(own_crew.client, released, "{name}'s truck broke down")
   _ = step(first.client, latest_job(first), "cancel")
 
-  _ = report(second, problem)
+  offered = report(second, problem).text_at("id")
+  _ = correct(second.client, offered, field("note", "{name}'s gate code"))
   _ = report(third, "stuck")
 
   Customer {

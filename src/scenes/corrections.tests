@@ -1,4 +1,5 @@
 // Correcting a report.
+import tasks
 import server/scenarios { kill, start, wait }
 import ./club {
   Crew, accept, accept_with, answer, break_down, correct, crew, decline, dispatcher, driver, eta,
@@ -344,5 +345,66 @@ test "an offer that a dispatcher's correction withdraws isn't the truck's turn" 
     expect correct(dispatcher(), job, field("problem", "stuck")).text_at("status") == "waiting"
     expect correct(ann.client, job, field("problem", "collision")).text_at("status") == "offered"
     expect tom.client.get("/me/offer").text_at("offer.problem") == "collision"
+  })
+}
+
+// ## Races
+
+test "when an acceptance races with a correction that its truck can't do, just one succeeds" {
+  with_server(() => {
+    (tom, ann) = (flatbed("tom"), member("ann"))
+    job = break_down(ann)
+    (offer, stuck) = (offer_to(tom), field("problem", "stuck"))
+    (accepted, corrected) = simulate(
+      only: [],
+      () => tasks.all(() => answer(tom, offer, "accept"), () => correct(ann.client, job, stuck)),
+    )
+    problem = ann.client.get("/jobs/{job}").text_at("problem")
+    if accepted.status() == 200 {
+      expect corrected.text_at("error") == "truck_unsuitable"
+      expect (status_of(job), problem) == ("accepted", "breakdown")
+    } else {
+      expect corrected.status() == 200 and accepted.text_at("error") == "offer_withdrawn"
+      expect (status_of(job), problem) == ("waiting", "stuck")
+    }
+  })
+}
+
+test "a correction that races with an arrival or a release is kept only if it came first" {
+  with_server(() => {
+    (tom, ann) = (flatbed("tom"), member("ann"))
+    job = break_down(ann)
+    _ = accept(tom)
+    arrives = each(true, false)
+    (stepped, corrected) = simulate(
+      only: [],
+      () => tasks.all(
+        () => if arrives { step(tom.client, job, "arrive") } else { release(tom.client, job) },
+        () => correct(ann.client, job, field("note", "new")),
+      ),
+    )
+
+    is_kept = corrected.status() == 200
+    expect is_kept or corrected.text_at("error") == "job_{stepped.text_at("status")}"
+    for seen in [stepped, ann.client.get("/jobs/{latest_job(ann)}")] {
+      expect seen.text_at("note") == if is_kept { "new" } else { "by the bridge" }
+    }
+  })
+}
+
+test "two corrections at once, of different fields, are both kept" {
+  with_server(() => {
+    ann = member("ann")
+    job = break_down(ann)
+    _ = simulate(
+      only: [],
+      () => tasks.all(
+        () => correct(ann.client, job, field("note", "new")),
+        () => correct(dispatcher(), job, field("problem", "stuck")),
+      ),
+    )
+
+    seen = ann.client.get("/jobs/{job}")
+    expect (seen.text_at("note"), seen.text_at("problem")) == ("new", "stuck")
   })
 }

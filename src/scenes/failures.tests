@@ -4,8 +4,9 @@
 import tasks
 import server/scenarios { power_loss, start, wait }
 import ./club {
-  Person, accept, answer, break_down, crew, dispatcher, has_offer, latest_job, listed_ids, member,
-  offer_to, outcomes, release, report, status_of, statuses_of, step, used_by, with_server,
+  Person, accept, answer, break_down, correct, crew, dispatcher, field, has_offer, latest_job,
+  listed_ids, member, offer_to, outcomes, release, report, status_of, statuses_of, step, used_by,
+  with_server,
 }
 
 with scenarios
@@ -74,5 +75,21 @@ test "whatever fails, a release that's sent again leaves one open job, in the sa
     start([])
     expect statuses_of(ann) == ["waiting", "released"] and used_by(ann) == 0
     expect listed_ids("/queue") == [latest_job(ann), later]
+  })
+}
+
+test "whatever fails, a correction and the offers that it leads to are saved together" {
+  with_server(() => {
+    (_, _, ann) = (crew("tom", north: 1), crew("uma", north: 2, equipment: "winch"), member("ann"))
+    job = break_down(ann)
+    reply = simulate(() => correct(ann.client, job, field("problem", "stuck")))
+    wait(3m)
+    power_loss()
+    start([])
+
+    is_corrected = ann.client.get("/jobs/{job}").text_at("problem") == "stuck"
+    if reply.end is :status(200) { expect is_corrected }
+    expect outcomes(job).join(" ") == if is_corrected { "withdrawn expired" } else { "expired" }
+    expect listed_ids("/queue") == [job] and used_by(ann) == 0
   })
 }

@@ -2,7 +2,9 @@
 // first, its jobs are Bob's, which waits, and three of Ann's. One is assigned to Una's truck, after
 // Tom and Una declined it, one was canceled after Tom accepted it, and one he completed.
 import server/scenarios
-import ./club { accept, crew, dispatcher, listed_ids, moment_at, release, with_files }
+import ./club {
+  accept, correct, crew, dispatcher, field, listed_ids, moment_at, release, with_files,
+}
 
 with scenarios
 
@@ -41,5 +43,14 @@ test "such a job can be released, and its replacement keeps its bars" {
     expect listed_ids("/queue") == [replacement]
     expect dispatcher().get("/trucks").text_at("items.1.job") == bobs
     expect accept(crew("vic", north: 3)).text_at("id") == replacement
+  })
+}
+
+test "a job that was saved before there were corrections can be corrected" {
+  with_old_data(() => {
+    [bobs, anns, ..] = listed_ids("/jobs") else panic("there are four jobs")
+    for job in [bobs, anns] {
+      expect correct(dispatcher(), job, field("note", "blue door")).text_at("note") == "blue door"
+    }
   })
 }

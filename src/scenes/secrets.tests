@@ -228,3 +228,25 @@ test "only a dispatcher can tell why a job was released" {
     for client in [ann.client, tom.client, uma.client] { pry(client, job, "unknown") }
   })
 }
+
+test "a driver who has an offer, or was released, can't tell how a note was corrected" {
+  set_time_limit(5m)
+  two_worlds.run(
+    with_server,
+    worlds => {
+      (tom, uma, ann) = (crew("tom", north: 1), crew("uma", north: 2), member("ann"))
+      first = break_down(ann)
+      _ = accept(tom)
+      _ = release(tom.client, first)
+      second = latest_job(ann)
+      _ = worlds.secretly_either(
+        ann.client,
+        [tom.client, uma.client],
+        () => correct(ann.client, second, field("note", "gate code 4411")),
+        () => correct(ann.client, second, field("note", "alone")),
+      )
+      for client in [tom.client, uma.client] { pry(client, second, "unknown") }
+    },
+    except: ["POST /offers/:id/accept"],
+  )
+}
