@@ -28,6 +28,22 @@ fn Report.corrected_by(self, correction: Correction) -> Report {
 // Ends an offer whose truck can't do the corrected job, and leaves any other as it was made. But a
 // job that has been won can't go to another truck, so there such a correction is refused.
 pub fn State.correct(edit self, edit tx: Tx, id: Str, correction: Correction) {
+  claim if succeeds and (old self).is_matched() { @is_matched() }
+  claim if succeeds and (old self).is_matched() { @offers_nearest_since(old self) }
+
+  // It costs the member nothing. Their place in line comes from the job's id and its origin.
+  claim identical(@callouts, old @callouts)
+  claim if succeeds {
+    (old @jobs).row(id) is some(was)
+      and @jobs.row(id) is some(now)
+      and now.is_open()
+      and (now.origin, now.report.at, now.winner()) == (was.origin, was.report.at, was.winner())
+      and now.report.location == (correction.location else was.report.location)
+      and now.report.vehicle == (correction.vehicle else was.report.vehicle)
+      and now.report.problem == (correction.problem else was.report.problem)
+      and now.report.note == (correction.note else was.report.note)
+  }
+
   viewer = access.writer_for(tx)
   job = @job(viewer, id)
   if not viewer.may_correct(job) {

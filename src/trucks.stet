@@ -53,16 +53,20 @@ pub fn State.change_truck(edit self, edit tx: Tx, id: Str, truck: Truck) {
   if truck == Truck { ..was, location: truck.location } { return }
 
   (job_id, job) = @job_holding(id) else return @find_work_for(edit tx, id)
-  if truck.can_keep(job) { return }
-  :offered(offer) = job.stage else fail error.conflict(
-    "the truck has a job that needs that driver and equipment",
-    code: "truck_on_job",
-  )
-
-  // A driver who goes off duty declines, or going back on would bring them the job again.
-  declines = tx.user_id == offer.crew.driver and tx.now < offer.expires_at
-  outcome = if declines { Outcome.declined } else { offer.unanswered_outcome(tx.now) }
-  @move_on(edit tx, OpenOffer { job_id, job, offer }, outcome)
+  can_keep = truck.can_keep(job)
+  if job.stage is :offered(offer) {
+    if not can_keep {
+      // A driver who goes off duty declines, or going back on would bring them the job again.
+      declines = tx.user_id == offer.crew.driver and tx.now < offer.expires_at
+      outcome = if declines { Outcome.declined } else { offer.unanswered_outcome(tx.now) }
+      @move_on(edit tx, OpenOffer { job_id, job, offer }, outcome)
+    }
+  } else if not can_keep {
+    fail error.conflict(
+      "the truck has a job that needs that driver and equipment",
+      code: "truck_on_job",
+    )
+  }
 }
 
 // Returns the id of the job that this truck has been offered or is doing.
