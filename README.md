@@ -4,6 +4,7 @@ An auto club's HTTP service. A member reports a breakdown, and the service offer
 
 - A driver has **60 seconds** to answer an offer.
 - A truck that wins a job is **due in 45 minutes**, unless it's given another time. If it doesn't come, the job is **released**, and another truck is sent.
+- A report can be **corrected** until a truck arrives, without losing its place in line.
 - **Distance** is the straight line over the Earth's surface, and not by road.
 - The **allowance year** is the calendar year in UTC. A member has 4 callouts unless a dispatcher sets another number.
 - A member with **none left** is refused until the new year, or until a dispatcher raises their allowance.
@@ -18,7 +19,7 @@ NOTES.md has the finer rules.
 
 `DISPATCHER_TOKENS` lists the dispatchers, as `name:token,name:token`. The server listens on `HOST` and `PORT` (127.0.0.1 and 8080), and keeps its data in the folder `DATA` (./data). If it's called by a domain name, list that in `HOSTS`. It speaks plain HTTP, so put it behind a proxy that has TLS.
 
-Data that was saved before there were due times still loads, and its jobs are due 45 minutes after their win. Back up `DATA` before that upgrade, since the older build can't read what this one saves.
+Data that older builds saved still loads, and a job that was won before there were due times is due 45 minutes after its win. Back up `DATA` before an upgrade, since an older build may refuse what this one saves.
 
 Once it says that it's listening, this takes one job from report to arrival:
 
@@ -45,6 +46,7 @@ Once it says that it's listening, this takes one job from report to arrival:
 |-|-|-|
 | Member | `POST /jobs` | Reports `location`, `vehicle`, `problem` and an optional `note` |
 | Member | `GET /me/membership` | Their record, and this year's `used` and `remaining` |
+| Member, dispatcher | `PATCH /jobs/:id` | Corrects its `location`, `vehicle`, `problem` or `note`, before the truck arrives |
 | Member, dispatcher | `POST /jobs/:id/cancel` | Ends a job before the truck arrives, at no cost |
 | Driver | `GET /me/offer` | Their open offer, or null. Drivers poll this |
 | Driver | `POST /offers/:id/accept`, `…/decline` | Answers it. An acceptance may have `eta_minutes` |
@@ -79,6 +81,31 @@ A job's `status` is `waiting` or `offered`, and then `accepted`, `arrived` and `
 | `breakdown` | `flatbed`, or `wheel_lift` unless the vehicle is `flatbed_only` | At least the vehicle's weight |
 | `collision` | `flatbed` | At least the vehicle's weight |
 
+### Correcting a report
+
+A job's member or a dispatcher may correct it while it's `waiting`, `offered` or `accepted`. That includes a replacement, and a later release copies the report as corrected.
+
+    curl -s -X PATCH -H "Authorization: Bearer $ANN" 127.0.0.1:8080/jobs/$JOB --json '{"note": "gate code 4411"}'
+
+Send any of `location`, `vehicle`, `problem` and `note`, as in a report. Each replaces the old one whole, so a `vehicle` without `flatbed_only` makes that false. A field that's left out stays as it is, an empty `note` clears the note, and `{}` changes nothing. The reply is the corrected job, with the `needs` that follow. It keeps its id, its `reported_at`, its place in line and any `due_at`. A correction uses no callout, and isn't one of the day's 50 reports.
+
+| The job is | What happens |
+|-|-|
+| `waiting` | It's offered at once, if a truck can now take it |
+| `offered`, and that truck can still do it | The offer stays exactly as it was made. Its driver sees the correction on accepting, and later offers have it |
+| `offered`, and that truck can't | The offer is withdrawn, and the job goes to the next truck or waits. If the member corrected it, that truck isn't asked again unless a dispatcher retries the job |
+| `accepted`, and that truck can still do it | The winner sees the correction on the job |
+
+A correction that's refused changes nothing:
+
+| Reply | When |
+|-|-|
+| 400 | It has a null, an unknown field or a bad value |
+| 403 | It's from the job's winner |
+| 404 | It's from any other driver or member |
+| 409 `job_arrived`, `job_completed`, `job_canceled` or `job_released` | The truck has arrived, or the job has ended. For a released job, correct its replacement |
+| 409 `truck_unsuitable` | The truck that's on its way couldn't do the corrected job. Ask its driver or a dispatcher to release the job, and then correct the replacement |
+
 ### When a truck doesn't come
 
 `eta_minutes` is a whole number from 1 to 240. An acceptance or an assignment that leaves it out gets 45, and the job's `winner` shows the resulting `due_at`. Being late changes nothing by itself, and a late truck may still arrive. A dispatcher watches `GET /late`, and either gives the truck more time or releases the job:
@@ -106,18 +133,20 @@ Those are null for anyone else, and where they don't apply. A released job hides
 
 These are **proved** of what every route and the expiry timer can save. The proofs trust the server library's store and clock, and take the caller's id and role as given. They start from an empty store, and nothing checks rows that an older build saved.
 
-- A job is only offered to or held by a truck that meets the table above, even after the truck's record changes. A truck that has an offer is on duty, and its driver has a token.
+- A job is only offered to or held by a truck that meets the table above, even after the truck's record changes or the report is corrected. A truck that has an offer is on duty, and its driver has a token.
 - No truck holds two jobs, and no member has two that are open.
 - Each offer, when it's made, goes to the nearest available, suitable truck that hasn't passed. A tie goes to the lower id.
 - No change leaves a job waiting while there's such a truck.
-- An offer's deadline is 60 seconds after it's made. The offer stays as it is until its end is recorded, and that record never changes.
+- An offer's deadline is 60 seconds after it's made. The offer stays as it is until its end is recorded, and that record never changes. It shows the place, the vehicle and the problem as they were when it was made.
 - The record is true. An offer ends as expired exactly when it ends at or after its deadline. Before then, its own driver accepts or declines it, which includes going off duty, or it's withdrawn because the job was canceled or assigned, or the truck can no longer take it.
-- A truck passes by declining or by letting its offer expire, and in no other way, except that a replacement starts out barring the released truck and those that were barred from its job. That's only forgotten in a retry, which to the proof is a dispatcher's change that does nothing but restart waiting jobs.
-- A truck is offered a job only once, unless a dispatcher retries the job or changes the truck so that its offer is withdrawn.
+- A truck passes by declining, by letting its offer expire or by losing it to the member's correction, and in no other way, except that a replacement starts out barring the released truck and those that were barred from its job. That's only forgotten in a retry, which to the proof is a dispatcher's change that does nothing but restart waiting jobs.
+- A truck is offered a job only once, unless a dispatcher retries the job, or changes the truck or the report so that its offer is withdrawn.
 - A job is won only by the driver who has its offer, before that offer's deadline, or by a dispatcher's assignment. Its winner never changes, apart from the due time. Its history has one acceptance at most, which is the winner's.
 - A due time is 1 to 240 minutes after it was set. Only a dispatcher changes it, and only while the job is accepted.
 - Only a job's winner or a dispatcher releases it, and only while it's accepted. After that, nobody can change it.
 - The change that releases a job leaves its member with exactly one open job: a new one, with the same report, that names the same first job. Nothing else makes a replacement.
+- Only a job's member or a dispatcher changes its report, and only while it's waiting, offered or accepted. That never changes its member, its winner, its due time, the time of its report, and so the year that pays, or the first job that it names, which gives it its place in line. It uses no callout.
+- A correction that succeeds leaves the job open, with the fields that it was given, and with the others as they were.
 - A report, a win, an arrival and an end each carry the time when they were made. A replacement keeps the time of the first report.
 - A job's arrival saves exactly one callout, for its member, in the year of its report. Nothing else adds, changes or removes one. However many trucks are sent, no two callouts are for the same breakdown.
 - No arrival takes a member over their allowance.
@@ -130,7 +159,7 @@ These are **proved** of the functions that make the replies. They trust each han
 - A job shows its member and its winner the phone numbers until it ends, and not afterward. But a write that's repeated under its `idempotency-key` gets the reply that was saved, with any number that was in it.
 - A driver is only shown an offer that's their own and hasn't expired. Of the report, it has just the place, the vehicle and the problem.
 - No GET's reply to a member or a driver depends on another person's phone number or allowance, unless one of the two has won the other's job and it's still open. Nor does it depend on their name, unless one has ever won the other's job.
-- A member or a driver who asks for, cancels, releases, arrives at or completes someone else's job, or answers someone else's offer, gets the very same refusal as if it didn't exist.
+- A member or a driver who asks for, corrects, cancels, releases, arrives at or completes someone else's job, or answers someone else's offer, gets the very same refusal as if it didn't exist.
 
 **Checked on every write:** only a dispatcher changes people's records and tokens, a driver changes only their own truck's place and duty, and a new offer never has the id of one that has ended. The proof that a truck is asked only once relies on the check of a driver's changes.
 
@@ -138,8 +167,9 @@ These are **proved** of the functions that make the replies. They trust each han
 
 - That the timer ends an offer when it's due, and that a truck which comes free gets the oldest waiting job.
 - That the queue, and a truck that comes free, put a replacement in its first job's place. That it's offered before the freed truck gets another job, and isn't counted or refused by the limit of 50 reports.
-- That a due time is the one that was asked for, and that data from before there were due times loads.
-- That a request which should succeed does, that a list leaves nothing out and is in order, and that a driver is shown the offer that they have. Runs of the whole server are compared with a plain model, while trucks are added and equipment, drivers, tokens and allowances change, and jobs run late and are released.
+- That the queue shows a corrected job in the same place, that a correction isn't counted or refused by the limit of 50 reports, and that one which is refused saves nothing.
+- That a due time is the one that was asked for, and that older data loads.
+- That a request which should succeed does, that a list leaves nothing out and is in order, and that a driver is shown the offer that they have. Runs of the whole server are compared with a plain model, while trucks are added and equipment, drivers, tokens and allowances change, and jobs are corrected, run late and are released.
 - That a token signs in its own holder, in their own role, and stops working when it's revoked.
 - That a route does the thing that it names, with the values that were sent. No proof sees a request.
 - That a job is only assigned to a truck that's on duty.
@@ -153,4 +183,4 @@ All records stay in memory as well as on disk, and none is ever removed. Each of
 
 ## The code
 
-src/routes/ has the HTTP API, and src/access.stet says who may do what. src/state.stet and its parts have the data: start at jobs.stet, matching.stet, answers.stet and releases.stet. src/invariants.stet has the rules that every change has to pass, with their details in offer_rules.stet, release_rules.stet and valid_states.stet. src/privacy.stet proves what replies keep hidden. The tests in src/scenes/ run the whole server.
+src/routes/ has the HTTP API, and src/access.stet says who may do what. src/state.stet and its parts have the data: start at jobs.stet, matching.stet, answers.stet, releases.stet and corrections.stet. src/invariants.stet has the rules that every change has to pass, with their details in offer_rules.stet, release_rules.stet, correction_rules.stet and valid_states.stet. src/privacy.stet proves what replies keep hidden. The tests in src/scenes/ run the whole server.
