@@ -10,9 +10,9 @@ import ./club {
 
 with scenarios
 
-// A customer here is three members and a driver who serves only them. One job has been completed,
-// and one released and its replacement canceled. One is corrected while on offer, and one waits
-// for a winch.
+// A customer here is three members and a driver who serves only them. One job has been corrected
+// and completed, and one released and its replacement canceled. One is on offer, and one waits for
+// a winch.
 fn set_up_customer(name: Str) -> Customer {
   (first, second, third) =
     (member("{name}-first", allowance: 2), member("{name}-second"), member("{name}-third"))
@@ -21,6 +21,7 @@ fn set_up_customer(name: Str) -> Customer {
   problem = if equipment == "flatbed" { "collision" } else { "breakdown" }
 
   done = report(first, problem).text_at("id")
+  _ = correct(first.client, done, field("note", "{name}'s gate code"))
   _ = decline(own_crew)
   _ = step(dispatcher(), done, "retry")
   _ = accept(own_crew)
@@ -32,8 +33,7 @@ fn set_up_customer(name: Str) -> Customer {
   _ = release(own_crew.client, released, "{name}'s truck broke down")
   _ = step(first.client, latest_job(first), "cancel")
 
-  offered = report(second, problem).text_at("id")
-  _ = correct(second.client, offered, field("note", "{name}'s gate code"))
+  _ = report(second, problem)
   _ = report(third, "stuck")
 
   Customer {
