@@ -133,24 +133,32 @@ Those are null for anyone else, and where they don't apply. A released job hides
 
 These are **proved** of what every route and the expiry timer can save. The proofs trust the server library's store and clock, and take the caller's id and role as given. They start from an empty store, and nothing checks rows that an older build saved.
 
-- A job is only offered to or held by a truck that meets the table above, even after the truck's record changes or the report is corrected. A truck that has an offer is on duty, and its driver has a token.
+Offers:
+
+- A job is only offered to or held by a truck that has the equipment and the capacity for it, even after the truck's record changes or the report is corrected. A truck that has an offer is on duty, and its driver has a token.
 - No truck holds two jobs, and no member has two that are open.
-- Each offer, when it's made, goes to the nearest available, suitable truck that hasn't passed. A tie goes to the lower id.
-- No change leaves a job waiting while there's such a truck.
-- An offer's deadline is 60 seconds after it's made. The offer stays as it is until its end is recorded, and that record never changes. It shows the place, the vehicle and the problem as they were when it was made.
-- The record is true. An offer ends as expired exactly when it ends at or after its deadline. Before then, its own driver accepts or declines it, which includes going off duty, or it's withdrawn because the job was canceled or assigned, or the truck can no longer take it.
-- A truck passes by declining, by letting its offer expire or by losing it to the member's correction, and in no other way, except that a replacement starts out barring the released truck and those that were barred from its job. That's only forgotten in a retry, which to the proof is a dispatcher's change that does nothing but restart waiting jobs.
-- A truck is offered a job only once, unless a dispatcher retries the job, or changes the truck or the report so that its offer is withdrawn.
-- A job is won only by the driver who has its offer, before that offer's deadline, or by a dispatcher's assignment. Its winner never changes, apart from the due time. Its history has one acceptance at most, which is the winner's.
+- A truck is **barred** from a job only by declining it, letting its offer expire or losing the offer to the member's correction. A replacement starts with the earlier job's bars, and bars the released truck too. Only a dispatcher lifts a bar.
+- Each offer goes to the available, suitable truck that's nearest when it's made, and isn't barred. A tie goes to the truck that was added first.
+- No job is left waiting while there's such a truck.
+- A truck is offered a job only once, unless a dispatcher retries the job, or causes the offer to be withdrawn by changing the truck, its driver's token or the report.
+- An offer's deadline is 60 seconds after it's made. It never changes, so it shows the place, the vehicle and the problem as they were then, even if they've since been corrected.
+- Each offer's end is recorded once, and for good. It's `expired` exactly when it ends at or after its deadline. Before then, only its own driver accepts or declines it, and going off duty counts as declining. It's only `withdrawn` if the job was canceled or assigned, or the truck can no longer take it.
+
+Winners and releases:
+
+- A job is won only by the driver who has its offer, before the deadline, or by a dispatcher's assignment. Its winner never changes, and no other offer of it is ever recorded as accepted.
 - A due time is 1 to 240 minutes after it was set. Only a dispatcher changes it, and only while the job is accepted.
 - Only a job's winner or a dispatcher releases it, and only while it's accepted. After that, nobody can change it.
-- The change that releases a job leaves its member with exactly one open job: a new one, with the same report, that names the same first job. Nothing else makes a replacement.
-- Only a job's member or a dispatcher changes its report, and only while it's waiting, offered or accepted. That never changes its member, its winner, its due time, the time of its report, and so the year that pays, or the first job that it names, which gives it its place in line. It uses no callout.
-- A correction that succeeds leaves the job open, with the fields that it was given, and with the others as they were.
+- A release leaves the member with exactly one open job: a replacement, with the same report, for the same breakdown. Nothing else makes a replacement.
+
+Reports and callouts:
+
+- Only a job's member or a dispatcher corrects or cancels it, and only before the arrival. Only its winner can say that they've arrived, and their word is taken for it.
+- A correction sets the fields that it was given, keeps the others and leaves the job open. It uses no callout, and never changes the job's member, its winner, its due time or the year that pays.
+- A correction or a release never changes which report the job counts as in the line. That the line follows that order is only tested. A later report can still be served first, by a truck that's barred from the earlier one. That includes a truck lost to a mistaken correction, even once it's put right.
 - A report, a win, an arrival and an end each carry the time when they were made. A replacement keeps the time of the first report.
-- A job's arrival saves exactly one callout, for its member, in the year of its report. Nothing else adds, changes or removes one. However many trucks are sent, no two callouts are for the same breakdown.
+- An arrival uses exactly one of the member's callouts, in the year of the report. Nothing else adds, changes or removes one. However many trucks are sent, no two callouts are for the same breakdown.
 - No arrival takes a member over their allowance.
-- Only a job's member or a dispatcher cancels it, and only before the arrival. Only its driver arrives.
 
 These are **proved** of the functions that make the replies. They trust each handler to pass its real caller and to send what it gets back. They don't cover a new route that builds a reply of its own, or timing, or what the time in an id gives away.
 
@@ -173,6 +181,7 @@ These are **proved** of the functions that make the replies. They trust each han
 - That a token signs in its own holder, in their own role, and stops working when it's revoked.
 - That a route does the thing that it names, with the values that were sent. No proof sees a request.
 - That a job is only assigned to a truck that's on duty.
+- That a dispatcher lifts bars only by asking for a retry. The proof allows any change of theirs that does nothing but restart waiting jobs.
 - Which roles may call each route, and the rest of what each reply holds.
 - That the log has nothing from a request's path but the id of a record that was written.
 - That no route at all tells a driver whose job they were offered, or what became of one that they declined or lost, or what their truck did before they had it or after they left it. Nor does any tell a released driver what became of the replacement, its winner who came before, or anyone but a dispatcher the reason.
