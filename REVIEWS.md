@@ -29,3 +29,23 @@ README.md or NOTES.md names each of these. I saw each happen, and it could hurt 
 4. **A driver can use up a callout from anywhere.** A truck in Sydney was offered a job in London, accepted it and "arrived" at once, and Ann's `used` went to 1.
 5. **A driver keeps a member's details.** After completing the job and leaving the truck, Tom could still read "gate code 4411". Repeating his acceptance under its key gave him her phone number too.
 6. **Revoking a winner's token leaves the member waiting unseen.** The job stays `accepted`, and is in neither `/queue` nor `/late` until it's due.
+
+## 2027-01-06, second review, at 1906118
+
+No new bug. The code hasn't changed since the review above, so its two bugs are still open.
+
+**Tried, on the built server:** odd values and nulls in the records of members and trucks; 507 distances against another formula, with the poles and the date line; paging through 450 late jobs with ties, and while releasing them; writes that the disk refuses; five members filling 512 MB with idempotency keys; one member correcting on 3,000 connections, with 10,000 trucks; SIGTERM and copying `DATA` under load; bad `DISPATCHER_TOKENS` and a removed dispatcher; and README.md's walk-through. Nothing that was acknowledged was lost, and no flood held up another caller. With 20,000 waiting jobs, 2,000 trucks and 1,800 unanswered offers, a job moved on up to 15 seconds late.
+
+**Tried, in simulation:** a job that waits across the new year, a clock that's set back, and a full disk. I didn't check README.md against the claims again.
+
+### For the owner to decide
+
+Each of these follows from a rule or a limit in README.md or NOTES.md, and I saw each happen. Reports and trucks are as above.
+
+1. **An outage can leave a member waiting beside an idle truck.** Tom is offered Ann's job, and the disk stops taking writes for 65 seconds. He accepts in time, and gets 507. Afterward his offer is `expired`, so he's barred. Ann waits for a dispatcher's retry, and Bob, who reports later, gets Tom. Stopping the server for 61 seconds does the same. While the disk refused writes, `/healthz` still said 200.
+2. **A member can keep last year's callout, and a place at the head of the line.** Ann's allowance is 1. On 31 December she reports `stuck`, which no truck can do, and nobody cancels it. On 1 July she corrects its place, vehicle and problem to a new breakdown. She's served before Bob, who has waited an hour. After the arrival her `used` is 0, and she can report again. The ticket asks that a correction keep the year and the place, but NOTES.md also says that callouts don't carry over.
+3. **A job that's never completed blocks its member, unseen.** Tom arrives, and forgets to complete. Ann's next report gets 409 `job_open`, and her cancel gets 409 `job_arrived`. The job is in neither `/queue` nor `/late`, even past its due time, so she can't get help until Tom or a dispatcher thinks to complete it.
+4. **A driver who doesn't answer costs each job a minute.** With three such trucks, Ann's job reached `/queue` after 180 seconds. They stayed on duty, and the next report went to the same nearest one. So 60 of them would keep a job out of the queue for an hour.
+5. **A dispatcher's decision about a driver doesn't hold.** A dispatcher takes Tom's truck off duty. He puts it back on himself, and wins the next job. And if a dispatcher releases his job and he and Una then swap trucks, he's offered the replacement, and she is barred from it.
+6. **A driver can be told that he lost a job that's his.** Tom has the offer, and a dispatcher assigns the job to his truck. His acceptance gets 409 `offer_withdrawn`, and `/me/offer` is null, just as if Ann had canceled. But the job is `accepted`, and she's waiting for him.
+7. **Putting a fast clock right stretches an open offer.** Tom is offered Ann's job while the clock is an hour fast, and it's then set back. After 59 minutes he still had the offer, Una hadn't been asked, and the job wasn't in `/queue`.
