@@ -1,4 +1,5 @@
 // Correcting a report.
+import json
 import tasks
 import server/scenarios { kill, start, wait }
 import ./club {
@@ -10,6 +11,12 @@ import ./club {
 with scenarios
 
 fn flatbed(name: Str, north: Int = 1) -> Crew { crew(name, north, "flatbed", capacity_kg: 3500) }
+
+// A correction that changes just the weight of the car that `report` describes.
+fn weighing(weight_kg: Int) -> Text {
+  vehicle = json.object().put("description", "a red car").put("weight_kg", weight_kg)
+  json.object().object("vehicle", vehicle).finish()
+}
 
 test "a correction replaces the fields that it has, keeps the rest and outlasts a restart" {
   with_server(() => {
@@ -320,6 +327,19 @@ test "a job whose offer is withdrawn keeps its place in line" {
     bobs = report(member("bob"), "stuck").text_at("id")
     expect correct(ann.client, anns, field("problem", "stuck")).text_at("status") == "waiting"
     expect listed_ids("/queue") == [anns, bobs]
+  })
+}
+
+test "a slip that's put right doesn't cost a member their truck, but a decline still bars it" {
+  with_server(() => {
+    (tom, ann) = (flatbed("tom"), member("ann"))
+    anns = report(ann, weight_kg: 1400).text_at("id")
+    expect correct(ann.client, anns, weighing(14_000)).text_at("status") == "waiting"
+    expect correct(ann.client, anns, weighing(1400)).text_at("status") == "offered"
+    expect report(member("bob")).text_at("status") == "waiting"
+
+    for _ in 0..2 { expect decline(tom).status() == 204 }
+    expect correct(ann.client, anns, weighing(1500)).text_at("status") == "waiting"
   })
 }
 
