@@ -146,11 +146,7 @@ pub State is saved_state.Stored {
       and jobs.all_changes(before.jobs, (_, was, now) => starts_over(was, now))
     kept_turns = tx.keeps_rule(
       "the trucks that passed are remembered until a retry",
-      is_retry
-        or jobs.all_changes(
-          before.jobs,
-          (_, was, now) => after.remembers_turns(was, now, by_dispatcher),
-        ),
+      is_retry or jobs.all_changes(before.jobs, (_, was, now) => after.remembers_turns(was, now)),
     )
     proved require kept_turns
 

@@ -62,16 +62,14 @@ fn is_true_record(past: PastOffer, before: State, after: State, tx: Tx) -> Bool 
 }
 
 // Whether a job that's still awaiting a truck remembers each one that had passed, and adds just
-// the one whose offer this change records as declined or expired, or ends by the member's
-// correction. `is_true_replacement` says which ones a replacement starts with.
-fn State.remembers_turns(self, was: Job?, now: Job?, by_dispatcher: Bool) -> Bool {
+// the one whose offer this change records as declined or expired. So a withdrawal bars nobody.
+// `is_true_replacement` says which ones a replacement starts with.
+fn State.remembers_turns(self, was: Job?, now: Job?) -> Bool {
   job = now else return true
   earlier = was else return job.passed.is_empty() or job.origin is not none
-  is_members_correction = job.report != earlier.report and not by_dispatcher
   if job.stage is :waiting | :offered(_) | :accepted(_)
       and offer_only_in(was, now) is some(offer)
-      and (is_members_correction
-        or @past_offers.get(offer.id)?.outcome is some(:declined | :expired)) {
+      and @past_offers.get(offer.id)?.outcome is some(:declined | :expired) {
     job.passed == earlier.passed + [offer.crew.truck]
   } else {
     job.passed == earlier.passed

@@ -636,12 +636,11 @@ test "an offer shows the report as it was when the offer was made" {
   expect broken_by(club_at(from), by_ann, state => state.jobs.put("j1", wrong)) == rule
 }
 
-test "a correction only withdraws an offer that no longer suits, and only a member's is a turn" {
-  (barred, unbarred) = (Job { ..tom_passed, report: wreck }, Job { report: wreck })
-  (by, right, wrong) = each((by_ann, barred, unbarred), (by_dee, unbarred, barred))
-  expect broken_by_ending(:withdrawn, right, by) == ""
-  expect broken_by_ending(:withdrawn, wrong, by) == forgotten_turn
-  expect broken_by_ending(:withdrawn, Job { ..right, report: noted }, by) == false_record
+test "a correction only withdraws an offer that no longer suits, and that never bars its truck" {
+  by = each(by_ann, by_dee)
+  expect broken_by_ending(:withdrawn, Job { report: wreck }, by_dee) == ""
+  expect broken_by_ending(:withdrawn, Job { ..tom_passed, report: wreck }, by) == forgotten_turn
+  expect broken_by_ending(:withdrawn, Job { report: noted }, by) == false_record
 }
 
 // The timer may not yet have ended it.
