@@ -8,9 +8,6 @@
 - **Does an open offer show a correction?** It doesn't, because of rule 9. If its truck can still do
   the job, it keeps the place, vehicle, problem and distance that it was made with, even if another
   truck is now nearer. Its driver sees the correction on accepting, and later offers have it.
-- **Is a truck asked again if a correction cost it its offer?** An offer is withdrawn if its truck
-  can't do the corrected job. After the member's correction that's the truck's turn, because of rule
-  11, even if they correct it back. After a dispatcher's it isn't.
 
 ## Rules that must always hold
 
@@ -28,11 +25,14 @@
 9. My offer never changes or vanishes. Its end is recorded once, as it really happened.
 10. My report is dated when I make it, so it's charged to that year, even if the truck arrives in
     the next or its job is replaced.
-11. A truck is offered my job only once, unless a dispatcher steps in.
+11. A truck is offered my job only once, unless a dispatcher steps in or a correction withdraws its
+    offer.
 12. When my job is released, I'm left with exactly one open job, for the same breakdown, in the same
     place in line, even through a race or a crash.
 13. Correcting my report never costs me a callout or my place in line, or changes the year that pays.
 14. Only I or a dispatcher can correct my report, and only before a truck arrives.
+15. An offer withdrawn by a correction never bars its truck, and my corrections withdraw at most five
+    offers of my job.
 
 ## Other rules
 

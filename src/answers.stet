@@ -61,7 +61,7 @@ fn Offer.unanswered_outcome(self, now: Moment) -> Outcome {
 }
 
 // The trucks that have passed, once this offer has ended without being taken. One whose offer was
-// withdrawn hasn't had its turn, unless `State.correct` says so.
+// withdrawn hasn't had its turn.
 fn Job.passed_after(self, offer: Offer, outcome: Outcome) -> List<Text> {
   if outcome is :withdrawn { @passed } else { @passed + [offer.crew.truck] }
 }

@@ -13,3 +13,18 @@ fn is_legal_correction(earlier: Job, job: Job) -> Bool {
       else => false
     }
 }
+
+// Whether a job's count starts at zero, and goes up by one just when its member's correction
+// withdraws an offer, but never past five.
+fn State.counts_withdrawals(self, was: Job?, now: Job?, by_dispatcher: Bool) -> Bool {
+  job = now else return true
+  earlier = was else return job.withdrawals == 0
+  if job.report != earlier.report
+      and not by_dispatcher
+      and offer_only_in(was, now) is some(offer)
+      and @past_offers.get(offer.id)?.outcome is some(:withdrawn) {
+    earlier.withdrawals < 5 and job.withdrawals == earlier.withdrawals + 1
+  } else {
+    job.withdrawals == earlier.withdrawals
+  }
+}

@@ -15,6 +15,10 @@ pub data Correction {
   note: Note? = none,
 }
 
+// How many of a job's offers its member's corrections have withdrawn. Those trucks may be asked
+// again, so without a limit a member could pester their drivers endlessly.
+pub type Withdrawals = Int where 0 <= it <= 5
+
 fn Report.corrected_by(self, correction: Correction) -> Report {
   Report {
     ..self,
@@ -65,10 +69,13 @@ pub fn State.correct(edit self, edit tx: Tx, id: Str, correction: Correction) {
     code: "truck_unsuitable",
   )
 
-  // The truck has had its turn, or a member could have it asked again by correcting the job back.
   outcome = offer.unanswered_outcome(tx.now)
   if outcome is :withdrawn and not viewer.is_dispatcher() {
-    corrected.passed.push(crew.truck)
+    corrected.withdrawals = Withdrawals.of(job.withdrawals + 1) else fail error.new(
+      429,
+      "your corrections have withdrawn too many offers, so ask a dispatcher to make this one",
+      code: "too_many_corrections",
+    )
     @jobs.put(id, corrected)
   }
 

@@ -150,10 +150,17 @@ pub State is saved_state.Stored {
     )
     proved require kept_turns
 
+    counted = jobs.all_changes(before.jobs, (_, was, now) => {
+      after.counts_withdrawals(was, now, by_dispatcher)
+    })
+
+    kept_counted = tx.keeps_rule("a member's corrections withdraw at most five offers", counted)
+    proved require kept_counted
+
     // Every offer leaves a record for good, so anyone who could repeat one could fill the store.
     asked_once =
       by_dispatcher or jobs.all_changes(before.jobs, (_, was, now) => uses_turn(was, now))
-    tx.guard_rule("only a dispatcher can have a truck asked twice about a job", asked_once)
+    tx.guard_rule("only a dispatcher or a correction can have a truck asked twice", asked_once)
 
     if not tx.skips_proof {
       proved require if before.is_valid() { after.members_have_one_job() }

@@ -52,14 +52,15 @@ pub type Status = waiting | offered | accepted | arrived | completed | canceled 
 pub data Job {
   report: Report,
   stage: Stage = :waiting,
-  // The trucks that declined it, let it expire or lost it to its member's correction, and so aren't
-  // asked again. A replacement starts with its earlier job's, and the released truck.
+  // The trucks that declined it or let it expire, and so aren't asked again. A replacement starts
+  // with its earlier job's, and the released truck.
   passed: List<Text> = [],
   arrived_at: Moment? = none,
   ended_at: Moment? = none,
   origin: Origin? = none,  // only for a replacement
   // What its latest offer was made with, if the report was corrected while that offer was open.
   as_offered: Outline? = none,
+  withdrawals: Withdrawals = 0,
 }
 
 pub fn Job.status(self) -> Status {

@@ -76,11 +76,15 @@ fn State.remembers_turns(self, was: Job?, now: Job?) -> Bool {
   }
 }
 
-// Whether a truck whose offer this change ends can't be offered that job again.
+// Whether a truck whose offer this change ends can't be offered that job again, or else the member
+// has used one of their withdrawals.
 fn uses_turn(was: Job?, now: Job?) -> Bool {
   job = now else return true
+  earlier = was else return true
   offer = offer_only_in(was, now) else return true
-  job.stage is not :waiting | :offered(_) or job.passed.has(offer.crew.truck)
+  job.stage is not :waiting | :offered(_)
+    or job.passed.has(offer.crew.truck)
+    or job.withdrawals > earlier.withdrawals
 }
 
 // Whether a waiting job starts its offers again.

@@ -38,7 +38,14 @@ pub fn State.release(edit self, edit tx: Tx, id: Str, reason: Reason) {
   truck_id = winner.crew.truck
   passed = if job.passed.has(truck_id) { job.passed } else { job.passed + [truck_id] }
   origin = Origin { replaces: id, first: job.first_id(id) }
-  @jobs.insert(replaced_by, Job { report: job.report, passed, origin, as_offered: none })
+  @jobs.insert(replaced_by, Job {
+    report: job.report,
+    passed,
+    origin,
+    as_offered: none,
+    withdrawals: 0,
+  })
+
   spec freed = self
   @offer_next(edit tx, replaced_by)
   spec moved = self

@@ -414,9 +414,9 @@ test "only a dispatcher's retry forgets the trucks that passed" {
   }) == forgotten_turn
 }
 
-test "only a dispatcher can have a truck asked twice about a job" {
+test "only a dispatcher or a correction can have a truck asked twice" {
   (by, rule) =
-    each((by_dee, ""), (by_tom, "only a dispatcher can have a truck asked twice about a job"))
+    each((by_dee, ""), (by_tom, "only a dispatcher or a correction can have a truck asked twice"))
   expect broken_by(club_at(:offered(toms_offer)), by, state => {
     state.trucks.put("t1", Truck { ..wrecker, on_duty: false })
     state.past_offers.put("o1", toms_record(:withdrawn))
@@ -643,6 +643,31 @@ test "a correction only withdraws an offer that no longer suits, and that never 
   expect broken_by_ending(:withdrawn, Job { report: noted }, by) == false_record
 }
 
+const miscounted = "a member's corrections withdraw at most five offers"
+
+test "a withdrawal is counted just if its member's correction made it, and never a sixth time" {
+  (by, from, to) = (each(by_ann, by_dee), each(0..=5), each(0..=5))
+  var before = club()
+  before.jobs.put("j1", Job { ..job_at(:offered(toms_offer)), withdrawals: from })
+  is_right = to == if by.role is :member { from + 1 } else { from }
+  expect broken_by(before, by, state => {
+    state.past_offers.put("o1", toms_record(:withdrawn))
+    state.jobs.put("j1", Job { report: wreck, withdrawals: to })
+  }) == if is_right { "" } else { miscounted }
+}
+
+test "the count of withdrawals starts at zero, and nothing else changes it" {
+  counted = Job { report: noted, withdrawals: 1 }
+  for before in [club(), club_at(:waiting)] {
+    expect broken_by(before, by_ann, state => state.jobs.put("j1", counted)) == miscounted
+  }
+
+  var waiting = club()
+  waiting.jobs.put("j1", counted)
+  expect broken_by(waiting, by_dee, state => state.jobs.put("j1", Job { report: noted }))
+    == miscounted
+}
+
 // The timer may not yet have ended it.
 test "an offer that had expired at a correction ends as expired, and its truck has passed once" {
   by = each(by_ann, by_dee)
@@ -651,4 +676,12 @@ test "an offer that had expired at a correction ends as expired, and its truck h
   state.correct(edit tx, "j1", Correction { problem: :collision })
   expect state.past_offers.get("o1")?.outcome is some(:expired)
   expect state.jobs.get("j1")?.passed == tom_passed.passed
+}
+
+test "such a correction withdraws nothing, so the limit doesn't refuse it" {
+  var state = club(), tx = saved_state.fake_tx("ann", toms_offer.expires_at)
+  state.jobs.put("j1", Job { ..job_at(:offered(toms_offer)), withdrawals: 5 })
+  state.correct(edit tx, "j1", Correction { problem: :collision })
+  expect state.jobs.get("j1")
+    == Job { ..tom_passed, report: wreck, withdrawals: 5, as_offered: outline_of(breakdown) }
 }

@@ -3,9 +3,9 @@ import json
 import tasks
 import server/scenarios { kill, start, wait }
 import ./club {
-  Crew, accept, accept_with, answer, break_down, correct, crew, decline, dispatcher, driver, eta,
-  field, has_offer, latest_job, listed_ids, member, offer_to, outcomes, release, report, set_clock,
-  status_of, statuses_of, step, used_by, with_server,
+  Crew, Person, accept, accept_with, answer, break_down, correct, crew, decline, dispatcher, driver,
+  eta, field, has_offer, latest_job, listed_ids, member, offer_to, outcomes, release, report,
+  set_clock, status_of, statuses_of, step, used_by, with_server,
 }
 
 with scenarios
@@ -343,18 +343,38 @@ test "a slip that's put right doesn't cost a member their truck, but a decline s
   })
 }
 
-test "a member who keeps correcting a job back and forth has a truck asked only once" {
+// Has a member's corrections withdraw five offers of their job, and leaves it offered.
+fn use_up_withdrawals(member: Person, job: Str) {
+  for _ in 0..5 {
+    expect correct(member.client, job, field("problem", "stuck")).text_at("status") == "waiting"
+    expect correct(member.client, job, field("problem", "breakdown")).text_at("status") == "offered"
+  }
+}
+
+test "a member who keeps correcting a job back and forth withdraws five offers, despite a retry" {
   with_server(() => {
     (tom, ann) = (flatbed("tom"), member("ann"))
     job = break_down(ann)
-    for _ in 0..20 {
-      for problem in ["stuck", "breakdown"] {
-        expect correct(ann.client, job, field("problem", problem)).status() == 200
-      }
-    }
+    use_up_withdrawals(ann, job)
+    expect correct(ann.client, job, field("problem", "stuck")).status() == 429
+    expect outcomes(job) == List.filled(5, "withdrawn")
 
-    expect outcomes(job) == ["withdrawn"] and not has_offer(tom)
-    expect step(dispatcher(), job, "retry").status() == 200 and has_offer(tom)
+    _ = decline(tom)
+    expect step(dispatcher(), job, "retry").status() == 200
+    expect correct(ann.client, job, field("problem", "stuck")).status() == 429 and has_offer(tom)
+  })
+}
+
+test "a replacement starts with five withdrawals of its own" {
+  with_server(() => {
+    (tom, _, ann) = (flatbed("tom"), flatbed("una", north: 2), member("ann"))
+    first = break_down(ann)
+    use_up_withdrawals(ann, first)
+    _ = accept(tom)
+    _ = release(tom.client, first)
+
+    use_up_withdrawals(ann, latest_job(ann))
+    expect correct(ann.client, latest_job(ann), field("problem", "stuck")).status() == 429
   })
 }
 

@@ -84,6 +84,7 @@ data ModelJob {
   truck: Int? = none,
   driver: Int? = none,
   passed: List<Int> = [],
+  withdrawals: Int = 0,  // by its member's corrections
 }
 
 data Model {
@@ -244,10 +245,13 @@ fn Model.correct(edit self, who: Int, fix: Fix, by_desk: Bool) -> Int {
     :set_trouble(trouble) => {
       loses_truck = @jobs[at].truck is some(truck) and not @trucks[truck].can_handle(trouble)
       if loses_truck and @jobs[at].status == "accepted" { return 409 }
-      @jobs[at].trouble = trouble
-      if loses_truck {
-        @move_on(at, if by_desk { "withdrawn" } else { "withdrawn by its member" })
+      if loses_truck and not by_desk {
+        if @jobs[at].withdrawals == 5 { return 429 }
+        @jobs[at].withdrawals += 1
       }
+
+      @jobs[at].trouble = trouble
+      if loses_truck { @move_on(at, "withdrawn") }
     }
   }
 
