@@ -9,9 +9,10 @@ const dispatcher_token = "a-long-token-for-the-dispatcher"
 
 pub fn with_server(scene: fn()) { with_files([], scene) }
 
-pub fn with_files(files: [(Str, [u8])], scene: fn()) {
+pub fn with_files(files: [(Str, [u8])], autostart: Bool = true, scene: fn()) {
   scenarios.run(
     main.main,
+    autostart: autostart,
     settings: ["DISPATCHER_TOKENS=dee:{dispatcher_token}"],
     files: files,
     scene,
@@ -174,4 +175,8 @@ pub fn statuses_of(member: Person) -> List<Text> {
 
 pub fn correct(client: TestClient, job: Str, changes: Str) -> Reply {
   client.patch("/jobs/{job}", changes)
+}
+
+pub fn expect_refused(reply: Reply, status: Int, code: Str) {
+  expect reply.status() == status and reply.text_at("error") == code
 }

@@ -4,8 +4,8 @@ import tasks
 import server/scenarios { kill, start, wait }
 import ./club {
   Crew, Person, accept, accept_with, answer, break_down, correct, crew, decline, dispatcher, driver,
-  eta, field, has_offer, latest_job, listed_ids, member, offer_to, outcomes, release, report,
-  set_clock, status_of, statuses_of, step, used_by, with_server,
+  eta, expect_refused, field, has_offer, latest_job, listed_ids, member, moment_at, now, offer_to,
+  outcomes, release, report, set_clock, status_of, statuses_of, step, used_by, with_server,
 }
 
 with scenarios
@@ -303,6 +303,70 @@ test "the next offer has the correction, and goes to the truck that's nearest to
   })
 }
 
+test "moving an offered job withdraws its offer, and the nearest truck to the new place is asked" {
+  with_server(() => {
+    (tom, una, ann) = (flatbed("tom", north: 0), flatbed("una", north: 2), member("ann"))
+    job = break_down(ann)
+    offer = offer_to(tom)
+    moved = correct(each(ann.client, dispatcher()), job, `{"location":{"lat":2,"lon":0}}`)
+    expect moved.status() == 200 and moved.text_at("status") == "offered"
+    expect_refused(answer(tom, offer, "accept"), 409, "offer_withdrawn")
+
+    unas = una.client.get("/me/offer")
+    expect unas.int_at("offer.location.lat") == 2 and unas.int_at("offer.distance_m") == 0
+    _ = decline(una)
+    toms = tom.client.get("/me/offer")
+    expect toms.int_at("offer.location.lat") == 2 and toms.int_at("offer.distance_m") == 222_390
+  })
+}
+
+test "a new note leaves an offer alone, but a new problem makes a new one for the same truck" {
+  with_server(() => {
+    (tom, ann) = (flatbed("tom"), member("ann"))
+    job = break_down(ann)
+    first = tom.client.get("/me/offer")
+    client = each(ann.client, dispatcher())
+    for changes in [field("note", "new"), `{}`, `{"location":{"lat":0,"lon":0}}`, weighing(1500)] {
+      expect correct(client, job, changes).text_at("status") == "offered"
+      expect tom.client.get("/me/offer").body == first.body
+    }
+
+    kill()
+    start([])
+    expect tom.client.get("/me/offer").body == first.body and outcomes(job) == []
+    expect correct(tom.client, job, field("note", "mine")).status() == 404
+
+    wait(20s)
+    sent_at = now()
+    expect correct(client, job, field("problem", "collision")).status() == 200
+    second = tom.client.get("/me/offer")
+    expect sent_at <= moment_at(second, "offer.expires_at") - 60s <= now()
+    expect second.text_at("offer.problem") == "collision"
+    expect_refused(answer(tom, first.text_at("offer.id"), "accept"), 409, "offer_withdrawn")
+    expect answer(tom, second.text_at("offer.id"), "accept").text_at("note") == "new"
+    expect outcomes(job) == ["withdrawn", "accepted"]
+  })
+}
+
+test "any change to the place or the vehicle makes a new offer, which shows the job that's won" {
+  with_server(() => {
+    (tom, ann) = (flatbed("tom"), member("ann"))
+    job = break_down(ann)
+    changes = each(
+      `{"location":{"lat":0,"lon":0.000001}}`,
+      `{"vehicle":{"description":"a blue car","weight_kg":1500}}`,
+      `{"vehicle":{"description":"a red car","weight_kg":1499}}`,
+      `{"vehicle":{"description":"a red car","weight_kg":1500,"flatbed_only":true}}`,
+    )
+    expect correct(ann.client, job, changes).status() == 200 and outcomes(job) == ["withdrawn"]
+
+    (shown, won) = (tom.client.get("/me/offer"), accept(tom))
+    for name in ["location", "vehicle", "problem", "needs"] {
+      expect won.json_at(name) == shown.json_at("offer.{name}")
+    }
+  })
+}
+
 test "an offer that no longer suits is withdrawn, and the job and the truck both move on" {
   with_server(() => {
     (tom, una, ann) = (crew("tom", north: 1), flatbed("una", north: 2), member("ann"))
@@ -365,6 +429,31 @@ test "a member who keeps correcting a job back and forth withdraws five offers, 
   })
 }
 
+test "a sixth withdrawal is refused whole, even after a restart, but no other correction is" {
+  with_server(() => {
+    (tom, ann) = (flatbed("tom"), member("ann"))
+    job = report(ann, weight_kg: 1400).text_at("id")
+    for weight_kg in 1401..=1405 {
+      earlier = offer_to(tom)
+      expect correct(ann.client, job, weighing(weight_kg)).status() == 200
+      expect offer_to(tom) != earlier
+    }
+
+    kill()
+    start([])
+    (saved, offered) = (ann.client.get("/jobs/{job}"), tom.client.get("/me/offer"))
+    sixth = `{"note":"new","vehicle":{"description":"a red car","weight_kg":1406}}`
+    expect_refused(correct(ann.client, job, sixth), 429, "too_many_corrections")
+    expect ann.client.get("/jobs/{job}").body == saved.body
+    expect tom.client.get("/me/offer").body == offered.body
+
+    expect correct(ann.client, job, field("note", "new")).status() == 200
+    expect correct(dispatcher(), job, weighing(1406)).status() == 200
+    expect offer_to(tom) != offered.text_at("offer.id") and accept(tom).status() == 200
+    expect correct(ann.client, job, weighing(1407)).text_at("winner.truck.id") == tom.truck
+  })
+}
+
 test "a replacement starts with five withdrawals of its own" {
   with_server(() => {
     (tom, _, ann) = (flatbed("tom"), flatbed("una", north: 2), member("ann"))
@@ -407,6 +496,35 @@ test "when an acceptance races with a correction that its truck can't do, just o
       expect corrected.status() == 200 and accepted.text_at("error") == "offer_withdrawn"
       expect (status_of(job), problem) == ("waiting", "stuck")
     }
+  })
+}
+
+test "an acceptance that races with a move never wins the job at its new place" {
+  with_server(() => {
+    (tom, ann) = (flatbed("tom"), member("ann"))
+    job = break_down(ann)
+    (offer, moved) = (offer_to(tom), `{"location":{"lat":2,"lon":0}}`)
+    (accepted, corrected) = simulate(
+      only: [],
+      () => tasks.all(() => answer(tom, offer, "accept"), () => correct(ann.client, job, moved)),
+    )
+    if corrected.text_at("status") == "accepted" {
+      expect accepted.int_at("location.lat") == 0
+    } else {
+      expect_refused(accepted, 409, "offer_withdrawn")
+    }
+  })
+}
+
+test "of seven corrections at once, just five withdraw an offer" {
+  with_server(() => {
+    (_, ann) = (flatbed("tom"), member("ann"))
+    job = break_down(ann)
+    statuses = simulate(
+      only: [],
+      () => tasks.map_index(7, i => correct(ann.client, job, weighing(1401 + i)).status()),
+    )
+    expect statuses.sorted() == [200, 200, 200, 200, 200, 429, 429] and outcomes(job).size == 5
   })
 }
 
