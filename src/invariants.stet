@@ -112,7 +112,7 @@ pub State is saved_state.Stored {
 
     steady_offers = jobs.all_changes(before.jobs, (_, was, now) => shows_rightly(was, now))
     kept_steady_offers =
-      tx.keeps_rule("an offer shows the report as it was when the offer was made", steady_offers)
+      tx.keeps_rule("an open offer shows the job that it would win", steady_offers)
     proved require kept_steady_offers
 
     ends_recorded = jobs.all_changes(before.jobs, (id, was, now) => {

@@ -25,12 +25,14 @@ fn begins_rightly(was: Job?, now: Job?, moment: Moment) -> Bool {
     and not job.passed.has(offer.crew.truck)
 }
 
-// Whether a new offer shows the report as it is now, and one that stays open shows what it did.
+// Whether a new offer shows the report as it is now, and neither it nor those parts of the report
+// change while it's open. A win can't change the report either, so it's of the job that was shown.
 fn shows_rightly(was: Job?, now: Job?) -> Bool {
   job = now else return true
   offer = job.open_offer() else return true
   if was is some(earlier) and earlier.open_offer() == offer {
     outline_on_offer(job) == outline_on_offer(earlier)
+      and outline_of(job.report) == outline_of(earlier.report)
   } else {
     outline_on_offer(job) == outline_of(job.report)
   }

@@ -620,20 +620,23 @@ test "a correction can't leave a job with a truck that can't do it" {
     == "a job only goes to a truck that can do it"
 }
 
-test "an offer shows the report as it was when the offer was made" {
-  rule = "an offer shows the report as it was when the offer was made"
-  moved = Job {
-    report: Report { ..breakdown, location: Location { lat: 1, lon: 0 } },
-    stage: :offered(toms_offer),
-  }
+const moved = Report { ..breakdown, location: Location { lat: 1, lon: 0 } }
 
-  as_first_reported = Job { ..moved, as_offered: outline_of(breakdown) }
-  (from, right, wrong) = each(
-    (Stage.offered(toms_offer), as_first_reported, moved),
-    (Stage.waiting, moved, as_first_reported),
-  )
-  expect broken_by(club_at(from), by_ann, state => state.jobs.put("j1", right)) == ""
-  expect broken_by(club_at(from), by_ann, state => state.jobs.put("j1", wrong)) == rule
+test "an open offer shows the job that it would win" {
+  rule = "an open offer shows the job that it would win"
+  report = each(moved, Report {
+    ..breakdown,
+    vehicle: Vehicle { ..breakdown.vehicle, description: "van" },
+  })
+
+  current = Job { report, stage: :offered(toms_offer) }
+  stale = Job { ..current, as_offered: outline_of(breakdown) }
+  expect broken_by(club_at(:waiting), by_ann, state => state.jobs.put("j1", current)) == ""
+  expect broken_by(club_at(:waiting), by_ann, state => state.jobs.put("j1", stale)) == rule
+  for job in [current, stale] {
+    expect broken_by(club_at(:offered(toms_offer)), by_ann, state => state.jobs.put("j1", job))
+      == rule
+  }
 }
 
 test "a correction only withdraws an offer that no longer suits, and that never bars its truck" {

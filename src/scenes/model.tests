@@ -78,7 +78,6 @@ data ModelJob {
   trouble: Trouble,
   turn: Int,  // its place in line
   north: Int = 0,
-  shown: (Trouble, Int)? = none,  // the trouble and the place in its latest offer
   replaces: Int? = none,
   status: Text = "waiting",
   truck: Int? = none,
@@ -156,7 +155,6 @@ fn Model.offer(edit self, at: Int) {
   @jobs[at].status = "offered"
   @jobs[at].truck = nearest
   @jobs[at].driver = who
-  @jobs[at].shown = (@jobs[at].trouble, @jobs[at].north)
   @drivers[who].was_asked = true
 }
 
@@ -240,21 +238,23 @@ fn Model.release(edit self, job: Int?) -> Int {
 fn Model.correct(edit self, who: Int, fix: Fix, by_desk: Bool) -> Int {
   at = @job_of_member(who) else return 404
   if not ["waiting", "offered", "accepted"].has(@jobs[at].status) { return 409 }
-  match fix {
-    :move_to(north) => @jobs[at].north = north
-    :set_trouble(trouble) => {
-      loses_truck = @jobs[at].truck is some(truck) and not @trucks[truck].can_handle(trouble)
-      if loses_truck and @jobs[at].status == "accepted" { return 409 }
-      if loses_truck and not by_desk {
-        if @jobs[at].withdrawals == 5 { return 429 }
-        @jobs[at].withdrawals += 1
-      }
-
-      @jobs[at].trouble = trouble
-      if loses_truck { @move_on(at, "withdrawn") }
-    }
+  was = @jobs[at]
+  var job = match fix {
+    :move_to(north) => ModelJob { ..was, north }
+    :set_trouble(trouble) => ModelJob { ..was, trouble }
   }
 
+  loses_truck = job.truck is some(truck) and not @trucks[truck].can_handle(job.trouble)
+  if loses_truck and job.status == "accepted" { return 409 }
+
+  withdraws = job.status == "offered" and job != was
+  if withdraws and not by_desk {
+    if job.withdrawals == 5 { return 429 }
+    job.withdrawals += 1
+  }
+
+  @jobs[at] = job
+  if withdraws { @move_on(at, "withdrawn") }
   200
 }
 
@@ -400,7 +400,7 @@ fn Fix.body(self) -> Text {
       .put("problem", trouble.problem)
       .object(
         "vehicle",
-        json.object().put("description", "a van").put("weight_kg", trouble.weight_kg),
+        json.object().put("description", "a red car").put("weight_kg", trouble.weight_kg),
       )
       .finish()
     :move_to(north) =>
@@ -504,8 +504,7 @@ fn Real.compare(edit self, model: Model) {
     if job.is_open() { expect_shows(listed, item, job.trouble, job.north) }
     if job.status == "offered" and job.driver is some(who) {
       offered = @drivers[who].client.get("/me/offer")
-      (trouble, north) = job.shown else panic("an offer shows something")
-      expect_shows(offered, "offer", trouble, north)
+      expect_shows(offered, "offer", job.trouble, job.north)
       @last_offers[who] = offered.text_at("offer.id")
     }
   }
