@@ -29,8 +29,8 @@ fn Report.corrected_by(self, correction: Correction) -> Report {
   }
 }
 
-// Ends an offer whose truck can't do the corrected job, and leaves any other as it was made. But a
-// job that has been won can't go to another truck, so there such a correction is refused.
+// Ends an offer that no longer shows the job. But a job that has been won can't go to another
+// truck, so a correction that its truck can't do is refused.
 pub fn State.correct(edit self, edit tx: Tx, id: Str, correction: Correction) {
   claim if succeeds and (old self).is_matched() { @is_matched() }
   claim if succeeds and (old self).is_matched() { @offers_nearest_since(old self) }
@@ -58,17 +58,19 @@ pub fn State.correct(edit self, edit tx: Tx, id: Str, correction: Correction) {
   report = job.report.corrected_by(correction)
   if report == job.report { return }
 
-  as_offered = if job.stage is :offered(_) { some(job.outline()) } else { none }
-  var corrected = Job { ..job, report, as_offered }
+  var corrected = Job { ..job, report }
   @jobs.put(id, corrected)
   crew = job.holder() else return @offer_next(edit tx, id)
-  truck = @trucks.get(crew.truck) else panic("trucks are never removed")
-  if truck.can_keep(corrected) { return }
-  :offered(offer) = job.stage else fail error.conflict(
-    "the truck on its way can't do that, so ask its driver or a dispatcher to release the job",
-    code: "truck_unsuitable",
-  )
+  :offered(offer) = job.stage else {
+    truck = @trucks.get(crew.truck) else panic("trucks are never removed")
+    if truck.can_keep(corrected) { return }
+    fail error.conflict(
+      "the truck on its way can't do that, so ask its driver or a dispatcher to release the job",
+      code: "truck_unsuitable",
+    )
+  }
 
+  if report.outline() == job.report.outline() { return }
   outcome = offer.unanswered_outcome(tx.now)
   if outcome is :withdrawn and not viewer.is_dispatcher() {
     corrected.withdrawals = Withdrawals.of(job.withdrawals + 1) else fail error.new(

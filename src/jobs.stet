@@ -57,9 +57,8 @@ pub data Job {
   passed: List<Text> = [],
   arrived_at: Moment? = none,
   ended_at: Moment? = none,
-  origin: Origin? = none,  // only for a replacement
-  // What its latest offer was made with, if the report was corrected while that offer was open.
-  as_offered: Outline? = none,
+  origin: Origin? = none,       // only for a replacement
+  as_offered: Outline? = none,  // only in older data, as stale_offers.stet explains
   withdrawals: Withdrawals = 0,
 }
 

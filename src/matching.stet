@@ -167,10 +167,8 @@ fn State.oldest_job_for(self, truck_id: Str) -> Text? {
 pub data Outline { location: Location, vehicle: Vehicle, problem: Problem }
 pub data OfferedJob { offer: Offer, outline: Outline }
 
-// What the job's open offer shows. An offer never changes, so that's the report as it was then.
-fn Job.outline(self) -> Outline {
-  Report { location, vehicle, problem, .. } = @report
-  @as_offered else Outline { location, vehicle, problem }
+fn Report.outline(self) -> Outline {
+  Outline { location: @location, vehicle: @vehicle, problem: @problem }
 }
 
 // Returns the offer that this driver has to answer.
@@ -179,7 +177,7 @@ pub fn State.offer_to(self, driver: Viewer, now: Moment) -> OfferedJob? {
     shown.offer.crew.driver == driver.id and now < shown.offer.expires_at and any id: Text {
       @jobs.row(id) is some(job)
         and job.stage == :offered(shown.offer)
-        and shown.outline == outline_on_offer(job)
+        and shown.outline == outline_of(job.report)
     }
   }
 
@@ -188,5 +186,5 @@ pub fn State.offer_to(self, driver: Viewer, now: Moment) -> OfferedJob? {
   :offered(offer) = job.stage else return none
   if offer.crew.driver != driver.id or now >= offer.expires_at { return none }
 
-  OfferedJob { offer, outline: job.outline() }
+  OfferedJob { offer, outline: job.report.outline() }
 }

@@ -40,6 +40,9 @@ fn shows_rightly(was: Job?, now: Job?) -> Bool {
 
 fn outline_on_offer(job: Job) -> Outline { job.as_offered else outline_of(job.report) }
 
+// This is only true of a row that an older build saved.
+fn shows_another_job(job: Job) -> Bool { outline_on_offer(job) != outline_of(job.report) }
+
 fn outline_of(report: Report) -> Outline {
   Outline { location: report.location, vehicle: report.vehicle, problem: report.problem }
 }
@@ -54,7 +57,9 @@ fn is_true_record(past: PastOffer, before: State, after: State, tx: Tx) -> Bool 
   is_in_time = tx.now < past.offer.expires_at
   has_won = job.winner() is some(winner) and winner.assigned_by is none
   moves_on = job.stage is :waiting | :offered(_)
-  could_stay = after.has_right_truck(Job { ..earlier, report: job.report })
+  could_stay = after.has_right_truck(earlier)
+    and outline_of(job.report) == outline_of(earlier.report)
+    and not shows_another_job(earlier)
   match past.outcome {
     :accepted => is_in_time and has_won
     :declined => is_in_time and moves_on and tx.user_id == past.offer.crew.driver
@@ -78,8 +83,8 @@ fn State.remembers_turns(self, was: Job?, now: Job?) -> Bool {
   }
 }
 
-// Whether a truck whose offer this change ends can't be offered that job again, or else the member
-// has used one of their withdrawals.
+// Whether a truck whose offer this change ends can't be offered that job again, unless a correction
+// was the cause.
 fn uses_turn(was: Job?, now: Job?) -> Bool {
   job = now else return true
   earlier = was else return true
@@ -87,6 +92,7 @@ fn uses_turn(was: Job?, now: Job?) -> Bool {
   job.stage is not :waiting | :offered(_)
     or job.passed.has(offer.crew.truck)
     or job.withdrawals > earlier.withdrawals
+    or shows_another_job(earlier)
 }
 
 // Whether a waiting job starts its offers again.

@@ -572,7 +572,7 @@ test "an assignment can't forget that a truck let its offer expire" {
 const noted = Report { ..breakdown, note: "gate code 4411" }
 
 fn broken_by_correction(from: Stage, to: Stage, by: Editor, report: Report = noted) -> Text {
-  corrected = Job { ..job_at(to), report, as_offered: outline_of(breakdown) }
+  corrected = Job { ..job_at(to), report }
   broken_by(club_at(from), by, state => state.jobs.put("j1", corrected))
 }
 
@@ -639,9 +639,9 @@ test "an open offer shows the job that it would win" {
   }
 }
 
-test "a correction only withdraws an offer that no longer suits, and that never bars its truck" {
+test "a correction only withdraws an offer that no longer shows its job, and never bars its truck" {
   by = each(by_ann, by_dee)
-  expect broken_by_ending(:withdrawn, Job { report: wreck }, by_dee) == ""
+  expect broken_by_ending(:withdrawn, Job { report: each(wreck, moved) }, by_dee) == ""
   expect broken_by_ending(:withdrawn, Job { ..tom_passed, report: wreck }, by) == forgotten_turn
   expect broken_by_ending(:withdrawn, Job { report: noted }, by) == false_record
 }
@@ -685,6 +685,5 @@ test "such a correction withdraws nothing, so the limit doesn't refuse it" {
   var state = club(), tx = saved_state.fake_tx("ann", toms_offer.expires_at)
   state.jobs.put("j1", Job { ..job_at(:offered(toms_offer)), withdrawals: 5 })
   state.correct(edit tx, "j1", Correction { problem: :collision })
-  expect state.jobs.get("j1")
-    == Job { ..tom_passed, report: wreck, withdrawals: 5, as_offered: outline_of(breakdown) }
+  expect state.jobs.get("j1") == Job { ..tom_passed, report: wreck, withdrawals: 5 }
 }

@@ -265,44 +265,6 @@ test "one that it can't do is refused whole, until the job is released" {
 
 // ## While a truck has the offer
 
-const moved_and_heavier =
-  `{"location":{"lat":2,"lon":0},"vehicle":{"description":"a van","weight_kg":2600}}`
-
-test "an offer that still suits its truck stays as it was, and its winner gets the correction" {
-  with_server(() => {
-    (tom, _, ann) = (flatbed("tom"), flatbed("una", north: 2), member("ann"))
-    job = break_down(ann)
-    offered = tom.client.get("/me/offer")
-    client = each(ann.client, dispatcher())
-    for changes in [field("note", "new"), moved_and_heavier, field("problem", "collision"), `{}`] {
-      expect correct(client, job, changes).text_at("status") == "offered"
-      expect tom.client.get("/me/offer").body == offered.body
-    }
-
-    kill()
-    start([])
-    expect tom.client.get("/me/offer").body == offered.body and outcomes(job) == []
-    expect correct(tom.client, job, field("note", "mine")).status() == 404
-
-    won = accept(tom)
-    expect won.int_at("location.lat") == 2 and won.text_at("note") == "new"
-    expect won.json_at("needs") == `{"equipment":"flatbed","capacity_kg":2600}`
-  })
-}
-
-test "the next offer has the correction, and goes to the truck that's nearest to the new place" {
-  with_server(() => {
-    (tom, _, una) = (flatbed("tom", north: 0), flatbed("vic", north: -1), flatbed("una", north: 2))
-    ann = member("ann")
-    _ = correct(ann.client, break_down(ann), moved_and_heavier)
-    if each(true, false) { _ = decline(tom) } else { wait(61s) }
-
-    shown = una.client.get("/me/offer")
-    expect shown.int_at("offer.location.lat") == 2 and shown.int_at("offer.distance_m") == 0
-    expect shown.int_at("offer.needs.capacity_kg") == 2600
-  })
-}
-
 test "moving an offered job withdraws its offer, and the nearest truck to the new place is asked" {
   with_server(() => {
     (tom, una, ann) = (flatbed("tom", north: 0), flatbed("una", north: 2), member("ann"))
