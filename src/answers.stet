@@ -40,7 +40,7 @@ data OpenOffer { job_id: Text, job: Job, offer: Offer }
 // `expire_offer` may run late.
 fn State.offer_to_answer(self, tx: Tx, offer_id: Str) -> OpenOffer {
   if @past_offers.get(offer_id) is some(past) and past.offer.crew.driver == tx.user_id {
-    fail offer_ended(past.outcome)
+    fail @refusal_for(past)
   }
 
   (job_id, job) = error.found(@jobs.find(it => it.offer, offer_id))
@@ -48,6 +48,20 @@ fn State.offer_to_answer(self, tx: Tx, offer_id: Str) -> OpenOffer {
   if offer.crew.driver != tx.user_id { fail error.not_found() }
   if tx.now >= offer.expires_at { fail offer_ended(:expired) }
   OpenOffer { job_id, job, offer }
+}
+
+// Its driver may have won the job since, and mustn't think that they've lost it.
+fn State.refusal_for(self, past: PastOffer) -> error.Error {
+  job = @jobs.get(past.job) else panic("jobs are never removed")
+  if past.outcome is not :accepted
+      and job.stage is :accepted(winner) | :arrived(winner)
+      and winner.crew.driver == past.offer.crew.driver {
+    // The server made this id, so it's safe in a reply and in the log.
+    message = error.any_text("the offer has ended, but the job {past.job} is yours")
+    return error.conflict(message, code: "job_yours")
+  }
+
+  offer_ended(past.outcome)
 }
 
 fn offer_ended(outcome: Outcome) -> error.Error {

@@ -140,7 +140,8 @@ test "an offer that's past its deadline ends as expired, even if a request gets 
     job = break_down(ann)
     offer = offer_to(tom)
     move_clock(60s)
-    reply = match each("off duty", "own duty", "cancel", "assign") {
+    request = each("off duty", "own duty", "cancel", "assign")
+    reply = match request {
       "own duty" => tom.client.patch("/me/truck", `{"on_duty":false}`)
       "off duty" => change_truck(tom, `{"on_duty":false}`)
       "cancel" => step(ann.client, job, "cancel")
@@ -148,7 +149,8 @@ test "an offer that's past its deadline ends as expired, even if a request gets 
     }
 
     expect reply.status() == 200 and outcomes(job) == ["expired"]
-    expect answer(tom, offer, "accept").text_at("error") == "offer_expired"
+    expect answer(tom, offer, "accept").text_at("error")
+      == if request == "assign" { "job_yours" } else { "offer_expired" }
 
     // Tom has had his turn.
     expect change_truck(tom, `{"on_duty":true}`).status() == 200 and not has_offer(tom)
