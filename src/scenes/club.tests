@@ -177,6 +177,12 @@ pub fn correct(client: TestClient, job: Str, changes: Str) -> Reply {
   client.patch("/jobs/{job}", changes)
 }
 
+// A correction that changes just the weight of the car that `report` describes.
+pub fn weighing(weight_kg: Int) -> Text {
+  vehicle = json.object().put("description", "a red car").put("weight_kg", weight_kg)
+  json.object().object("vehicle", vehicle).finish()
+}
+
 pub fn expect_refused(reply: Reply, status: Int, code: Str) {
   expect reply.status() == status and reply.text_at("error") == code
 }

@@ -1,22 +1,16 @@
 // Correcting a report.
-import json
 import tasks
 import server/scenarios { kill, start, wait }
 import ./club {
   Crew, Person, accept, accept_with, answer, break_down, correct, crew, decline, dispatcher, driver,
   eta, expect_refused, field, has_offer, latest_job, listed_ids, member, moment_at, now, offer_to,
-  outcomes, release, report, set_clock, status_of, statuses_of, step, used_by, with_server,
+  outcomes, release, report, set_clock, status_of, statuses_of, step, used_by, weighing,
+  with_server,
 }
 
 with scenarios
 
 fn flatbed(name: Str, north: Int = 1) -> Crew { crew(name, north, "flatbed", capacity_kg: 3500) }
-
-// A correction that changes just the weight of the car that `report` describes.
-fn weighing(weight_kg: Int) -> Text {
-  vehicle = json.object().put("description", "a red car").put("weight_kg", weight_kg)
-  json.object().object("vehicle", vehicle).finish()
-}
 
 test "a correction replaces the fields that it has, keeps the rest and outlasts a restart" {
   with_server(() => {
