@@ -139,6 +139,14 @@ pub State is saved_state.Stored {
 
     tx.guard_rule("an offer that has ended is never opened again", new_ids)
 
+    // Nor does it know the order in which a loop walks the queue.
+    in_turn = past_offers.all_changes(before.past_offers, (_, _, now) => {
+      past = now else return true
+      past.outcome is not :withdrawn or after.skips_no_older_job(past.offer.crew.truck)
+    })
+
+    tx.guard_rule("a truck whose offer is withdrawn skips no older job", in_turn)
+
     // A rule can't see the route, so a retry is a dispatcher's change that does nothing else.
     is_retry = by_dispatcher
       and same_people

@@ -104,6 +104,21 @@ fn starts_over(was: Job?, now: Job?) -> Bool {
     and was?.report == job.report
 }
 
+// Whether this truck's offer, if it has one, is of an earlier report than each waiting job that it
+// could take.
+fn State.skips_no_older_job(self, truck_id: Str) -> Bool {
+  (id, job) = @job_holding(truck_id) else return true
+  if job.stage is not :offered(_) { return true }
+
+  truck = @trucks.get(truck_id) else return false
+  for row in @jobs.all_by(it => it.queue).before(job.origin?.first else id) {
+    older = row.value()
+    if truck.rig.meets(older.report.needs()) and not older.passed.has(truck_id) { return false }
+  }
+
+  true
+}
+
 // ## Nearest first
 // This is proved and never run, since it would scan the fleet a second time for each offer.
 

@@ -424,6 +424,30 @@ test "only a dispatcher or a correction can have a truck asked twice" {
   }) == rule
 }
 
+test "a truck whose offer is withdrawn skips no older job" {
+  rule = "a truck whose offer is withdrawn skips no older job"
+  bos = Job { report: Report { ..breakdown, member: "bo" } }
+  (id, waiting, broken) = each(
+    ("j0", bos, rule),
+    ("j2", Job { ..bos, origin: Origin { replaces: "j0", first: "j0" } }, rule),
+    ("j2", bos, ""),
+    ("j0", Job { ..bos, passed: ["t1"] }, ""),
+    ("j0", Job { report: Report { ..bos.report, problem: :stuck } }, ""),
+  )
+
+  var before = club_at(:offered(toms_offer))
+  before.jobs.put(id, waiting)
+  expect broken_by(before, by_dee, state => {
+    state.trucks.put("t1", Truck { ..wrecker, driver: "uma" })
+    state.past_offers.put("o1", toms_record(:withdrawn))
+    state.set_stage(:offered(Offer {
+      ..toms_offer,
+      id: "o2",
+      crew: Crew { truck: "t1", driver: "uma" },
+    }))
+  }) == broken
+}
+
 // ## Due times
 
 test "a truck is given 1 to 240 minutes" {

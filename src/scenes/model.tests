@@ -163,7 +163,7 @@ fn Model.move_on(edit self, at: Int, outcome: Str) {
   @jobs[at].status = "waiting"
   @jobs[at].truck = none
   @jobs[at].driver = none
-  @offer(at)
+  if outcome != "withdrawn" { @offer(at) }  // Otherwise it takes its turn in `offer_all`.
 }
 
 fn Model.queue(self) -> List<Int> {
@@ -682,5 +682,33 @@ test "the server agrees with a plain model on each pair of corrections" with sce
   first = Action.correct(who, each(fixes), by_desk: each(false, true))
   second = Action.correct(who, each(fixes), by_desk: false)
   actions = set_up + [first, second, :release(1), :expire]
+  play(actions.map(action => Move.act(action)))
+}
+
+// Nor does an offer often end while other jobs wait for its truck. Here the second member's job is
+// on offer to the only flatbed, and the first and the third wait for a tire kit, or else for it.
+test "the server agrees with a plain model on who gets a truck whose offer ends" with scenarios {
+  set_time_limit(5m)
+  var actions: List<Action> = [
+    :cancel(4),
+    :cancel(3),
+    :cancel(2),
+    :change_truck(0, :set_gear(:flatbed)),
+    :correct(0, :set_trouble(each(Trouble.puncture, :wreck)), by_desk: false),
+    :report(2, each(Trouble.puncture, :wreck)),
+  ]
+
+  if each(false, true) { actions.push(:change_truck(2, :switch_duty)) }
+  fixes = Trouble.all.map(trouble => Fix.set_trouble(trouble)) + [Fix.move_to(north: 3)]
+  endings = fixes.map(fix => Action.correct(1, fix, by_desk: false)) + [
+    Action.change_truck(0, :set_driver(4)),
+    :change_truck(0, :switch_capacity),
+    :cancel(1),
+    :assign(1, truck: 2),
+    :decline(0),
+    :expire,
+  ]
+
+  actions.extend([each(endings), :decline(0), :expire])
   play(actions.map(action => Move.act(action)))
 }
