@@ -108,6 +108,7 @@ pub fn expire_offer(edit state: State, edit tx: Tx, job_id: Str) {
 pub fn State.offer_deadlines(self) -> store.Times<Text> { @jobs.times(it => it.expiry) }
 
 // Ends an offer that wasn't taken. The job goes to the next truck, and the truck to the next job.
+// But a withdrawal gives the job no priority, so the truck goes to any job that's ahead of it.
 fn State.move_on(edit self, edit tx: Tx, open: OpenOffer, outcome: Outcome) {
   proved require @jobs.row(open.job_id) == open.job and open.job.open_offer() == open.offer
   claim if (old self).is_matched_except(open.offer.crew.truck) { @is_matched() }
@@ -117,6 +118,12 @@ fn State.move_on(edit self, edit tx: Tx, open: OpenOffer, outcome: Outcome) {
   @record_end(tx, job_id, offer, outcome)
   @jobs.put(job_id, Job { ..job, stage: :waiting, passed: job.passed_after(offer, outcome) })
   spec freed = self
+  if outcome is :withdrawn
+      and @oldest_job_for(offer.crew.truck) is some(first)
+      and first != job_id {
+    @offer_next(edit tx, first)
+  }
+
   @offer_next(edit tx, job_id)
   spec moved = self
   @find_work_for(edit tx, offer.crew.truck)
