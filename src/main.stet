@@ -39,9 +39,12 @@ fn main() {
   dispatchers = config.tokens_from_env("DISPATCHER_TOKENS")
   http_config = http.Config { max_body: 65_536, staff_role: Role.dispatcher.rank }
 
+  // Each key keeps its reply in memory for a day.
+  store_options = saved_state.Options { max_idempotency_keys_per_caller: 5000 }
+
   // Check the settings first, since opening the data may upgrade it, and that can't be undone.
   http_config.validate(host)
-  with saved_state.Store = database.open() {
+  with saved_state.Store = database.open(store_options) {
     state.end_stale_offers()
     cores.each(config.core_count(port), _ => {
       http.serve(
