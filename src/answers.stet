@@ -118,15 +118,13 @@ fn State.move_on(edit self, edit tx: Tx, open: OpenOffer, outcome: Outcome) {
   @record_end(tx, job_id, offer, outcome)
   @jobs.put(job_id, Job { ..job, stage: :waiting, passed: job.passed_after(offer, outcome) })
   spec freed = self
-  if outcome is :withdrawn
-      and @oldest_job_for(offer.crew.truck) is some(first)
-      and first != job_id {
-    @offer_next(edit tx, first)
-  }
-
-  @offer_next(edit tx, job_id)
+  truck_id = offer.crew.truck
+  older = if outcome is :withdrawn { @older_job_for(truck_id, job.first_id(job_id)) } else { none }
+  first = older else job_id
+  @offer_next(edit tx, first)
   spec moved = self
-  @find_work_for(edit tx, offer.crew.truck)
+  second = if older is none { @oldest_job_for(truck_id) } else { some(job_id) }
+  if second is some(id) { @offer_next(edit tx, id) }
 
   // The first offer was chosen from all the free trucks, and the second from all but the first's.
   prove every id: Text {
@@ -135,11 +133,15 @@ fn State.move_on(edit self, edit tx: Tx, open: OpenOffer, outcome: Outcome) {
 
   prove every id: Text {
     if freed.has_no_job(id) {
-      moved.has_no_job(id) or moved.jobs.row(job_id)?.holder()?.truck == id
+      moved.has_no_job(id) or moved.jobs.row(first)?.holder()?.truck == id
     }
   }
 
   prove every id: Text {
-    if freed.has_no_job(id) { (old self).has_no_job(id) or id == offer.crew.truck }
+    if freed.has_no_job(id) { (old self).has_no_job(id) or id == truck_id }
+  }
+
+  prove if (old self).is_matched_except(truck_id) and older is not none {
+    @jobs.row(first)?.holder()?.truck == truck_id and @lost_to_older_job(old self, job_id, truck_id)
   }
 }

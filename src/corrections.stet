@@ -19,6 +19,14 @@ pub data Correction {
 // again, so without a limit a member could pester their drivers endlessly.
 pub type Withdrawals = Int where 0 <= it <= 5
 
+fn one_more(withdrawals: Withdrawals) -> Withdrawals {
+  Withdrawals.of(withdrawals + 1) else fail error.new(
+    429,
+    "your corrections have withdrawn too many offers, so ask a dispatcher to make this one",
+    code: "too_many_corrections",
+  )
+}
+
 fn Report.corrected_by(self, correction: Correction) -> Report {
   Report {
     ..self,
@@ -58,28 +66,23 @@ pub fn State.correct(edit self, edit tx: Tx, id: Str, correction: Correction) {
   report = job.report.corrected_by(correction)
   if report == job.report { return }
 
-  var corrected = Job { ..job, report }
+  if job.stage is :offered(offer) and report.outline() != job.report.outline() {
+    outcome = offer.unanswered_outcome(tx.now)
+    is_counted = outcome is :withdrawn and not viewer.is_dispatcher()
+    withdrawals = if is_counted { one_more(job.withdrawals) } else { job.withdrawals }
+    corrected = Job { ..job, report, withdrawals }
+    @jobs.put(id, corrected)
+    return @move_on(edit tx, OpenOffer { job_id: id, job: corrected, offer }, outcome)
+  }
+
+  corrected = Job { ..job, report }
   @jobs.put(id, corrected)
   crew = job.holder() else return @offer_next(edit tx, id)
-  :offered(offer) = job.stage else {
-    truck = @trucks.get(crew.truck) else panic("trucks are never removed")
-    if truck.can_keep(corrected) { return }
+  truck = @trucks.get(crew.truck) else panic("trucks are never removed")
+  if not truck.can_keep(corrected) {
     fail error.conflict(
       "the truck on its way can't do that, so ask its driver or a dispatcher to release the job",
       code: "truck_unsuitable",
     )
   }
-
-  if report.outline() == job.report.outline() { return }
-  outcome = offer.unanswered_outcome(tx.now)
-  if outcome is :withdrawn and not viewer.is_dispatcher() {
-    corrected.withdrawals = Withdrawals.of(job.withdrawals + 1) else fail error.new(
-      429,
-      "your corrections have withdrawn too many offers, so ask a dispatcher to make this one",
-      code: "too_many_corrections",
-    )
-    @jobs.put(id, corrected)
-  }
-
-  @move_on(edit tx, OpenOffer { job_id: id, job: corrected, offer }, outcome)
 }

@@ -116,6 +116,7 @@ fn State.offer_next(edit self, edit tx: Tx, id: Str) {
   if job.stage is not :waiting { panic("only a waiting job is offered") }
   Candidate { crew, meters } = @nearest_candidate(job) else return
   offer = Offer { id: tx.new_id(), crew, meters, made_at: tx.now, expires_at: tx.now + offer_time }
+  if @past_offers.has(offer.id) { panic("a new id has never been used") }
   @jobs.put(id, Job { ..job, stage: :offered(offer), as_offered: none })
 }
 
@@ -160,6 +161,13 @@ fn State.oldest_job_for(self, truck_id: Str) -> Text? {
   }
 
   none
+}
+
+// The same, but only if that job was reported before the one with this id.
+fn State.older_job_for(self, truck_id: Str, first_id: Str) -> Text? {
+  id = try @oldest_job_for(truck_id)
+  job = @jobs.get(id) else panic("jobs are never removed")
+  if job.first_id(id) < first_id { id } else { none }
 }
 
 // What a driver needs to decide. It leaves out the member and their note, so no route can show

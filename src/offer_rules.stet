@@ -123,14 +123,16 @@ fn State.skips_no_older_job(self, truck_id: Str) -> Bool {
 // This is proved and never run, since it would scan the fleet a second time for each offer.
 
 // Whether each offer that has been made since `before` is to the nearest truck that could have had
-// it. That includes a truck which the same change gave to another job.
+// it. That includes a truck which the same change gave to another job, unless the job's own offer
+// was withdrawn and an older one took its truck.
 spec fn State.offers_nearest_since(self, before: State) -> Bool {
   every id: Text, rival_id: Text {
     if @jobs.row(id) is some(job)
         and offer_only_in(job, before.jobs.row(id)) is some(offer)
         and @trucks.row(rival_id) is some(rival)
         and could_take(job, rival_id, rival)
-        and @was_free_since(before, rival_id) {
+        and @was_free_since(before, rival_id)
+        and not @lost_to_older_job(before, id, rival_id) {
       @trucks.row(offer.crew.truck) is some(chosen)
         and offer.meters == chosen.location.distance_to(job.report.location)
         and offer.candidate().comes_first(job, rival_id, rival)
@@ -143,4 +145,17 @@ spec fn State.was_free_since(self, before: State, truck_id: Str) -> Bool {
   every id: Text {
     before.jobs.row(id)?.holder()?.truck != truck_id or @jobs.row(id)?.holder()?.truck != truck_id
   }
+}
+
+// Whether the change withdrew this truck's offer of this job, and gave it an earlier report.
+spec fn State.lost_to_older_job(self, before: State, id: Str, truck_id: Str) -> Bool {
+  before.jobs.row(id) is some(job)
+    and job.stage is :offered(offer)
+    and offer.crew.truck == truck_id
+    and @past_offers.row(offer.id)?.outcome is some(:withdrawn)
+    and any other: Text {
+      @jobs.row(other) is some(older)
+        and older.holder()?.truck == truck_id
+        and (older.origin?.first else other) < (job.origin?.first else id)
+    }
 }
