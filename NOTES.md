@@ -5,9 +5,8 @@
 - **What if a correction needs more than the truck that's on its way has?** It gets 409
   `truck_unsuitable`, since rule 1 outranks the ticket. The winner or a dispatcher has to release the
   job, and then its replacement can be corrected.
-- **Does an open offer show a correction?** It doesn't, because of rule 9. If its truck can still do
-  the job, it keeps the place, vehicle, problem and distance that it was made with, even if another
-  truck is now nearer. Its driver sees the correction on accepting, and later offers have it.
+- **Does an upgrade lift a bar that an older build set for a member's correction?** It doesn't, since
+  a saved bar doesn't say what caused it. A dispatcher's retry lifts it.
 
 ## Rules that must always hold
 
@@ -33,6 +32,9 @@
 14. Only I or a dispatcher can correct my report, and only before a truck arrives.
 15. An offer withdrawn by a correction never bars its truck, and my corrections withdraw at most five
     offers of my job.
+16. When I accept an offer, the job that I win has the place, vehicle and problem that the offer
+    showed.
+17. A truck freed by a withdrawn offer never goes to a later report while mine waits and could have it.
 
 ## Other rules
 
@@ -45,13 +47,16 @@
 - A truck that declines a job or lets it expire isn't asked again, unless a dispatcher retries the job.
 - A replacement's bars are on trucks, whoever drives them. They include a truck whose offer had
   expired when the earlier job was assigned.
-- A waiting job is offered as soon as a truck can take it, oldest report first. A job that has just
-  been declined, or a new replacement, goes to its next truck before the freed truck gets another job.
+- A waiting job is offered as soon as a truck can take it, oldest report first. A job whose offer has
+  just been declined or has expired, or a new replacement, goes to its next truck before the freed
+  truck gets another job.
 - A driver who goes off duty while they have an offer declines it, so they aren't asked again when
   they're back.
 - An offer is withdrawn if its job is canceled or assigned, or if a dispatcher takes its truck off
   duty, changes its driver or leaves it unsuited to the job. That doesn't count as the truck's turn.
   Moving a truck, or adding a nearer one, leaves an open offer as it is.
+- A correction that comes at or after an offer's deadline withdraws nothing, so it's neither counted
+  nor limited.
 - A correction lifts no bars, so a truck that passed on the mistaken report isn't asked again.
 - A truck that has won a job can't lose its driver, or what the job needs, until the job ends. It may
   go off duty, and still finishes the job.
@@ -76,6 +81,9 @@
 - A write that's repeated under its `idempotency-key` within a day gets its first reply, with any
   phone number in it, even if the job has since ended or the caller's token has been replaced. If
   that reply had a token, the repeat gets 409 `already_done`, and a dispatcher has to issue another.
+- The limit of 5,000 keys applies to each dispatcher too. A key counts for a few seconds past its day.
+- `job_yours` goes by the driver, whichever truck they won with. Answering the offer that they
+  accepted still gets `offer_accepted`.
 - A driver's own truck shows the id of the job that it's been offered, which they can't open unless
   they win it.
 - Someone else's job or offer gets 404, and a route for another role gets 403. Answering an offer that

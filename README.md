@@ -19,7 +19,7 @@ NOTES.md has the finer rules.
 
 `DISPATCHER_TOKENS` lists the dispatchers, as `name:token,name:token`. The server listens on `HOST` and `PORT` (127.0.0.1 and 8080), and keeps its data in the folder `DATA` (./data). If it's called by a domain name, list that in `HOSTS`. It speaks plain HTTP, so put it behind a proxy that has TLS.
 
-Data that older builds saved still loads, and a job that was won before there were due times is due 45 minutes after its win. Back up `DATA` before an upgrade, since an older build may refuse what this one saves.
+Data that older builds saved still loads, and a job that was won before there were due times is due 45 minutes after its win. If an older build left an offer open after its job's place, vehicle or problem was corrected, the server ends that offer as it starts. Back up `DATA` before an upgrade, since an older build may refuse what this one saves.
 
 Once it says that it's listening, this takes one job from report to arrival:
 
@@ -67,7 +67,9 @@ Once it says that it's listening, this takes one job from report to arrival:
 | Dispatcher | `POST`, `DELETE /tokens/:id` | Replaces or revokes the token of the member or driver with that id |
 | Anyone | `GET /healthz` | Whether the server is ready |
 
-Enrolling a member or a driver returns their `token`, which is shown only once. A list returns `items` and `next`, and takes `limit` (up to 200) and `from` (the last page's `next`). A write that repeats an `idempotency-key` header within a day isn't done twice. Each key takes about half a kilobyte of memory for that day, so leave it off a truck's frequent `location` updates. A refusal has a code, as in `{"error": "offer_expired", "message": "…"}`.
+Enrolling a member or a driver returns their `token`, which is shown only once. A list returns `items` and `next`, and takes `limit` (up to 200) and `from` (the last page's `next`). A refusal has a code, as in `{"error": "offer_expired", "message": "…"}`.
+
+Answering an offer that has ended gets 409 `offer_accepted`, `offer_declined`, `offer_expired` or `offer_withdrawn`. But if that driver has since won the job, as by an assignment, the last three are `job_yours` while it's `accepted` or `arrived`. The message gives the job's id, and nothing changes.
 
 A job's `status` is `waiting` or `offered`, and then `accepted`, `arrived` and `completed`, or else `canceled` or `released`. A `vehicle` has a `description`, a `weight_kg` and an optional `flatbed_only`.
 
@@ -81,6 +83,21 @@ A job's `status` is `waiting` or `offered`, and then `accepted`, `arrived` and `
 | `breakdown` | `flatbed`, or `wheel_lift` unless the vehicle is `flatbed_only` | At least the vehicle's weight |
 | `collision` | `flatbed` | At least the vehicle's weight |
 
+### Repeating a write
+
+A write that repeats an `idempotency-key` header within a day isn't done twice. Each caller has **5,000 keys in a day**. Beyond that, a write under a new key gets 429 `too_many` and changes nothing, while repeats and writes without a key still work. So leave the key off a truck's frequent `location` updates.
+
+A key keeps its whole reply for that day. These were measured over 20,000 keys:
+
+| The reply | Its size | Memory for a key | For 5,000 keys |
+|-|-|-|-|
+| A truck | 0.2 KB | 0.9 KB | 5 MB |
+| An ordinary job | 0.7 KB | 1.5 KB | 8 MB |
+| A job with a note of 2,000 emoji | 9 KB | 11 KB | 54 MB |
+| At worst, a job whose note, description, names and phone numbers are full of characters that JSON escapes | 18 KB | 21 KB | 106 MB |
+
+On disk a key took about 1 KB ordinarily, and about 20 KB in the last two cases. That varies, so allow twice its memory.
+
 ### Correcting a report
 
 A job's member or a dispatcher may correct it while it's `waiting`, `offered` or `accepted`. That includes a replacement, and a later release copies the report as corrected.
@@ -92,9 +109,13 @@ Send any of `location`, `vehicle`, `problem` and `note`, as in a report. Each re
 | The job is | What happens |
 |-|-|
 | `waiting` | It's offered at once, if a truck can now take it |
-| `offered`, and that truck can still do it | The offer stays exactly as it was made. Its driver sees the correction on accepting, and later offers have it |
-| `offered`, and that truck can't | The offer is withdrawn, and the job goes to the next truck or waits. If the member corrected it, that truck isn't asked again unless a dispatcher retries the job |
+| `offered`, and only the note changes, or nothing | The offer stays as it is |
+| `offered`, and the place, the problem or anything about the vehicle changes | The offer is withdrawn, which doesn't bar its truck. The job is offered as corrected, nearest first, or waits. That's a new offer, with its own id and 60 seconds, even for the same truck |
 | `accepted`, and that truck can still do it | The winner sees the correction on the job |
+
+A job whose offer is withdrawn, for this or any other reason, has no priority over older ones. Waiting jobs are served oldest report first, each by the nearest truck that's still free.
+
+A member's corrections may withdraw **five offers** of one job. Those that withdraw none, and a dispatcher's, are neither counted nor limited. A retry keeps the count, and a replacement starts at zero.
 
 A correction that's refused changes nothing:
 
@@ -105,6 +126,7 @@ A correction that's refused changes nothing:
 | 404 | It's from any other driver or member |
 | 409 `job_arrived`, `job_completed`, `job_canceled` or `job_released` | The truck has arrived, or the job has ended. For a released job, correct its replacement |
 | 409 `truck_unsuitable` | The truck that's on its way couldn't do the corrected job. Ask its driver or a dispatcher to release the job, and then correct the replacement |
+| 429 `too_many_corrections` | It's the member's, and would withdraw a sixth offer. A dispatcher can still make it |
 
 ### When a truck doesn't come
 
@@ -137,12 +159,13 @@ Offers:
 
 - A job is only offered to or held by a truck that has the equipment and the capacity for it, even after the truck's record changes or the report is corrected. A truck that has an offer is on duty, and its driver has a token.
 - No truck holds two jobs, and no member has two that are open.
-- A truck is **barred** from a job only by declining it, letting its offer expire or losing the offer to the member's correction. A replacement starts with the earlier job's bars, and bars the released truck too. Only a dispatcher lifts a bar.
-- Each offer goes to the available, suitable truck that's nearest when it's made, and isn't barred. A tie goes to the truck that was added first.
+- A truck is **barred** from a job only by declining it or letting its offer expire, and never by a withdrawal. A replacement starts with the earlier job's bars, and bars the released truck too. Only a dispatcher lifts a bar.
+- Each offer goes to the available, suitable truck that's nearest when it's made, and isn't barred. A tie goes to the truck that was added first. If that would be the truck whose offer of the job was just withdrawn, only an earlier report can take it first.
 - No job is left waiting while there's such a truck.
-- A truck is offered a job only once, unless a dispatcher retries the job, or causes the offer to be withdrawn by changing the truck, its driver's token or the report.
-- An offer's deadline is 60 seconds after it's made. It never changes, so it shows the place, the vehicle and the problem as they were then, even if they've since been corrected.
-- Each offer's end is recorded once, and for good. It's `expired` exactly when it ends at or after its deadline. Before then, only its own driver accepts or declines it, and going off duty counts as declining. It's only `withdrawn` if the job was canceled or assigned, or the truck can no longer take it.
+- A truck is offered a job only once, unless a dispatcher retries the job, or the offer is withdrawn by a correction or by a dispatcher's change to the truck or its driver's token.
+- A member's corrections withdraw at most five offers of a job. Its count starts at zero, and nothing else changes it.
+- An offer's deadline is 60 seconds after it's made. It never changes, and nor do its job's place, vehicle and problem while it's open. So a driver who accepts it wins the job that it showed.
+- Each offer's end is recorded once, and for good. It's `expired` exactly when it ends at or after its deadline. Before then, only its own driver accepts or declines it, and going off duty counts as declining. It's only `withdrawn` if the job was canceled or assigned, its place, vehicle or problem was corrected, or the truck can no longer take it.
 
 Winners and releases:
 
@@ -155,7 +178,7 @@ Reports and callouts:
 
 - Only a job's member or a dispatcher corrects or cancels it, and only before the arrival. Only its winner can say that they've arrived, and their word is taken for it.
 - A correction sets the fields that it was given, keeps the others and leaves the job open. It uses no callout, and never changes the job's member, its winner, its due time or the year that pays.
-- A correction or a release never changes which report the job counts as in the line. That the line follows that order is only tested. A later report can still be served first, by a truck that's barred from the earlier one. That includes a truck lost to a mistaken correction, even once it's put right.
+- A correction or a release never changes which report the job counts as in the line. That the line follows that order is only tested. A later report can still be served first, by a truck that's barred from the earlier one.
 - A report, a win, an arrival and an end each carry the time when they were made. A replacement keeps the time of the first report.
 - An arrival uses exactly one of the member's callouts, in the year of the report. Nothing else adds, changes or removes one. However many trucks are sent, no two callouts are for the same breakdown.
 - No arrival takes a member over their allowance.
@@ -169,7 +192,7 @@ These are **proved** of the functions that make the replies. They trust each han
 - No GET's reply to a member or a driver depends on another person's phone number or allowance, unless one of the two has won the other's job and it's still open. Nor does it depend on their name, unless one has ever won the other's job.
 - A member or a driver who asks for, corrects, cancels, releases, arrives at or completes someone else's job, or answers someone else's offer, gets the very same refusal as if it didn't exist.
 
-**Checked on every write:** only a dispatcher changes people's records and tokens, a driver changes only their own truck's place and duty, and a new offer never has the id of one that has ended. The proof that a truck is asked only once relies on the check of a driver's changes.
+**Checked on every write:** only a dispatcher changes people's records and tokens, a driver changes only their own truck's place and duty, a new offer never has the id of one that has ended, and a truck whose offer is withdrawn isn't offered a later report while an earlier one that it could take waits. The proof that a truck is asked only once relies on the check of a driver's changes.
 
 **Only tested:**
 
@@ -177,6 +200,8 @@ These are **proved** of the functions that make the replies. They trust each han
 - That the queue, and a truck that comes free, put a replacement in its first job's place. That it's offered before the freed truck gets another job, and isn't counted or refused by the limit of 50 reports.
 - That the queue shows a corrected job in the same place, that a correction isn't counted or refused by the limit of 50 reports, and that one which is refused saves nothing.
 - That a due time is the one that was asked for, and that older data loads.
+- That the server starts by ending any offer from an older build that no longer shows its job.
+- Which refusal an ended offer gets, including `job_yours`, and the limit of 5,000 keys.
 - That a request which should succeed does, that a list leaves nothing out and is in order, and that a driver is shown the offer that they have. Runs of the whole server are compared with a plain model, while trucks are added and equipment, drivers, tokens and allowances change, and jobs are corrected, run late and are released.
 - That a token signs in its own holder, in their own role, and stops working when it's revoked.
 - That a route does the thing that it names, with the values that were sent. No proof sees a request.
@@ -188,7 +213,7 @@ These are **proved** of the functions that make the replies. They trust each han
 - The distance formula, and that the year begins on 1 January.
 - Races, crashes, power losses and disk faults, in simulation. test/run.stet also races and kills the built server, with 1,000 trucks.
 
-All records stay in memory as well as on disk, and none is ever removed. Each offer looks at every truck, which took about 12 ms with 10,000 trucks. It takes longer as more trucks pass on the job: about 70 ms once 4,500 of 5,000 had.
+All records stay in memory as well as on disk, and none is ever removed. Each offer looks at every truck, which took about 12 ms with 10,000 trucks. It takes longer as more trucks pass on the job: about 70 ms once 4,500 of 5,000 had. A withdrawal also looks through the waiting jobs: 20 to 40 ms with 20,000 that its truck couldn't take.
 
 ## The code
 
