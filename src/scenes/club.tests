@@ -46,8 +46,8 @@ pub fn driver(name: Str) -> Person {
 // A truck that's on duty, and its driver. Both have the same name.
 pub data Crew { truck: Text, driver: Text, client: TestClient }
 
-// Jobs are at latitude 0 and longitude 0, and the truck is `north` degrees from there.
-pub fn crew(name: Str, north: Int, equipment: Str = "wheel_lift", capacity_kg: Int = 3000) -> Crew {
+// Trucks and jobs are all at longitude 0, and `north` is the latitude.
+pub fn crew(name: Str, north: F64, equipment: Str = "wheel_lift", capacity_kg: Int = 3000) -> Crew {
   Person { id, client } = driver(name)
   Crew {
     truck: add_truck(name, id, north, equipment, capacity_kg).text_at("id"),
@@ -56,7 +56,11 @@ pub fn crew(name: Str, north: Int, equipment: Str = "wheel_lift", capacity_kg: I
   }
 }
 
-pub fn add_truck(name: Str, driver_id: Str, north: Int, equipment: Str, capacity_kg: Int) -> Reply {
+pub fn flatbed(name: Str, north: F64 = 1) -> Crew {
+  crew(name, north, "flatbed", capacity_kg: 3500)
+}
+
+pub fn add_truck(name: Str, driver_id: Str, north: F64, equipment: Str, capacity_kg: Int) -> Reply {
   fields = json.object()
     .put("name", name)
     .put("equipment", [equipment])
@@ -79,10 +83,11 @@ pub fn report(
   problem: Str = "breakdown",
   weight_kg: Int = 1500,
   note: Str = "by the bridge",
+  north: F64 = 0,
 ) -> Reply {
   fields = json
     .object()
-    .object("location", json.object().put("lat", 0).put("lon", 0))
+    .object("location", json.object().put("lat", north).put("lon", 0))
     .object("vehicle", json.object().put("description", "a red car").put("weight_kg", weight_kg))
     .put("problem", problem)
     .put("note", note)

@@ -3,14 +3,12 @@ import tasks
 import server/scenarios { kill, start, wait }
 import ./club {
   Crew, Person, accept, accept_with, answer, break_down, correct, crew, decline, dispatcher, driver,
-  eta, expect_refused, field, has_offer, latest_job, listed_ids, member, moment_at, now, offer_to,
-  outcomes, release, report, set_clock, status_of, statuses_of, step, used_by, weighing,
+  eta, expect_refused, field, flatbed, has_offer, latest_job, listed_ids, member, moment_at, now,
+  offer_to, outcomes, release, report, set_clock, status_of, statuses_of, step, used_by, weighing,
   with_server,
 }
 
 with scenarios
-
-fn flatbed(name: Str, north: Int = 1) -> Crew { crew(name, north, "flatbed", capacity_kg: 3500) }
 
 test "a correction replaces the fields that it has, keeps the rest and outlasts a restart" {
   with_server(() => {

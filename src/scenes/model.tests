@@ -450,7 +450,7 @@ fn Real.send(edit self, model: Model, action: Action) -> Reply {
     :assign(who, truck) => dispatcher()
       .post("/jobs/{@job(model.job_of_member(who))}/assign", field("truck", @truck(truck)))
     :add_truck(who, north) => {
-      reply = add_truck("truck", @drivers[who].id, north, "wheel_lift", 5000)
+      reply = add_truck("truck", @drivers[who].id, F64(north), "wheel_lift", 5000)
       if reply.status() == 201 { @trucks.push(reply.text_at("id")) }
       reply
     }

@@ -1,5 +1,6 @@
 // Enrolling people, and signing them in.
-import server/scenarios { anonymous, count_writes_containing }
+import json
+import server/scenarios { Reply, anonymous, count_writes_containing }
 import ./club { dispatcher, driver, member, signed_in, with_server }
 
 with scenarios
@@ -11,6 +12,18 @@ test "a dispatcher enrolls a member, who has four callouts a year unless told ot
     expect dispatcher().post("/members", ann).int_at("allowance") == 4
     expect dispatcher().post("/members", `{"name":" ","phone":"1"}`).status() == 400
     expect dispatcher().post("/members", `{"name":"A","phone":"1","allowance":-1}`).status() == 400
+  })
+}
+
+fn enroll(name: Str, phone: Str) -> Reply {
+  dispatcher().post("/members", json.object().put("name", name).put("phone", phone).finish())
+}
+
+test "a name has up to 200 characters, and a phone number 40" {
+  with_server(() => {
+    (name, phone) = ("é".repeat(200), "5".repeat(40))
+    expect enroll(name, phone).status() == 201
+    expect enroll("{name}é", phone).status() == 400 and enroll(name, "{phone}5").status() == 400
   })
 }
 
@@ -38,6 +51,22 @@ test "members are listed in pages" {
     last = dispatcher().get("/members?limit=2&from={first.text_at("next")}")
     expect last.text_at("items.0.name") == "cy" and last.json_at("next") == "null"
   })
+}
+
+test "a page has 50 items, unless its limit is another number from 1 to 200" {
+  with_server(() => {
+    for number in 0..51 { _ = member("member{number}") }
+    (usual, largest) = (dispatcher().get("/members"), dispatcher().get("/members?limit=200"))
+    expect usual.int_at("items.size") == 50 and usual.json_at("next") != "null"
+    expect largest.int_at("items.size") == 51 and largest.json_at("next") == "null"
+    for limit in [0, 201] {
+      expect dispatcher().get("/members?limit={limit}").status() == 400
+    }
+  })
+}
+
+test "the health check needs no token" {
+  with_server(() => expect anonymous().get("/healthz").status() == 200)
 }
 
 test "a token stops working when it's replaced or revoked, and is never stored" {

@@ -2,8 +2,9 @@
 import tasks
 import server/scenarios { Reply, kill, move_clock, start }
 import ./club {
-  accept, assign, break_down, crew, decline, dispatcher, has_offer, latest_job, listed_ids, member,
-  moment_at, outcomes, release, report, set_clock, set_due, statuses_of, step, used_by, with_server,
+  accept, assign, break_down, crew, decline, dispatcher, flatbed, has_offer, latest_job, listed_ids,
+  member, moment_at, outcomes, release, report, set_clock, set_due, status_of, statuses_of, step,
+  used_by, with_server,
 }
 
 with scenarios
@@ -123,6 +124,21 @@ test "a member whose token is revoked still gets a replacement" {
     _ = accept(tom)
     expect dispatcher().delete("/tokens/{ann.id}").status() == 204
     expect release(tom.client, job).status() == 200 and accept(una).text_at("member.id") == ann.id
+  })
+}
+
+test "a winner whose token is revoked keeps the job until a dispatcher releases it" {
+  with_server(() => {
+    (tom, una, ann) = (flatbed("tom", north: 51.5), flatbed("una", north: 52), member("ann"))
+    job = report(ann, weight_kg: 1400, north: 51.5).text_at("id")
+    expect accept(tom).status() == 200
+    expect dispatcher().delete("/tokens/{tom.driver}").status() == 204
+    expect step(tom.client, job, "arrive").status() == 401
+    expect status_of(job) == "accepted" and not has_offer(una)
+
+    replacement = release(dispatcher(), job).text_at("replaced_by")
+    expect has_offer(una) and una.client.get("/me/truck").text_at("job") == replacement
+    expect used_by(ann) == 0
   })
 }
 

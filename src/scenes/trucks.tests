@@ -1,8 +1,8 @@
 // Keeping trucks' records.
 import server/scenarios
 import ./club {
-  accept, answer, break_down, has_offer, offer_to, outcomes, status_of, step, change_truck, crew,
-  dispatcher, driver, field, member, with_server,
+  accept, add_truck, answer, break_down, decline, flatbed, has_offer, offer_to, outcomes, report,
+  status_of, step, change_truck, crew, dispatcher, driver, field, member, with_server,
 }
 
 with scenarios
@@ -133,5 +133,18 @@ test "a driver who keeps going off duty and back on is offered a job only once" 
 
     expect outcomes(job) == ["declined"] and not has_offer(tom)
     expect dispatcher().get("/queue").text_at("items.0.id") == job
+  })
+}
+
+test "a bar stays with the truck, and doesn't follow its driver" {
+  with_server(() => {
+    (tom, una) = (flatbed("tom", north: 51.5), driver("una"))
+    job = report(member("ann"), weight_kg: 1400, north: 51.5).text_at("id")
+    expect decline(tom).status() == 204
+    expect change_truck(tom, field("driver", una.id)).status() == 200
+    expect una.client.get("/me/offer").json_at("offer") == "null" and status_of(job) == "waiting"
+
+    expect add_truck("second", tom.driver, 51.5, "flatbed", 3500).text_at("job") == job
+    expect accept(tom).text_at("id") == job
   })
 }
