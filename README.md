@@ -59,7 +59,7 @@ Once it says that it's listening, this takes one job from report to arrival:
 | Dispatcher | `GET /late` | The accepted jobs whose `due_at` is now or past, earliest due first, and then oldest report first |
 | Dispatcher | `POST /jobs/:id/due` | Makes an accepted job due `eta_minutes` from now |
 | Dispatcher | `GET /jobs/:id/offers` | A job's past offers, and how each ended |
-| Dispatcher | `POST /jobs/:id/retry` | Offers a waiting job again, to the trucks that passed or were released too |
+| Dispatcher | `POST /jobs/:id/retry` | Offers a waiting job again, and lifts its bars |
 | Dispatcher | `POST /jobs/:id/assign` | Gives a job that nobody has won to a suitable, available `truck`, with an optional `eta_minutes` |
 | Dispatcher | `POST`, `GET /members`; `GET`, `PATCH /members/:id` | `name`, `phone` and `allowance` |
 | Dispatcher | `POST`, `GET /drivers`; `GET`, `PATCH /drivers/:id` | `name` and `phone` |
@@ -136,7 +136,7 @@ A correction that's refused changes nothing:
     call $DEE /jobs/$JOB/due '{"eta_minutes": 10}'
     call $DEE /jobs/$JOB/release '{"reason": "not answering"}'
 
-The job's winner may release it too. That's only possible while it's `accepted`, and takes a `reason` of 1 to 200 characters. The job ends as `released`, and any later step on it gets 409 `job_released`. In the same change the member gets a **replacement**, with the same place, vehicle, problem, note and `reported_at`. It's an ordinary job, with an id and a list of offers of its own, and may be released in its turn. But:
+The job's winner may release it too. That's only possible while it's `accepted`, and takes a `reason` of 1 to 200 characters. The job ends as `released`, and any later step on it gets 409 `job_released`. In the same change the member gets a **replacement**, with the same place, vehicle, problem, note and `reported_at`. It's an ordinary job, with an id and a list of offers of its own, and may be released too. But:
 
 - It keeps the first report's place in line, and is offered onward before the freed truck gets another job. In `GET /jobs` it's the newest.
 - It isn't offered to the released truck, or to one that was barred from the job it replaces. A retry lifts those bars, and a dispatcher may assign any of those trucks.
@@ -213,7 +213,7 @@ These are **proved** of the functions that make the replies. They trust each han
 - The distance formula, and that the year begins on 1 January.
 - Races, crashes, power losses and disk faults, in simulation. test/run.stet also races and kills the built server, with 1,000 trucks.
 
-All records stay in memory as well as on disk, and none is ever removed. Each offer looks at every truck, which took about 12 ms with 10,000 trucks. It takes longer as more trucks pass on the job: about 70 ms once 4,500 of 5,000 had. A withdrawal also looks through the waiting jobs: 20 to 40 ms with 20,000 that its truck couldn't take.
+All records stay in memory as well as on disk, and none is ever removed. Each offer looks at every truck, which took about 12 ms with 10,000 trucks. It takes longer as more trucks are barred from the job: about 70 ms once 4,500 of 5,000 were. A withdrawal also looks through the waiting jobs: 20 to 40 ms with 20,000 that its truck couldn't take.
 
 ## The code
 

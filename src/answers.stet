@@ -74,10 +74,9 @@ fn Offer.unanswered_outcome(self, now: Moment) -> Outcome {
   if now < @expires_at { :withdrawn } else { :expired }
 }
 
-// The trucks that have passed, once this offer has ended without being taken. One whose offer was
-// withdrawn hasn't had its turn.
-fn Job.passed_after(self, offer: Offer, outcome: Outcome) -> List<Text> {
-  if outcome is :withdrawn { @passed } else { @passed + [offer.crew.truck] }
+// The trucks that are barred once this offer has ended without being taken. A withdrawal bars none.
+fn Job.barred_after(self, offer: Offer, outcome: Outcome) -> List<Text> {
+  if outcome is :withdrawn { @barred } else { @barred + [offer.crew.truck] }
 }
 
 fn State.record_end(edit self, tx: Tx, job_id: Str, offer: Offer, outcome: Outcome) {
@@ -116,7 +115,7 @@ fn State.move_on(edit self, edit tx: Tx, open: OpenOffer, outcome: Outcome) {
 
   OpenOffer { job_id, job, offer } = open
   @record_end(tx, job_id, offer, outcome)
-  @jobs.put(job_id, Job { ..job, stage: :waiting, passed: job.passed_after(offer, outcome) })
+  @jobs.put(job_id, Job { ..job, stage: :waiting, barred: job.barred_after(offer, outcome) })
   spec freed = self
   truck_id = offer.crew.truck
   older = if outcome is :withdrawn { @older_job_for(truck_id, job.first_id(job_id)) } else { none }

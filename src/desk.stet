@@ -26,18 +26,18 @@ pub fn State.list_waiting(
     .page(cursor, limit, (id, job) => if job.stage is :waiting { some((id, job)) } else { none })
 }
 
-// Starts the offers again, so that the trucks that passed are asked once more.
+// Lifts the job's bars, and starts its offers again.
 pub fn State.offer_again(edit self, edit tx: Tx, id: Str) {
   viewer = access.writer_for(tx)
   viewer.must_be_dispatcher()
   job = @job(viewer, id)
   if job.stage is not :waiting { fail wrong_stage(job) }
-  @jobs.put(id, Job { ..job, passed: [] })
+  @jobs.put(id, Job { ..job, barred: [] })
   @offer_next(edit tx, id)
 }
 
 // Gives a job that nobody has won to a truck, as after a call to its driver. The truck may be one
-// that passed, or the one that has the job's offer, but it has to be able to do the job.
+// that's barred, or the one that has the job's offer, but it has to be able to do the job.
 pub fn State.assign(edit self, edit tx: Tx, id: Str, truck_id: Str, eta: Eta) {
   claim if (old self).is_matched() { @is_matched() }
 
@@ -51,9 +51,9 @@ pub fn State.assign(edit self, edit tx: Tx, id: Str, truck_id: Str, eta: Eta) {
   assigned = Job { ..job, stage: :accepted(winner) }
   :offered(offer) = job.stage else return @jobs.put(id, assigned)
 
-  // A truck that let its offer expire has passed, which matters if the job is later released.
+  // A truck that let its offer expire is barred, which matters if the job is later released.
   outcome = offer.unanswered_outcome(tx.now)
-  @jobs.put(id, Job { ..assigned, passed: job.passed_after(offer, outcome) })
+  @jobs.put(id, Job { ..assigned, barred: job.barred_after(offer, outcome) })
   @record_end(tx, id, offer, outcome)
   @find_work_for(edit tx, offer.crew.truck)
 }

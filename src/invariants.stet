@@ -107,7 +107,7 @@ pub State is saved_state.Stored {
 
     fair_offers = jobs.all_changes(before.jobs, (_, was, now) => begins_rightly(was, now, tx.now))
     kept_fair_offers =
-      tx.keeps_rule("a new offer gives 60 seconds to a truck that hasn't passed", fair_offers)
+      tx.keeps_rule("a new offer gives 60 seconds to a truck that isn't barred", fair_offers)
     proved require kept_fair_offers
 
     steady_offers = jobs.all_changes(before.jobs, (_, was, now) => shows_rightly(was, now))
@@ -140,23 +140,23 @@ pub State is saved_state.Stored {
     tx.guard_rule("an offer that has ended is never opened again", new_ids)
 
     // Nor does it know the order in which a loop walks the queue.
-    in_turn = past_offers.all_changes(before.past_offers, (_, _, now) => {
+    oldest_first = past_offers.all_changes(before.past_offers, (_, _, now) => {
       past = now else return true
       past.outcome is not :withdrawn or after.skips_no_older_job(past.offer.crew.truck)
     })
 
-    tx.guard_rule("a truck whose offer is withdrawn skips no older job", in_turn)
+    tx.guard_rule("a truck whose offer is withdrawn skips no older job", oldest_first)
 
     // A rule can't see the route, so a retry is a dispatcher's change that does nothing else.
     is_retry = by_dispatcher
       and same_people
       and trucks.all_changes(before.trucks, (_, _, _) => false)
       and jobs.all_changes(before.jobs, (_, was, now) => starts_over(was, now))
-    kept_turns = tx.keeps_rule(
-      "the trucks that passed are remembered until a retry",
-      is_retry or jobs.all_changes(before.jobs, (_, was, now) => after.remembers_turns(was, now)),
+    kept_bars = tx.keeps_rule(
+      "a bar comes from a decline or an expiry, and lasts until a retry",
+      is_retry or jobs.all_changes(before.jobs, (_, was, now) => after.keeps_bars(was, now)),
     )
-    proved require kept_turns
+    proved require kept_bars
 
     counted = jobs.all_changes(before.jobs, (_, was, now) => {
       after.counts_withdrawals(was, now, by_dispatcher)
@@ -166,8 +166,8 @@ pub State is saved_state.Stored {
     proved require kept_counted
 
     // Every offer leaves a record for good, so anyone who could repeat one could fill the store.
-    asked_once =
-      by_dispatcher or jobs.all_changes(before.jobs, (_, was, now) => uses_turn(was, now))
+    asked_once = by_dispatcher
+      or jobs.all_changes(before.jobs, (_, was, now) => bars_unless_corrected(was, now))
     tx.guard_rule("only a dispatcher or a correction can have a truck asked twice", asked_once)
 
     if not tx.skips_proof {

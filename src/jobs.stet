@@ -52,15 +52,18 @@ pub type Status = waiting | offered | accepted | arrived | completed | canceled 
 pub data Job {
   report: Report,
   stage: Stage = :waiting,
-  // The trucks that declined it or let it expire, and so aren't asked again. A replacement starts
-  // with its earlier job's, and the released truck.
-  passed: List<Text> = [],
+  // The trucks that aren't offered it, since they declined it or let it expire. A replacement
+  // starts with its earlier job's, and the released truck.
+  barred: List<Text> = [],
   arrived_at: Moment? = none,
   ended_at: Moment? = none,
   origin: Origin? = none,       // only for a replacement
   as_offered: Outline? = none,  // only in older data, as stale_offers.stet explains
   withdrawals: Withdrawals = 0,
 }
+
+// The bars are saved under the name that they first had.
+pub Job is store.Row { barred as "passed" }
 
 pub fn Job.status(self) -> Status {
   match @stage {

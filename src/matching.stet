@@ -45,7 +45,7 @@ fn State.is_available(self, truck_id: Str, truck: Truck) -> Bool {
 fn State.can_offer(self, job: Job, truck_id: Str, truck: Truck) -> Bool {
   truck.rig.meets(job.report.needs())
     and @is_available(truck_id, truck)
-    and not job.passed.has(truck_id)
+    and not job.barred.has(truck_id)
 }
 
 data Candidate { crew: Crew, meters: Int }
@@ -60,7 +60,7 @@ spec fn could_take(job: Job, truck_id: Str, truck: Truck) -> Bool {
   truck.on_duty
     and truck.driver is not none
     and truck.rig.meets(needs.needs_of(job.report.problem, job.report.vehicle))
-    and not job.passed.has(truck_id)
+    and not job.barred.has(truck_id)
 }
 
 spec fn State.is_right_candidate(self, job: Job, candidate: Candidate) -> Bool {

@@ -16,13 +16,13 @@ fn offer_only_in(row: Job?, other: Job?) -> Offer? {
 }
 
 // Whether an offer that this change makes runs for 60 seconds from now, and is for a truck that
-// hasn't had its turn.
+// isn't barred.
 fn begins_rightly(was: Job?, now: Job?, moment: Moment) -> Bool {
   job = now else return true
   offer = offer_only_in(now, was) else return true
   offer.made_at == moment
     and offer.expires_at == moment + 60s
-    and not job.passed.has(offer.crew.truck)
+    and not job.barred.has(offer.crew.truck)
 }
 
 // Whether a new offer shows the report as it is now, and neither it nor those parts of the report
@@ -68,29 +68,29 @@ fn is_true_record(past: PastOffer, before: State, after: State, tx: Tx) -> Bool 
   }
 }
 
-// Whether a job that's still awaiting a truck remembers each one that had passed, and adds just
-// the one whose offer this change records as declined or expired. So a withdrawal bars nobody.
+// Whether a job that's still awaiting a truck keeps its bars, and adds just the truck
+// whose offer this change records as declined or expired. So a withdrawal bars nobody.
 // `is_true_replacement` says which ones a replacement starts with.
-fn State.remembers_turns(self, was: Job?, now: Job?) -> Bool {
+fn State.keeps_bars(self, was: Job?, now: Job?) -> Bool {
   job = now else return true
-  earlier = was else return job.passed.is_empty() or job.origin is not none
+  earlier = was else return job.barred.is_empty() or job.origin is not none
   if job.stage is :waiting | :offered(_) | :accepted(_)
       and offer_only_in(was, now) is some(offer)
       and @past_offers.get(offer.id)?.outcome is some(:declined | :expired) {
-    job.passed == earlier.passed + [offer.crew.truck]
+    job.barred == earlier.barred + [offer.crew.truck]
   } else {
-    job.passed == earlier.passed
+    job.barred == earlier.barred
   }
 }
 
 // Whether a truck whose offer this change ends can't be offered that job again, unless a correction
 // was the cause.
-fn uses_turn(was: Job?, now: Job?) -> Bool {
+fn bars_unless_corrected(was: Job?, now: Job?) -> Bool {
   job = now else return true
   earlier = was else return true
   offer = offer_only_in(was, now) else return true
   job.stage is not :waiting | :offered(_)
-    or job.passed.has(offer.crew.truck)
+    or job.barred.has(offer.crew.truck)
     or job.withdrawals > earlier.withdrawals
     or shows_another_job(earlier)
 }
@@ -100,7 +100,7 @@ fn starts_over(was: Job?, now: Job?) -> Bool {
   was?.stage is some(:waiting)
     and now is some(job)
     and job.stage is :waiting | :offered(_)
-    and job.passed.is_empty()
+    and job.barred.is_empty()
     and was?.report == job.report
 }
 
@@ -113,7 +113,7 @@ fn State.skips_no_older_job(self, truck_id: Str) -> Bool {
   truck = @trucks.get(truck_id) else return false
   for row in @jobs.all_by(it => it.queue).before(job.origin?.first else id) {
     older = row.value()
-    if truck.rig.meets(older.report.needs()) and not older.passed.has(truck_id) { return false }
+    if truck.rig.meets(older.report.needs()) and not older.barred.has(truck_id) { return false }
   }
 
   true

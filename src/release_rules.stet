@@ -17,11 +17,11 @@ fn is_true_replacement(id: Str, job: Job, before: State, after: State) -> Bool {
   earlier = before.jobs.get(origin.replaces) else return false
   :accepted(winner) = earlier.stage else return false
   :released(release) = (after.jobs.get(origin.replaces) else return false).stage else return false
-  was_barred = earlier.passed.has(winner.crew.truck)
+  was_barred = earlier.barred.has(winner.crew.truck)
   release.replaced_by == id
     and job.report == earlier.report
     and origin.first == (earlier.origin?.first else origin.replaces)
-    and job.passed == if was_barred { earlier.passed } else { earlier.passed + [winner.crew.truck] }
+    and job.barred == if was_barred { earlier.barred } else { earlier.barred + [winner.crew.truck] }
 }
 
 // Whether each member whose job has been released since `before` has an open job for the same

@@ -10,7 +10,7 @@ pub type Reason = Text where 1 <= it.char_count() <= 200, "must have 1 to 200 ch
 pub data Release { winner: Winner, reason: Reason, replaced_by: Text }
 
 // The job that a replacement replaces, and the first job of their breakdown. Those differ once a
-// replacement has been released in its turn.
+// replacement has been released too.
 pub data Origin { replaces: Text, first: Text }
 
 // The id of the job that the member reported. It's the same for all the jobs of one breakdown.
@@ -36,11 +36,11 @@ pub fn State.release(edit self, edit tx: Tx, id: Str, reason: Reason) {
   @jobs.put(id, Job { ..job, stage, ended_at: tx.now })
 
   truck_id = winner.crew.truck
-  passed = if job.passed.has(truck_id) { job.passed } else { job.passed + [truck_id] }
+  barred = if job.barred.has(truck_id) { job.barred } else { job.barred + [truck_id] }
   origin = Origin { replaces: id, first: job.first_id(id) }
   @jobs.insert(replaced_by, Job {
     report: job.report,
-    passed,
+    barred,
     origin,
     as_offered: none,
     withdrawals: 0,

@@ -295,11 +295,11 @@ fn broken_by_ending(outcome: Outcome, job: Job, by: Editor) -> Text {
   })
 }
 
-const tom_passed = Job { report: breakdown, passed: ["t1"] }
+const tom_barred = Job { report: breakdown, barred: ["t1"] }
 const by_timer = Editor { id: "", role: :member, now: toms_offer.expires_at }
 
-test "a new offer gives 60 seconds to a truck that hasn't passed" {
-  rule = "a new offer gives 60 seconds to a truck that hasn't passed"
+test "a new offer gives 60 seconds to a truck that isn't barred" {
+  rule = "a new offer gives 60 seconds to a truck that isn't barred"
   mistimed = each(
     Offer { ..toms_offer, expires_at: noon + 61s },
     Offer { ..toms_offer, expires_at: noon + 59s },
@@ -308,8 +308,8 @@ test "a new offer gives 60 seconds to a truck that hasn't passed" {
   expect broken_by_step(:waiting, :offered(mistimed), by_ann) == rule
 
   var before = club()
-  before.jobs.put("j1", tom_passed)
-  asked_again = Job { ..tom_passed, stage: :offered(toms_offer) }
+  before.jobs.put("j1", tom_barred)
+  asked_again = Job { ..tom_barred, stage: :offered(toms_offer) }
   expect broken_by(before, by_dee, state => state.jobs.put("j1", asked_again)) == rule
 }
 
@@ -337,9 +337,9 @@ test "each way of ending an offer has just one outcome" {
   canceled_late = Job { ..job_at(:canceled(none)), ended_at: by_timer.now }
   (right, job, by) = each(
     (Outcome.accepted, job_at(:accepted(tom_won)), by_tom),
-    (Outcome.declined, tom_passed, by_tom),
-    (Outcome.expired, tom_passed, by_timer),
-    (Outcome.expired, tom_passed, Editor { ..by_tom, now: by_timer.now }),
+    (Outcome.declined, tom_barred, by_tom),
+    (Outcome.expired, tom_barred, by_timer),
+    (Outcome.expired, tom_barred, Editor { ..by_tom, now: by_timer.now }),
     (Outcome.expired, canceled_late, Editor { ..by_ann, now: by_timer.now }),
     (Outcome.withdrawn, job_at(:canceled(none)), by_ann),
     (Outcome.withdrawn, assigned, by_dee),
@@ -352,7 +352,7 @@ test "each way of ending an offer has just one outcome" {
 
 test "nobody else ends an offer early while its truck can still take the job" {
   by = each(by_uma, by_ann, by_dee, Editor { ..by_timer, now: noon + 59_999ms })
-  expect broken_by_ending(each(Outcome.all), each(tom_passed, job_at(:waiting)), by) == false_record
+  expect broken_by_ending(each(Outcome.all), each(tom_barred, job_at(:waiting)), by) == false_record
 }
 
 test "a record is of the offer that ended, under its id and at that time" {
@@ -364,7 +364,7 @@ test "a record is of the offer that ended, under its id and at that time" {
   )
 
   expect broken_by(club_at(:offered(toms_offer)), by_tom, state => {
-    state.jobs.put("j1", tom_passed)
+    state.jobs.put("j1", tom_barred)
     state.past_offers.put("o1", declined)
     state.past_offers.put(id, record)
   }) == false_record
@@ -390,28 +390,28 @@ test "an offer that has ended is never opened again" {
   expect broken == "an offer that has ended is never opened again"
 }
 
-const forgotten_turn = "the trucks that passed are remembered until a retry"
+const wrong_bars = "a bar comes from a decline or an expiry, and lasts until a retry"
 
-test "a truck passes when it declines or lets its offer expire, and only then" {
-  expect broken_by_ending(:declined, job_at(:waiting), by_tom) == forgotten_turn
-  expect broken_by_ending(:expired, job_at(:waiting), by_timer) == forgotten_turn
-  expect broken_by_ending(:declined, Job { ..tom_passed, passed: ["t1", "t2"] }, by_tom)
-    == forgotten_turn
+test "a truck is barred when it declines or lets its offer expire, and only then" {
+  expect broken_by_ending(:declined, job_at(:waiting), by_tom) == wrong_bars
+  expect broken_by_ending(:expired, job_at(:waiting), by_timer) == wrong_bars
+  expect broken_by_ending(:declined, Job { ..tom_barred, barred: ["t1", "t2"] }, by_tom)
+    == wrong_bars
   for before in [club(), club_at(:waiting)] {
-    expect broken_by(before, by_ann, state => state.jobs.put("j1", tom_passed)) == forgotten_turn
+    expect broken_by(before, by_ann, state => state.jobs.put("j1", tom_barred)) == wrong_bars
   }
 }
 
-test "only a dispatcher's retry forgets the trucks that passed" {
+test "only a dispatcher's retry lifts a bar" {
   var before = club()
-  before.jobs.put("j1", tom_passed)
+  before.jobs.put("j1", tom_barred)
   to = each(Stage.waiting, :offered(toms_offer))
   expect broken_by(before, by_dee, state => state.set_stage(to)) == ""
-  expect broken_by(before, each(by_ann, by_tom), state => state.set_stage(to)) == forgotten_turn
+  expect broken_by(before, each(by_ann, by_tom), state => state.set_stage(to)) == wrong_bars
   expect broken_by(before, by_dee, state => {
     state.trucks.put("t1", Truck { ..wrecker, name: "Renamed" })
     state.set_stage(to)
-  }) == forgotten_turn
+  }) == wrong_bars
 }
 
 test "only a dispatcher or a correction can have a truck asked twice" {
@@ -431,7 +431,7 @@ test "a truck whose offer is withdrawn skips no older job" {
     ("j0", bos, rule),
     ("j2", Job { ..bos, origin: Origin { replaces: "j0", first: "j0" } }, rule),
     ("j2", bos, ""),
-    ("j0", Job { ..bos, passed: ["t1"] }, ""),
+    ("j0", Job { ..bos, barred: ["t1"] }, ""),
     ("j0", Job { report: Report { ..bos.report, problem: :stuck } }, ""),
   )
 
@@ -505,16 +505,16 @@ const toms_release = Release { winner: tom_won, reason: "flat tire", replaced_by
 
 const replacement = Job {
   report: breakdown,
-  passed: ["t0", "t1"],
+  barred: ["t0", "t1"],
   origin: Origin { replaces: "j1", first: "j1" },
 }
 
 // Releases Tom's job, which the truck "t0" had declined, and saves these jobs with it.
 fn broken_by_release(by: Editor, jobs: [(Str, Job)], release: Release = toms_release) -> Text {
   var before = club()
-  before.jobs.put("j1", Job { ..job_at(:accepted(tom_won)), passed: ["t0"] })
+  before.jobs.put("j1", Job { ..job_at(:accepted(tom_won)), barred: ["t0"] })
   broken_by(before, by, state => {
-    state.jobs.put("j1", Job { ..job_at(:released(release)), passed: ["t0"] })
+    state.jobs.put("j1", Job { ..job_at(:released(release)), barred: ["t0"] })
     for (id, job) in jobs { state.jobs.put(id, job) }
   })
 }
@@ -560,9 +560,9 @@ test "a replacement has its job's report, place in line and bars" {
     Job { ..replacement, report: Report { ..breakdown, at: noon + 1s } },
     Job { ..replacement, report: Report { ..breakdown, member: "bo" } },
     Job { ..replacement, origin: Origin { replaces: "j1", first: "j2" } },
-    Job { ..replacement, passed: ["t0"] },
-    Job { ..replacement, passed: ["t1"] },
-    Job { ..replacement, passed: ["t0", "t1", "t2"] },
+    Job { ..replacement, barred: ["t0"] },
+    Job { ..replacement, barred: ["t1"] },
+    Job { ..replacement, barred: ["t0", "t1", "t2"] },
   )
   expect broken_by_release(by_tom, [("j2", wrong)]) == not_replaced_once
 
@@ -587,8 +587,8 @@ test "a truck whose offer had expired at an assignment isn't offered the replace
 test "an assignment can't forget that a truck let its offer expire" {
   late = Editor { ..by_dee, now: toms_offer.expires_at }
   assigned = job_at(:accepted(Winner { ..tom_won, at: late.now, assigned_by: "dee" }))
-  expect broken_by_ending(:expired, assigned, late) == forgotten_turn
-  expect broken_by_ending(:expired, Job { ..assigned, passed: ["t1"] }, late) == ""
+  expect broken_by_ending(:expired, assigned, late) == wrong_bars
+  expect broken_by_ending(:expired, Job { ..assigned, barred: ["t1"] }, late) == ""
 }
 
 // ## Corrections
@@ -625,9 +625,9 @@ test "a correction can't change a job's member, its year or its place in line" {
 
 test "a correction isn't a retry" {
   var before = club()
-  before.jobs.put("j1", tom_passed)
+  before.jobs.put("j1", tom_barred)
   expect broken_by(before, by_dee, state => state.jobs.put("j1", Job { report: noted }))
-    == forgotten_turn
+    == wrong_bars
 }
 
 test "a correction can't move the due time, or come with another step" {
@@ -666,7 +666,7 @@ test "an open offer shows the job that it would win" {
 test "a correction only withdraws an offer that no longer shows its job, and never bars its truck" {
   by = each(by_ann, by_dee)
   expect broken_by_ending(:withdrawn, Job { report: each(wreck, moved) }, by_dee) == ""
-  expect broken_by_ending(:withdrawn, Job { ..tom_passed, report: wreck }, by) == forgotten_turn
+  expect broken_by_ending(:withdrawn, Job { ..tom_barred, report: wreck }, by) == wrong_bars
   expect broken_by_ending(:withdrawn, Job { report: noted }, by) == false_record
 }
 
@@ -696,18 +696,18 @@ test "the count of withdrawals starts at zero, and nothing else changes it" {
 }
 
 // The timer may not yet have ended it.
-test "an offer that had expired at a correction ends as expired, and its truck has passed once" {
+test "an offer that had expired at a correction ends as expired, and its truck is barred once" {
   by = each(by_ann, by_dee)
   var state = club_at(:offered(toms_offer))
   var tx = saved_state.fake_tx(by.id, toms_offer.expires_at, by.role.rank)
   state.correct(edit tx, "j1", Correction { problem: :collision })
   expect state.past_offers.get("o1")?.outcome is some(:expired)
-  expect state.jobs.get("j1")?.passed == tom_passed.passed
+  expect state.jobs.get("j1")?.barred == tom_barred.barred
 }
 
 test "such a correction withdraws nothing, so the limit doesn't refuse it" {
   var state = club(), tx = saved_state.fake_tx("ann", toms_offer.expires_at)
   state.jobs.put("j1", Job { ..job_at(:offered(toms_offer)), withdrawals: 5 })
   state.correct(edit tx, "j1", Correction { problem: :collision })
-  expect state.jobs.get("j1") == Job { ..tom_passed, report: wreck, withdrawals: 5 }
+  expect state.jobs.get("j1") == Job { ..tom_barred, report: wreck, withdrawals: 5 }
 }

@@ -94,7 +94,7 @@ fn main() {
     body: :bytes("application/json", correction),
   })
 
-  // Reading an offer fails unless it's this driver's turn.
+  // Reading an offer fails unless this driver has it.
   for token in drivers[..fleet_size - 2] {
     driver = client(token)
     offer = driver.get_json<OwnOffer>("/me/offer").offer.id

@@ -89,7 +89,7 @@ test "a field is replaced whole, and a correction with a bad one changes nothing
   })
 }
 
-test "a waiting job is offered as soon as it's corrected to suit a truck that hasn't passed" {
+test "a waiting job is offered as soon as it's corrected to suit a truck that isn't barred" {
   with_server(() => {
     (tom, ann) = (flatbed("tom"), member("ann"))
     job = break_down(ann)
@@ -190,7 +190,7 @@ test "the winner can't correct a job, and nobody can once the truck has arrived"
   })
 }
 
-test "a release copies the corrected report, and the replacement can be corrected in its turn" {
+test "a release copies the corrected report, and the replacement can be corrected too" {
   with_server(() => {
     (tom, ann) = (flatbed("tom"), member("ann"))
     first = break_down(ann)
@@ -421,7 +421,7 @@ test "a replacement starts with five withdrawals of its own" {
   })
 }
 
-test "an offer that a dispatcher's correction withdraws isn't the truck's turn" {
+test "an offer that a dispatcher's correction withdraws doesn't bar its truck" {
   with_server(() => {
     (tom, ann) = (flatbed("tom"), member("ann"))
     job = break_down(ann)

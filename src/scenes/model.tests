@@ -76,13 +76,13 @@ data ModelDriver { has_token: Bool = true, was_asked: Bool = false }
 data ModelJob {
   member: Int,
   trouble: Trouble,
-  turn: Int,  // its place in line
+  place_in_line: Int,
   north: Int = 0,
   replaces: Int? = none,
   status: Text = "waiting",
   truck: Int? = none,
   driver: Int? = none,
-  passed: List<Int> = [],
+  barred: List<Int> = [],
   withdrawals: Int = 0,  // by its member's corrections
 }
 
@@ -148,7 +148,7 @@ fn Model.offer(edit self, at: Int) {
   free = List
     .filled_by(@trucks.size, truck => truck)
     .filter(
-      truck => @fits(at, truck) and @job_of_truck(truck) is none and not @jobs[at].passed.has(truck)
+      truck => @fits(at, truck) and @job_of_truck(truck) is none and not @jobs[at].barred.has(truck)
     )
   nearest = free.min_by(truck => (@trucks[truck].north - @jobs[at].north).abs()) else return
   who = @trucks[nearest].driver else panic("a truck on duty has a driver")
@@ -159,18 +159,18 @@ fn Model.offer(edit self, at: Int) {
 }
 
 fn Model.move_on(edit self, at: Int, outcome: Str) {
-  if outcome != "withdrawn" and @jobs[at].truck is some(truck) { @jobs[at].passed.push(truck) }
+  if outcome != "withdrawn" and @jobs[at].truck is some(truck) { @jobs[at].barred.push(truck) }
   @jobs[at].status = "waiting"
   @jobs[at].truck = none
   @jobs[at].driver = none
-  if outcome != "withdrawn" { @offer(at) }  // Otherwise it takes its turn in `offer_all`.
+  if outcome != "withdrawn" { @offer(at) }  // Otherwise `offer_all` serves it in its place in line.
 }
 
 fn Model.queue(self) -> List<Int> {
   List
     .filled_by(@jobs.size, at => at)
     .filter(at => @jobs[at].status == "waiting")
-    .sorted_by(at => @jobs[at].turn)
+    .sorted_by(at => @jobs[at].place_in_line)
 }
 
 fn Model.offer_all(edit self) {
@@ -228,9 +228,17 @@ fn Model.answer(edit self, who: Int, accepts: Bool) -> Int {
 fn Model.release(edit self, job: Int?) -> Int {
   at = job else return 404
   if @advance(at, ["accepted"], "released") != 200 { return 409 }
-  ModelJob { member, trouble, turn, north, truck, passed, .. } = @jobs[at]
-  barred = passed + [truck else panic("an accepted job has a truck")]
-  @jobs.push(ModelJob { member, trouble, turn, north, replaces: at, passed: barred })
+  ModelJob { member, trouble, place_in_line, north, truck, barred, .. } = @jobs[at]
+  released = truck else panic("an accepted job has a truck")
+  @jobs.push(ModelJob {
+    member,
+    trouble,
+    place_in_line,
+    north,
+    replaces: at,
+    barred: barred + [released],
+  })
+
   @offer(@jobs.size - 1)
   200
 }
@@ -278,7 +286,7 @@ fn Model.apply(edit self, action: Action) -> Int {
     :report(who, trouble) => {
       has_open = @jobs.any(job => job.member == who and job.is_open())
       if has_open or @members[who].used >= @members[who].allowance { return 409 }
-      @jobs.push(ModelJob { member: who, trouble, turn: @jobs.size })
+      @jobs.push(ModelJob { member: who, trouble, place_in_line: @jobs.size })
       201
     }
     :correct(who, fix, by_desk) => @correct(who, fix, by_desk)
@@ -308,7 +316,7 @@ fn Model.apply(edit self, action: Action) -> Int {
     :retry(who) => {
       at = @job_of_member(who) else return 404
       if @jobs[at].status != "waiting" { return 409 }
-      @jobs[at].passed.clear()
+      @jobs[at].barred.clear()
       200
     }
     :assign(who, truck) => {
@@ -597,7 +605,7 @@ fn play(moves: [Move]) {
       last_offers: List.filled(5, "none"),
     }
 
-    for turn, move in opening + moves {
+    for number, move in opening + moves {
       action = match move {
         :act(action) => action
         :carry_on(who) => model.usual_action(who, comes: true)
@@ -618,7 +626,7 @@ fn play(moves: [Move]) {
       }
 
       real.compare(model)
-      real.compare_views(model, turn % 5)  // They take turns, to keep a run short.
+      real.compare_views(model, number % 5)  // Just one pair each time, to keep a run short.
     }
   })
 }

@@ -1,4 +1,4 @@
-// Offering jobs to trucks in turn.
+// Offering jobs to one truck at a time.
 import tasks
 import server/scenarios { becomes_true, kill, move_clock, set_disk_fault, start, wait }
 import ./club {
@@ -152,7 +152,7 @@ test "an offer that's past its deadline ends as expired, even if a request gets 
     expect answer(tom, offer, "accept").text_at("error")
       == if request == "assign" { "job_yours" } else { "offer_expired" }
 
-    // Tom has had his turn.
+    // Tom's truck is barred.
     expect change_truck(tom, `{"on_duty":true}`).status() == 200 and not has_offer(tom)
   })
 }
