@@ -106,8 +106,7 @@ pub fn expire_offer(edit state: State, edit tx: Tx, job_id: Str) {
 
 pub fn State.offer_deadlines(self) -> store.Times<Text> { @jobs.times(it => it.expiry) }
 
-// Ends an offer that wasn't taken. The job goes to the next truck, and the truck to the next job.
-// But a withdrawal gives the job no priority, so the truck goes to any job that's ahead of it.
+// Ends an offer that wasn't taken, and finds its job another truck and its truck another job.
 fn State.move_on(edit self, edit tx: Tx, open: OpenOffer, outcome: Outcome) {
   proved require @jobs.row(open.job_id) == open.job and open.job.open_offer() == open.offer
   claim if (old self).is_matched_except(open.offer.crew.truck) { @is_matched() }
@@ -116,31 +115,24 @@ fn State.move_on(edit self, edit tx: Tx, open: OpenOffer, outcome: Outcome) {
   OpenOffer { job_id, job, offer } = open
   @record_end(tx, job_id, offer, outcome)
   @jobs.put(job_id, Job { ..job, stage: :waiting, barred: job.barred_after(offer, outcome) })
-  spec freed = self
+
+  // A withdrawal bars nobody, so if this job went first it could take the truck straight back,
+  // ahead of an older one that's waiting for it.
   truck_id = offer.crew.truck
-  older = if outcome is :withdrawn { @older_job_for(truck_id, job.first_id(job_id)) } else { none }
-  first = older else job_id
-  @offer_next(edit tx, first)
-  spec moved = self
-  second = if older is none { @oldest_job_for(truck_id) } else { some(job_id) }
-  if second is some(id) { @offer_next(edit tx, id) }
+  if outcome is :withdrawn and @older_job_for(truck_id, job.first_id(job_id)) is some(older) {
+    @offer_next(edit tx, older)
+    spec served = self
+    @offer_next(edit tx, job_id)
 
-  // The first offer was chosen from all the free trucks, and the second from all but the first's.
-  prove every id: Text {
-    if @was_free_since(old self, id) { freed.has_no_job(id) }
-  }
-
-  prove every id: Text {
-    if freed.has_no_job(id) {
-      moved.has_no_job(id) or moved.jobs.row(first)?.holder()?.truck == id
+    // The older job took this truck, so the second offer was chosen from all the other free ones.
+    prove if (old self).is_matched_except(truck_id) {
+      @lost_to_older_job(old self, job_id, truck_id) and every id: Text {
+        if @was_free_since(old self, id) and id != truck_id {
+          served.has_no_job(id) and (old self).has_no_job(id)
+        }
+      }
     }
-  }
-
-  prove every id: Text {
-    if freed.has_no_job(id) { (old self).has_no_job(id) or id == truck_id }
-  }
-
-  prove if (old self).is_matched_except(truck_id) and older is not none {
-    @jobs.row(first)?.holder()?.truck == truck_id and @lost_to_older_job(old self, job_id, truck_id)
+  } else {
+    @rematch(edit tx, job_id, truck_id)
   }
 }

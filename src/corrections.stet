@@ -66,18 +66,31 @@ pub fn State.correct(edit self, edit tx: Tx, id: Str, correction: Correction) {
   report = job.report.corrected_by(correction)
   if report == job.report { return }
 
-  if job.stage is :offered(offer) and report.outline() != job.report.outline() {
-    outcome = offer.unanswered_outcome(tx.now)
-    is_counted = outcome is :withdrawn and not viewer.is_dispatcher()
-    withdrawals = if is_counted { one_more(job.withdrawals) } else { job.withdrawals }
-    corrected = Job { ..job, report, withdrawals }
-    @jobs.put(id, corrected)
-    return @move_on(edit tx, OpenOffer { job_id: id, job: corrected, offer }, outcome)
-  }
+  outdated = job.offer_outdated_by(report)
+  is_counted =
+    outdated?.unanswered_outcome(tx.now) is some(:withdrawn) and not viewer.is_dispatcher()
+  withdrawals = if is_counted { one_more(job.withdrawals) } else { job.withdrawals }
+  corrected = Job { ..job, report, withdrawals }
+  if outdated is none { @check_truck_can_keep(corrected) }
 
-  corrected = Job { ..job, report }
   @jobs.put(id, corrected)
-  crew = job.holder() else return @offer_next(edit tx, id)
+  if outdated is some(offer) {
+    outcome = offer.unanswered_outcome(tx.now)
+    @move_on(edit tx, OpenOffer { job_id: id, job: corrected, offer }, outcome)
+  } else if job.stage is :waiting {
+    @offer_next(edit tx, id)
+  }
+}
+
+// Returns its open offer, if that doesn't show this report's place, vehicle and problem.
+fn Job.offer_outdated_by(self, report: Report) -> Offer? {
+  :offered(offer) = @stage else return none
+  if report.outline() == @report.outline() { none } else { offer }
+}
+
+// Fails if a truck is holding this job, and couldn't do it as it's been corrected.
+fn State.check_truck_can_keep(self, corrected: Job) {
+  crew = corrected.holder() else return
   truck = @trucks.get(crew.truck) else panic("trucks are never removed")
   if not truck.can_keep(corrected) {
     fail error.conflict(

@@ -1,7 +1,8 @@
 // Matching jobs with trucks.
 //
 // A job waits only while no truck can be offered it. So whatever leaves a job without a truck calls
-// `offer_next`, and whatever may make a truck available calls `find_work_for`.
+// `offer_next`, whatever may make a truck available calls `find_work_for`, and whatever does both
+// calls `rematch`. The exception is a truck that `move_on` gives straight to an older job.
 part of state
 
 import server/saved_state { Tx }
@@ -127,6 +128,16 @@ fn State.find_work_for(edit self, edit tx: Tx, truck_id: Str) {
   if @oldest_job_for(truck_id) is some(id) { @offer_next(edit tx, id) }
 }
 
+// Call this when a job has just lost this truck. The job goes to its next truck, and only then does
+// the truck get its next job.
+fn State.rematch(edit self, edit tx: Tx, job_id: Str, truck_id: Str) {
+  claim if (old self).is_matched_apart_from(job_id, truck_id) { @is_matched() }
+  claim if (old self).is_matched_apart_from(job_id, truck_id) { @offers_nearest_since(old self) }
+
+  @offer_next(edit tx, job_id)
+  @find_work_for(edit tx, truck_id)
+}
+
 // Whether this job is waiting, though this truck could be offered it.
 spec fn State.waits_for(self, id: Str, truck_id: Str) -> Bool {
   @jobs.row(id) is some(job)
@@ -139,6 +150,13 @@ spec fn State.waits_for(self, id: Str, truck_id: Str) -> Bool {
 spec fn State.is_matched_except(self, truck_id: Str) -> Bool {
   every id: Text, other: Text {
     if @waits_for(id, other) { other == truck_id }
+  }
+}
+
+// Whether every other waiting job could only be offered to this truck, if to any.
+spec fn State.is_matched_apart_from(self, job_id: Str, truck_id: Str) -> Bool {
+  every id: Text, other: Text {
+    if @waits_for(id, other) { id == job_id or other == truck_id }
   }
 }
 

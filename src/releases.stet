@@ -46,24 +46,5 @@ pub fn State.release(edit self, edit tx: Tx, id: Str, reason: Reason) {
     withdrawals: 0,
   })
 
-  spec freed = self
-  @offer_next(edit tx, replaced_by)
-  spec moved = self
-  @find_work_for(edit tx, truck_id)
-
-  // As in `move_on`, the first offer was chosen from all the free trucks, and the second from all
-  // but the first's.
-  prove every other: Text {
-    if @was_free_since(old self, other) { freed.has_no_job(other) }
-  }
-
-  prove every other: Text {
-    if freed.has_no_job(other) {
-      moved.has_no_job(other) or moved.jobs.row(replaced_by)?.holder()?.truck == other
-    }
-  }
-
-  prove every other: Text {
-    if freed.has_no_job(other) { (old self).has_no_job(other) or other == truck_id }
-  }
+  @rematch(edit tx, replaced_by, truck_id)
 }
