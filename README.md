@@ -217,4 +217,4 @@ All records stay in memory as well as on disk, and none is ever removed. Each of
 
 ## The code
 
-src/routes/ has the HTTP API, and src/access.stet says who may do what. src/state.stet and its parts have the data: start at jobs.stet, matching.stet, answers.stet, releases.stet and corrections.stet. src/invariants.stet has the rules that every change has to pass, with their details in offer_rules.stet, release_rules.stet, correction_rules.stet and valid_states.stet. src/privacy.stet proves what replies keep hidden. The tests in src/scenes/ run the whole server.
+src/routes/ has the HTTP API, and src/access.stet says who may do what. src/state.stet and its parts have the data: start at jobs.stet, matching.stet, answers.stet, releases.stet and corrections.stet. src/invariants.stet lists the rules that every change has to pass, with their details in a file for each subject, such as offer_rules.stet. src/privacy.stet proves what replies keep hidden. The tests in src/scenes/ run the whole server.

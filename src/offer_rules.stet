@@ -1,9 +1,7 @@
-// The rules about how an offer begins and ends, which `State.rules` runs after every change. They
-// call none of the code that makes or ends an offer, so that a slip there can't change them too.
+// What the rules in invariants.stet test about offers.
 part of state
 
 import server/saved_state { Tx }
-import ./access { Role }
 
 fn Job.open_offer(self) -> Offer? {
   if @stage is :offered(offer) { offer } else { none }
@@ -15,27 +13,40 @@ fn offer_only_in(row: Job?, other: Job?) -> Offer? {
   if other?.open_offer() == offer { none } else { offer }
 }
 
-// Whether an offer that this change makes runs for 60 seconds from now, and is for a truck that
-// isn't barred.
-fn begins_rightly(was: Job?, now: Job?, moment: Moment) -> Bool {
-  job = now else return true
-  offer = offer_only_in(now, was) else return true
-  offer.made_at == moment
-    and offer.expires_at == moment + 60s
-    and not job.barred.has(offer.crew.truck)
+// ## Open offers
+
+// Whether an offer that's made at `moment` runs for 60 seconds, and is for a truck that isn't
+// barred.
+fn offers_begin_rightly(before: State, after: State, moment: Moment) -> Bool {
+  after.jobs.all_changes(before.jobs, (_, was, now) => {
+    job = now else return true
+    offer = offer_only_in(now, was) else return true
+    offer.made_at == moment
+      and offer.expires_at == moment + 60s
+      and not job.barred.has(offer.crew.truck)
+  })
+}
+
+fn new_offers_have_new_ids(before: State, after: State) -> Bool {
+  after.jobs.all_changes(before.jobs, (_, was, now) => {
+    offer = offer_only_in(now, was) else return true
+    not after.past_offers.has(offer.id)
+  })
 }
 
 // Whether a new offer shows the report as it is now, and neither it nor those parts of the report
 // change while it's open. A win can't change the report either, so it's of the job that was shown.
-fn shows_rightly(was: Job?, now: Job?) -> Bool {
-  job = now else return true
-  offer = job.open_offer() else return true
-  if was is some(earlier) and earlier.open_offer() == offer {
-    outline_on_offer(job) == outline_on_offer(earlier)
-      and outline_of(job.report) == outline_of(earlier.report)
-  } else {
-    outline_on_offer(job) == outline_of(job.report)
-  }
+fn offers_show_their_jobs(before: State, after: State) -> Bool {
+  after.jobs.all_changes(before.jobs, (_, was, now) => {
+    job = now else return true
+    offer = job.open_offer() else return true
+    if was is some(earlier) and earlier.open_offer() == offer {
+      outline_on_offer(job) == outline_on_offer(earlier)
+        and outline_of(job.report) == outline_of(earlier.report)
+    } else {
+      outline_on_offer(job) == outline_of(job.report)
+    }
+  })
 }
 
 fn outline_on_offer(job: Job) -> Outline { job.as_offered else outline_of(job.report) }
@@ -45,6 +56,25 @@ fn shows_another_job(job: Job) -> Bool { outline_on_offer(job) != outline_of(job
 
 fn outline_of(report: Report) -> Outline {
   Outline { location: report.location, vehicle: report.vehicle, problem: report.problem }
+}
+
+// ## Offers that end
+
+fn ends_are_recorded(before: State, after: State) -> Bool {
+  after.jobs.all_changes(before.jobs, (id, was, now) => {
+    offer = offer_only_in(was, now) else return true
+    not before.past_offers.has(offer.id) and after.past_offers.get(offer.id)?.job == id
+  })
+}
+
+fn history_is_kept(before: State, after: State) -> Bool {
+  after.past_offers.all_old_rows(before.past_offers, _ => false)
+}
+
+fn records_are_true(before: State, after: State, tx: Tx) -> Bool {
+  after.past_offers.all_changes(before.past_offers, (id, _, now) => {
+    now is some(past) and past.offer.id == id and is_true_record(past, before, after, tx)
+  })
 }
 
 // Whether a record that this change adds to the history is of an offer that was open, and says
@@ -68,40 +98,11 @@ fn is_true_record(past: PastOffer, before: State, after: State, tx: Tx) -> Bool 
   }
 }
 
-// Whether a job that's still awaiting a truck keeps its bars, and adds just the truck
-// whose offer this change records as declined or expired. So a withdrawal bars nobody.
-// `is_true_replacement` says which ones a replacement starts with.
-fn State.keeps_bars(self, was: Job?, now: Job?) -> Bool {
-  job = now else return true
-  earlier = was else return job.barred.is_empty() or job.origin is not none
-  if job.stage is :waiting | :offered(_) | :accepted(_)
-      and offer_only_in(was, now) is some(offer)
-      and @past_offers.get(offer.id)?.outcome is some(:declined | :expired) {
-    job.barred == earlier.barred + [offer.crew.truck]
-  } else {
-    job.barred == earlier.barred
-  }
-}
-
-// Whether a truck whose offer this change ends can't be offered that job again, unless a correction
-// was the cause.
-fn bars_unless_corrected(was: Job?, now: Job?) -> Bool {
-  job = now else return true
-  earlier = was else return true
-  offer = offer_only_in(was, now) else return true
-  job.stage is not :waiting | :offered(_)
-    or job.barred.has(offer.crew.truck)
-    or job.withdrawals > earlier.withdrawals
-    or shows_another_job(earlier)
-}
-
-// Whether a waiting job starts its offers again.
-fn starts_over(was: Job?, now: Job?) -> Bool {
-  was?.stage is some(:waiting)
-    and now is some(job)
-    and job.stage is :waiting | :offered(_)
-    and job.barred.is_empty()
-    and was?.report == job.report
+fn withdrawals_skip_no_job(before: State, after: State) -> Bool {
+  after.past_offers.all_changes(before.past_offers, (_, _, now) => {
+    past = now else return true
+    past.outcome is not :withdrawn or after.skips_no_older_job(past.offer.crew.truck)
+  })
 }
 
 // Whether this truck's offer, if it has one, is of an earlier report than each waiting job that it
@@ -120,7 +121,6 @@ fn State.skips_no_older_job(self, truck_id: Str) -> Bool {
 }
 
 // ## Nearest first
-// This is proved and never run, since it would scan the fleet a second time for each offer.
 
 // Whether each offer that has been made since `before` is to the nearest truck that could have had
 // it. That includes a truck which the same change gave to another job, unless the job's own offer

@@ -1,7 +1,13 @@
-// The rules that tie a released job to its replacement, which `State.rules` runs after every
-// change. They call none of the code that makes a replacement, so that a slip there can't change
-// them too.
+// What the rules in invariants.stet test about a released job and its replacement.
 part of state
+
+fn releases_are_replaced_once(before: State, after: State) -> Bool {
+  after.jobs.all_changes(before.jobs, (id, was, now) => {
+    job = now else return true
+    is_replaced(id, job, before, after)
+      and (was is not none or is_true_replacement(id, job, before, after))
+  })
+}
 
 // Whether a job that this change releases is replaced by a new one, which names it.
 fn is_replaced(id: Str, job: Job, before: State, after: State) -> Bool {
@@ -25,7 +31,7 @@ fn is_true_replacement(id: Str, job: Job, before: State, after: State) -> Bool {
 }
 
 // Whether each member whose job has been released since `before` has an open job for the same
-// breakdown. This is proved and never run. `members_have_one_job` says that they have no other.
+// breakdown. `members_have_one_job` says that they have no other.
 spec fn State.strands_nobody_since(self, before: State) -> Bool {
   every id: Text {
     if before.jobs.row(id) is some(earlier)

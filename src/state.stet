@@ -1,7 +1,8 @@
 // The stored data. Only this module can change it, and every change has to pass `State.rules`.
 part people, trucks, jobs, matching, answers, desk, callouts, due_times, releases, corrections
 part stale_offers
-part invariants, offer_rules, release_rules, correction_rules, valid_states, parties
+part invariants, record_rules, job_rules, release_rules, callout_rules, offer_rules, bar_rules
+part valid_states, parties
 
 import server/saved_state
 import server/store

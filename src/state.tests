@@ -1,4 +1,4 @@
-// These tests break each rule in `State.rules` on purpose. The routes never do, so nothing else
+// These tests break each rule in invariants.stet on purpose. The routes never do, so nothing else
 // would notice if a rule were weakened or removed.
 
 const noon = Moment.from_seconds(1_803_902_400)  // 2027-03-01
@@ -262,7 +262,7 @@ test "a win, an arrival, its callout and an end are dated when they happen" {
   expect broken_by(on_its_way, by_tom, state => {
     state.set_stage(:arrived(tom_won))
     state.callouts.put(callout, later.now)
-  }) == false_time
+  }) == "a callout is used when a truck arrives, and only then"
 
   expect broken_by_step(:arrived(tom_won), :completed(tom_won), by_tom) == ""
   expect broken_by_step(:arrived(tom_won), :completed(tom_won), later) == false_time
