@@ -112,7 +112,7 @@ fn State.skips_no_older_job(self, truck_id: Str) -> Bool {
   if job.stage is not :offered(_) { return true }
 
   truck = @trucks.get(truck_id) else return false
-  for row in @jobs.all_by(it => it.queue).before(job.origin?.first else id) {
+  for row in @jobs.all_by(it => it.queue).before(breakdown_of(id, job)) {
     older = row.value()
     if truck.rig.meets(older.report.needs()) and not older.barred.has(truck_id) { return false }
   }
@@ -156,6 +156,6 @@ spec fn State.lost_to_older_job(self, before: State, id: Str, truck_id: Str) -> 
     and any other: Text {
       @jobs.row(other) is some(older)
         and older.holder()?.truck == truck_id
-        and (older.origin?.first else other) < (job.origin?.first else id)
+        and breakdown_of(other, older) < breakdown_of(id, job)
     }
 }

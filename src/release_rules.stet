@@ -1,6 +1,10 @@
 // What the rules in invariants.stet test about a released job and its replacement.
 part of state
 
+// The id of the job that the member reported. All the jobs of one breakdown share it, and it's
+// their place in line. This is `Job.first_id`, written apart from it for the rules and the claims.
+fn breakdown_of(id: Str, job: Job) -> Str { job.origin?.first else id }
+
 fn releases_are_replaced_once(before: State, after: State) -> Bool {
   after.jobs.all_changes(before.jobs, (id, was, now) => {
     job = now else return true
@@ -26,7 +30,7 @@ fn is_true_replacement(id: Str, job: Job, before: State, after: State) -> Bool {
   was_barred = earlier.barred.has(winner.crew.truck)
   release.replaced_by == id
     and job.report == earlier.report
-    and origin.first == (earlier.origin?.first else origin.replaces)
+    and origin.first == breakdown_of(origin.replaces, earlier)
     and job.barred == if was_barred { earlier.barred } else { earlier.barred + [winner.crew.truck] }
 }
 
@@ -40,7 +44,7 @@ spec fn State.strands_nobody_since(self, before: State) -> Bool {
       @jobs.row(release.replaced_by) is some(job)
         and job.is_open()
         and job.report == earlier.report
-        and job.origin?.first == (earlier.origin?.first else id)
+        and job.origin?.first == breakdown_of(id, earlier)
     }
   }
 }

@@ -110,7 +110,7 @@ spec fn State.breakdowns_have_one_unreleased_job(self) -> Bool {
         and @jobs.row(b) is some(other)
         and one.stage is not :released(_)
         and other.stage is not :released(_) {
-      a == b or (one.origin?.first else a) != (other.origin?.first else b)
+      a == b or breakdown_of(a, one) != breakdown_of(b, other)
     }
   }
 }
@@ -138,7 +138,7 @@ pub proof fn a_breakdown_uses_one_callout(
       and state.callouts.row(b) is not none {
     state.jobs.row(a.2) is some(one)
       and state.jobs.row(b.2) is some(other)
-      and (one.origin?.first else a.2) != (other.origin?.first else b.2)
+      and breakdown_of(a.2, one) != breakdown_of(b.2, other)
   }
 }
 
