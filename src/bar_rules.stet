@@ -56,7 +56,7 @@ fn withdrawals_are_counted(before: State, after: State, tx: Tx) -> Bool {
 }
 
 // Whether a truck whose offer this change ends can't be offered that job again, unless a correction
-// was the cause.
+// was the cause. `withdrawals_are_counted` limits those.
 fn trucks_are_asked_once(before: State, after: State) -> Bool {
   after.jobs.all_changes(before.jobs, (_, was, now) => {
     job = now else return true
@@ -64,7 +64,6 @@ fn trucks_are_asked_once(before: State, after: State) -> Bool {
     offer = offer_only_in(was, now) else return true
     job.stage is not :waiting | :offered(_)
       or job.barred.has(offer.crew.truck)
-      or job.withdrawals > earlier.withdrawals
-      or shows_another_job(earlier)
+      or was_corrected_since_offer(earlier, job)
   })
 }

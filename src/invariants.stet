@@ -122,7 +122,7 @@ fn offer_rules(before: State, after: State, edit tx: Tx) {
 
   kept_outlines = tx.keeps_rule(
     "an open offer shows the job that it would win",
-    offers_show_their_jobs(before, after),
+    offers_show_their_jobs(before, after) and no_offer_goes_stale(before, after),
   )
   proved require kept_outlines
 

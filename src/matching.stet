@@ -118,7 +118,7 @@ fn State.offer_next(edit self, edit tx: Tx, id: Str) {
   Candidate { crew, meters } = @nearest_candidate(job) else return
   offer = Offer { id: tx.new_id(), crew, meters, made_at: tx.now, expires_at: tx.now + offer_time }
   if @past_offers.has(offer.id) { panic("a new id has never been used") }
-  @jobs.put(id, Job { ..job, stage: :offered(offer), as_offered: none })
+  @jobs.put(id, Job { ..job.without_old_outline(), stage: :offered(offer) })
 }
 
 // Offers the first job in the queue that this truck can take, if there is one.

@@ -34,25 +34,21 @@ fn new_offers_have_new_ids(before: State, after: State) -> Bool {
   })
 }
 
-// Whether a new offer shows the report as it is now, and neither it nor those parts of the report
-// change while it's open. A win can't change the report either, so it's of the job that was shown.
+// Whether a job's place, vehicle and problem stay as they are while an offer of it is open. A win
+// can't change the report either, so it's of the job that was shown.
 fn offers_show_their_jobs(before: State, after: State) -> Bool {
   after.jobs.all_changes(before.jobs, (_, was, now) => {
     job = now else return true
-    offer = job.open_offer() else return true
-    if was is some(earlier) and earlier.open_offer() == offer {
-      outline_on_offer(job) == outline_on_offer(earlier)
-        and outline_of(job.report) == outline_of(earlier.report)
-    } else {
-      outline_on_offer(job) == outline_of(job.report)
-    }
+    earlier = was else return true
+    keeps_offer = job.open_offer() is some(offer) and earlier.open_offer() == offer
+    not keeps_offer or outline_of(job.report) == outline_of(earlier.report)
   })
 }
 
-fn outline_on_offer(job: Job) -> Outline { job.as_offered else outline_of(job.report) }
-
-// This is only true of a row that an older build saved.
-fn shows_another_job(job: Job) -> Bool { outline_on_offer(job) != outline_of(job.report) }
+// Whether a correction has changed the job from what its earlier row's offer showed.
+fn was_corrected_since_offer(earlier: Job, job: Job) -> Bool {
+  outline_of(job.report) != outline_of(earlier.report) or was_left_stale(earlier)
+}
 
 fn outline_of(report: Report) -> Outline {
   Outline { location: report.location, vehicle: report.vehicle, problem: report.problem }
@@ -87,9 +83,7 @@ fn is_true_record(past: PastOffer, before: State, after: State, tx: Tx) -> Bool 
   is_in_time = tx.now < past.offer.expires_at
   has_won = job.winner() is some(winner) and winner.assigned_by is none
   moves_on = job.stage is :waiting | :offered(_)
-  could_stay = after.has_right_truck(earlier)
-    and outline_of(job.report) == outline_of(earlier.report)
-    and not shows_another_job(earlier)
+  could_stay = after.has_right_truck(earlier) and not was_corrected_since_offer(earlier, job)
   match past.outcome {
     :accepted => is_in_time and has_won
     :declined => is_in_time and moves_on and tx.user_id == past.offer.crew.driver

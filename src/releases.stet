@@ -38,13 +38,6 @@ pub fn State.release(edit self, edit tx: Tx, id: Str, reason: Reason) {
   truck_id = winner.crew.truck
   barred = if job.barred.has(truck_id) { job.barred } else { job.barred + [truck_id] }
   origin = Origin { replaces: id, first: job.first_id(id) }
-  @jobs.insert(replaced_by, Job {
-    report: job.report,
-    barred,
-    origin,
-    as_offered: none,
-    withdrawals: 0,
-  })
-
+  @jobs.insert(replaced_by, Job { report: job.report, barred, origin })
   @rematch(edit tx, replaced_by, truck_id)
 }

@@ -1,7 +1,7 @@
 // Starts the server on stale_offer/, from the last build that left an offer open when its job was
 // moved. Tom has Ann's offer, though she has moved her pin to where Una is. Vic has Bob's, whose
 // note has been corrected. Both offers expire at 15:51:43.
-import server/scenarios { start }
+import server/scenarios { kill, start }
 import ./club {
   Crew, Person, accept, answer, correct, dispatcher, expect_refused, field, has_offer, listed_ids,
   offer_to, outcomes, set_clock, signed_in, with_files,
@@ -42,6 +42,16 @@ test "an upgrade withdraws an offer that no longer shows its job, and leaves the
     [tom, una, vic] = saved_crews() else panic("there are three trucks")
     expect_refused(answer(tom, toms_offer, "accept"), 409, "offer_withdrawn")
     expect accept(una).int_at("location.lat") == 2 and offer_to(vic) == vics_offer
+  })
+}
+
+test "the offer that takes its place outlasts another start" {
+  with_upgrade_at("2027-01-06T15:51:00Z", () => {
+    una = saved_crews()[1]
+    offer = offer_to(una)
+    kill()
+    start([])
+    expect offer_to(una) == offer
   })
 }
 
