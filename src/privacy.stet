@@ -69,14 +69,16 @@ pub fn a_member_is_hidden(
     }
 
     prove may_know or every (job_id, job) in page.items {
-      identical(JobView.of(old state, viewer, job_id, job), JobView.of(state, viewer, job_id, job))
+      if JobView.of(old state, viewer, job_id, job) returns was
+          and JobView.of(state, viewer, job_id, job) returns now {
+        identical(was, now)
+      }
     }
 
-    prove may_know
-      or identical(
-        jobs.job_page(old state, viewer, status, wanted),
-        jobs.job_page(state, viewer, status, wanted),
-      )
+    prove if jobs.job_page(old state, viewer, status, wanted) returns was
+        and jobs.job_page(state, viewer, status, wanted) returns now {
+      may_know or identical(was, now)
+    }
   }
 
   proof_only(may_know or identical(before, after))
@@ -103,15 +105,21 @@ pub fn a_driver_is_hidden(
   if get is :jobs(status, wanted) {
     spec page = state.list_jobs(viewer, status, wanted.from, wanted.limit)
     prove identical(page, (old state).list_jobs(viewer, status, wanted.from, wanted.limit))
-    prove may_know or every (job_id, job) in page.items {
-      identical(JobView.of(old state, viewer, job_id, job), JobView.of(state, viewer, job_id, job))
+    prove may_know or every (_, job) in page.items {
+      job.winner()?.crew.driver != id or (changed.name == driver.name and not job.is_open())
     }
 
-    prove may_know
-      or identical(
-        jobs.job_page(old state, viewer, status, wanted),
-        jobs.job_page(state, viewer, status, wanted),
-      )
+    prove may_know or every (job_id, job) in page.items {
+      if JobView.of(old state, viewer, job_id, job) returns was
+          and JobView.of(state, viewer, job_id, job) returns now {
+        identical(was, now)
+      }
+    }
+
+    prove if jobs.job_page(old state, viewer, status, wanted) returns was
+        and jobs.job_page(state, viewer, status, wanted) returns now {
+      may_know or identical(was, now)
+    }
   }
 
   proof_only(may_know or identical(before, after))

@@ -1,9 +1,11 @@
 // A job, as it's sent to those who may see it.
 import json { Json }
+import server/store
 import ../access { Viewer }
 import ../location { Degrees }
 import ../needs { Needs, Problem, Vehicle }
 import ../state { Job, Report, State, Status, Winner }
+import ./paging { Page }
 
 data Contact { id: Text, name: Text, phone: Text? }
 data TruckName { id: Text, name: Text }
@@ -39,6 +41,12 @@ pub JobView is Json { writes_null = true }
 // Fails with 404 unless the viewer may see it.
 pub fn JobView.find(state: State, viewer: Viewer, id: Str) -> JobView {
   JobView.of(state, viewer, id, state.job(viewer, id))
+}
+
+pub fn JobView.page(state: State, viewer: Viewer, page: store.Page<(Text, Job)>) -> Page<JobView> {
+  proved require every (_, job) in page.items { viewer.may_see(job) }
+
+  Page { items: page.items.map(((id, job)) => JobView.of(state, viewer, id, job)), next: page.next }
 }
 
 pub fn JobView.of(state: State, viewer: Viewer, id: Str, job: Job) -> JobView {

@@ -6,7 +6,7 @@ import ../access { AsDriver, AsMember, Viewer }
 import ../location { Degrees }
 import ../needs { Problem, Vehicle }
 import ../state { Correction, Note, Reason, Report, State, Status, database }
-import ./audit
+import ./job_steps { take_step }
 import ./job_view { JobView }
 import ./paging { Page, Wanted }
 
@@ -47,8 +47,7 @@ fn list(caller: SignedIn<Text>, request: Request, filter: Filter, wanted: Wanted
 }
 
 pub fn job_page(state: State, viewer: Viewer, status: Status?, wanted: Wanted) -> Page<JobView> {
-  page = state.list_jobs(viewer, status, wanted.from, wanted.limit)
-  Page { items: page.items.map(((id, job)) => JobView.of(state, viewer, id, job)), next: page.next }
+  JobView.page(state, viewer, state.list_jobs(viewer, status, wanted.from, wanted.limit))
 }
 
 fn show(caller: SignedIn<Text>, request: Request, id: Str) -> JobView {
@@ -60,45 +59,25 @@ data JobChanges { location: Degrees?, vehicle: Vehicle?, problem: Problem?, note
 JobChanges is Json { null_is_none = false }
 
 fn correct(caller: SignedIn<Text>, request: Request, id: Str, changes: JobChanges) -> Response {
-  database.write(request, caller, (state, tx) => {
-    audit.log_record(edit tx, request, id)
-    JobChanges { location, vehicle, problem, note } = changes
-    correction = Correction { location: location?.location(), vehicle, problem, note }
-    state.correct(edit tx, id, correction)
-    http.json_of(200, JobView.find(state, access.writer_for(tx), id))
-  })
+  JobChanges { location, vehicle, problem, note } = changes
+  correction = Correction { location: location?.location(), vehicle, problem, note }
+  take_step(request, caller, id, (state, tx) => state.correct(edit tx, id, correction))
 }
 
 fn cancel(caller: SignedIn<Text>, request: Request, id: Str) -> Response {
-  database.write(request, caller, (state, tx) => {
-    audit.log_record(edit tx, request, id)
-    state.cancel(edit tx, id)
-    http.json_of(200, JobView.find(state, access.writer_for(tx), id))
-  })
+  take_step(request, caller, id, (state, tx) => state.cancel(edit tx, id))
 }
 
 fn arrive(caller: AsDriver, request: Request, id: Str) -> Response {
-  database.write(request, caller.signed_in, (state, tx) => {
-    audit.log_record(edit tx, request, id)
-    state.arrive(tx, id)
-    http.json_of(200, JobView.find(state, access.writer_for(tx), id))
-  })
+  take_step(request, caller.signed_in, id, (state, tx) => state.arrive(tx, id))
 }
 
 fn complete(caller: SignedIn<Text>, request: Request, id: Str) -> Response {
-  database.write(request, caller, (state, tx) => {
-    audit.log_record(edit tx, request, id)
-    state.complete(edit tx, id)
-    http.json_of(200, JobView.find(state, access.writer_for(tx), id))
-  })
+  take_step(request, caller, id, (state, tx) => state.complete(edit tx, id))
 }
 
 data NewRelease is Json { reason: Reason }
 
 fn release(caller: SignedIn<Text>, request: Request, id: Str, new: NewRelease) -> Response {
-  database.write(request, caller, (state, tx) => {
-    audit.log_record(edit tx, request, id)
-    state.release(edit tx, id, new.reason)
-    http.json_of(200, JobView.find(state, access.writer_for(tx), id))
-  })
+  take_step(request, caller, id, (state, tx) => state.release(edit tx, id, new.reason))
 }

@@ -10,7 +10,7 @@ import ../state {
   Eta, OfferedJob, Outcome, Outline, PastOffer, State, database, expire_offer, usual_eta,
 }
 import ./audit
-import ./job_view { JobView }
+import ./job_steps { take_step_for_job }
 import ./paging { Page, Wanted }
 
 pub fn add_routes(edit router: http.Router<Text>) {
@@ -66,11 +66,8 @@ fn accept(
   sent: http.Later<Acceptance>,
 ) -> Response {
   acceptance = if body.bytes.is_empty() { Acceptance {} } else { sent.read() }
-  database.write(request, caller.signed_in, (state, tx) => {
-    audit.log_record(edit tx, request, id)
-    job_id = state.accept(tx, id, acceptance.eta_minutes)
-    http.json_of(200, JobView.find(state, access.writer_for(tx), job_id))
-  })
+  eta = acceptance.eta_minutes
+  take_step_for_job(request, caller.signed_in, id, (state, tx) => state.accept(tx, id, eta))
 }
 
 fn decline(caller: AsDriver, request: Request, id: Str) -> Response {
