@@ -37,7 +37,7 @@ const wrecker = Truck {
 }
 
 const by_tom = Editor { id: "tom", role: :driver }
-const by_uma = Editor { id: "uma", role: :driver }
+const by_una = Editor { id: "una", role: :driver }
 
 // Ann is a member, and Tom drives the truck "t1".
 fn club() -> State {
@@ -52,15 +52,15 @@ test "a driver changes only their own truck's place and duty" {
   rule = "a driver changes only their own truck's place and duty"
   off_duty = Truck { ..wrecker, on_duty: false }
   expect broken_by(club(), by_tom, state => state.trucks.put("t1", off_duty)) == ""
-  expect broken_by(club(), by_uma, state => state.trucks.put("t1", off_duty)) == rule
+  expect broken_by(club(), by_una, state => state.trucks.put("t1", off_duty)) == rule
   expect broken_by(club(), by_tom, state => state.trucks.put("t1", Truck {
     ..wrecker,
     name: "Mine",
   })) == rule
 
-  expect broken_by(club(), by_uma, state => state.trucks.put("t1", Truck {
+  expect broken_by(club(), by_una, state => state.trucks.put("t1", Truck {
     ..wrecker,
-    driver: "uma",
+    driver: "una",
   })) == rule
 }
 
@@ -136,7 +136,7 @@ test "a job only goes to a truck that can do it" {
       Truck { ..wrecker, rig: Rig { equipment: [:winch], capacity_kg: 2000 } },
       Truck { ..wrecker, rig: Rig { equipment: [:wheel_lift], capacity_kg: 1999 } },
       Truck { ..wrecker, on_duty: false },
-      Truck { ..wrecker, driver: "uma" },
+      Truck { ..wrecker, driver: "una" },
     ),
   )
 
@@ -158,7 +158,7 @@ test "an offer that has ended stays as it is" {
 }
 
 const tom_won = Winner { crew: toms_crew, at: noon, due_at: noon + 45m }
-const uma_won = Winner { ..tom_won, crew: Crew { truck: "t2", driver: "uma" } }
+const una_won = Winner { ..tom_won, crew: Crew { truck: "t2", driver: "una" } }
 
 test "only the driver who has an offer accepts it, and only in time" {
   (offered, accepted) = (Stage.offered(toms_offer), Stage.accepted(tom_won))
@@ -166,8 +166,8 @@ test "only the driver who has an offer accepts it, and only in time" {
   won = job_at(:accepted(Winner { ..tom_won, at: just_in_time.now }))
   expect broken_by_ending(:accepted, won, just_in_time) == ""
   expect broken_by_step(offered, accepted, Editor { ..by_tom, now: noon + 60s }) == illegal_step
-  expect broken_by_step(offered, accepted, by_uma) == illegal_step
-  expect broken_by_step(offered, :accepted(uma_won), each(by_tom, by_uma)) == illegal_step
+  expect broken_by_step(offered, accepted, by_una) == illegal_step
+  expect broken_by_step(offered, :accepted(una_won), each(by_tom, by_una)) == illegal_step
   expect broken_by_step(:waiting, accepted, by_tom) == illegal_step
 }
 
@@ -175,11 +175,11 @@ test "a job that has been won is never offered or won again" {
   to = each(
     Stage.waiting,
     :offered(toms_offer),
-    :accepted(uma_won),
-    :canceled(uma_won),
+    :accepted(una_won),
+    :canceled(una_won),
     :canceled(none),
   )
-  expect broken_by_step(:accepted(tom_won), to, each(by_ann, by_uma)) == illegal_step
+  expect broken_by_step(:accepted(tom_won), to, each(by_ann, by_una)) == illegal_step
 }
 
 test "an offer is refused at the very moment that it expires" {
@@ -196,7 +196,7 @@ test "a callout is used when a truck arrives, and only then" {
   expect broken_by(on_its_way, by_tom, state => state.arrive_charging([right])) == ""
   expect broken_by(on_its_way, by_tom, state => state.callouts.put(right, noon)) == rule
   expect broken_by(on_its_way, by_tom, state => state.arrive_charging([])) == rule
-  for wrong in [("bo", 2027, "j1"), ("ann", 2028, "j1"), ("ann", 2027, "j2")] {
+  for wrong in [("bob", 2027, "j1"), ("ann", 2028, "j1"), ("ann", 2027, "j2")] {
     expect broken_by(on_its_way, by_tom, state => state.arrive_charging([wrong])) == rule
     expect broken_by(on_its_way, by_tom, state => state.arrive_charging([right, wrong])) == rule
   }
@@ -205,7 +205,7 @@ test "a callout is used when a truck arrives, and only then" {
   arrived.arrive_charging([right])
   expect broken_by(arrived, by_tom, state => state.callouts.remove(right)) == rule
   expect broken_by(arrived, by_ann, state => state.set_stage(:canceled(tom_won))) == illegal_step
-  expect broken_by(on_its_way, by_uma, state => state.arrive_charging([right])) == illegal_step
+  expect broken_by(on_its_way, by_una, state => state.arrive_charging([right])) == illegal_step
 }
 
 fn State.arrive_charging(edit self, keys: [(Str, Int, Str)]) {
@@ -235,9 +235,9 @@ test "only a dispatcher assigns a job, in their own name and to a truck that can
   expect broken_by_step(:waiting, :accepted(assigned), Editor { ..by_dee, role: :driver })
     == illegal_step
   expect broken_by_step(:waiting, :accepted(tom_won), by_dee) == illegal_step
-  expect broken_by_step(:accepted(uma_won), :accepted(assigned), by_dee) == illegal_step
+  expect broken_by_step(:accepted(una_won), :accepted(assigned), by_dee) == illegal_step
 
-  no_such_truck = Winner { ..uma_won, assigned_by: "dee" }
+  no_such_truck = Winner { ..una_won, assigned_by: "dee" }
   expect broken_by_step(:waiting, :accepted(no_such_truck), by_dee)
     == "a job only goes to a truck that can do it"
 }
@@ -351,7 +351,7 @@ test "each way of ending an offer has just one outcome" {
 }
 
 test "nobody else ends an offer early while its truck can still take the job" {
-  by = each(by_uma, by_ann, by_dee, Editor { ..by_timer, now: noon + 59_999ms })
+  by = each(by_una, by_ann, by_dee, Editor { ..by_timer, now: noon + 59_999ms })
   expect broken_by_ending(each(Outcome.all), each(tom_barred, job_at(:waiting)), by) == false_record
 }
 
@@ -426,24 +426,24 @@ test "only a dispatcher or a correction can have a truck asked twice" {
 
 test "a truck whose offer is withdrawn skips no older job" {
   rule = "a truck whose offer is withdrawn skips no older job"
-  bos = Job { report: Report { ..breakdown, member: "bo" } }
+  bobs = Job { report: Report { ..breakdown, member: "bob" } }
   (id, waiting, broken) = each(
-    ("j0", bos, rule),
-    ("j2", Job { ..bos, origin: Origin { replaces: "j0", first: "j0" } }, rule),
-    ("j2", bos, ""),
-    ("j0", Job { ..bos, barred: ["t1"] }, ""),
-    ("j0", Job { report: Report { ..bos.report, problem: :stuck } }, ""),
+    ("j0", bobs, rule),
+    ("j2", Job { ..bobs, origin: Origin { replaces: "j0", first: "j0" } }, rule),
+    ("j2", bobs, ""),
+    ("j0", Job { ..bobs, barred: ["t1"] }, ""),
+    ("j0", Job { report: Report { ..bobs.report, problem: :stuck } }, ""),
   )
 
   var before = club_at(:offered(toms_offer))
   before.jobs.put(id, waiting)
   expect broken_by(before, by_dee, state => {
-    state.trucks.put("t1", Truck { ..wrecker, driver: "uma" })
+    state.trucks.put("t1", Truck { ..wrecker, driver: "una" })
     state.past_offers.put("o1", toms_record(:withdrawn))
     state.set_stage(:offered(Offer {
       ..toms_offer,
       id: "o2",
-      crew: Crew { truck: "t1", driver: "uma" },
+      crew: Crew { truck: "t1", driver: "una" },
     }))
   }) == broken
 }
@@ -462,7 +462,7 @@ test "only a dispatcher changes a due time, and nothing else about the winner" {
   expect broken_by_step(on_its_way, :accepted(put_off), by_dee) == ""
   expect broken_by_step(on_its_way, :accepted(put_off), each(by_tom, by_ann)) == illegal_step
   expect broken_by_step(:arrived(tom_won), :arrived(put_off), by_dee) == illegal_step
-  for changed in [Winner { ..put_off, crew: uma_won.crew }, Winner { ..put_off, at: noon + 1s }] {
+  for changed in [Winner { ..put_off, crew: una_won.crew }, Winner { ..put_off, at: noon + 1s }] {
     expect broken_by_step(on_its_way, :accepted(changed), by_dee) == illegal_step
   }
 }
@@ -521,10 +521,10 @@ fn broken_by_release(by: Editor, jobs: [(Str, Job)], release: Release = toms_rel
 
 test "only its winner or a dispatcher releases a job, and only while it's accepted" {
   expect broken_by_release(each(by_tom, by_dee), [("j2", replacement)]) == ""
-  expect broken_by_release(each(by_ann, by_uma), [("j2", replacement)]) == illegal_step
+  expect broken_by_release(each(by_ann, by_una), [("j2", replacement)]) == illegal_step
   expect broken_by_release(by_dee, [("j2", replacement)], Release {
     ..toms_release,
-    winner: uma_won,
+    winner: una_won,
   }) == illegal_step
 
   for from in [Stage.waiting, :offered(toms_offer), :arrived(tom_won), :canceled(tom_won)] {
@@ -558,7 +558,7 @@ test "a release makes one replacement, and nothing else makes any" {
 test "a replacement has its job's report, place in line and bars" {
   wrong = each(
     Job { ..replacement, report: Report { ..breakdown, at: noon + 1s } },
-    Job { ..replacement, report: Report { ..breakdown, member: "bo" } },
+    Job { ..replacement, report: Report { ..breakdown, member: "bob" } },
     Job { ..replacement, origin: Origin { replaces: "j1", first: "j2" } },
     Job { ..replacement, barred: ["t0"] },
     Job { ..replacement, barred: ["t1"] },
@@ -578,7 +578,7 @@ test "a replacement has its job's report, place in line and bars" {
 test "a truck whose offer had expired at an assignment isn't offered the replacement" {
   (now, is_barred) = each((toms_offer.expires_at - 1ms, false), (toms_offer.expires_at, true))
   var state = club_at(:offered(toms_offer)), tx = saved_state.fake_tx("dee", now, by_dee.role.rank)
-  state.trucks.put("t2", Truck { ..wrecker, driver: "uma" })
+  state.trucks.put("t2", Truck { ..wrecker, driver: "una" })
   state.assign(edit tx, "j1", "t2", 45)
   state.release(edit tx, "j1", "not answering")
   expect state.is_held("t1") == not is_barred
@@ -603,7 +603,7 @@ fn broken_by_correction(from: Stage, to: Stage, by: Editor, report: Report = not
 test "only its member or a dispatcher corrects a report" {
   stage = each(Stage.waiting, :offered(toms_offer), :accepted(tom_won))
   expect broken_by_correction(stage, stage, each(by_ann, by_dee)) == ""
-  expect broken_by_correction(stage, stage, each(by_tom, Editor { ..by_ann, id: "bo" }))
+  expect broken_by_correction(stage, stage, each(by_tom, Editor { ..by_ann, id: "bob" }))
     == illegal_step
 }
 
@@ -615,7 +615,7 @@ test "a report isn't corrected once its truck has arrived or its job has ended" 
 
 test "a correction can't change a job's member, its year or its place in line" {
   by = each(by_ann, by_dee)
-  for report in [Report { ..noted, member: "bo" }, Report { ..noted, at: noon + 1ms }] {
+  for report in [Report { ..noted, member: "bob" }, Report { ..noted, at: noon + 1ms }] {
     expect broken_by_correction(:waiting, :waiting, by, report) == illegal_step
   }
 

@@ -3,24 +3,24 @@ import tasks
 import time
 import server/scenarios { checkpoint, move_clock, wait }
 import ./club {
-  accept, answer, break_down, crew, has_offer, member, offer_to, outcomes, status_of, step,
-  with_server,
+  accept, answer, break_down, crew, expect_refused, has_offer, member, offer_to, outcomes,
+  status_of, step, with_server,
 }
 
 with scenarios
 
 test "the driver who accepts has the job, and can call its member until it ends" {
   with_server(() => {
-    (tom, uma, ann) = (crew("tom", north: 1), crew("uma", north: 2), member("ann"))
+    (tom, una, ann) = (crew("tom", north: 1), crew("una", north: 2), member("ann"))
     job = break_down(ann)
     expect tom.client.get("/jobs/{job}").status() == 404
-    expect answer(uma, offer_to(tom), "accept").status() == 404
+    expect answer(una, offer_to(tom), "accept").status() == 404
     expect accept(tom).text_at("member.phone") == "ann's phone"
     expect ann.client.get("/jobs/{job}").text_at("winner.driver.phone") == "tom's phone"
     expect tom.client.get("/jobs").text_at("items.0.id") == job
 
     wait(5m)
-    expect status_of(job) == "accepted" and not has_offer(uma)
+    expect status_of(job) == "accepted" and not has_offer(una)
     expect step(tom.client, job, "cancel").status() == 403
 
     expect not step(ann.client, job, "cancel").contains("tom's phone")
@@ -37,7 +37,7 @@ test "an offer can be accepted only once" {
     statuses =
       simulate(only: [], () => tasks.map_index(2, _ => answer(tom, offer, "accept").status()))
     expect statuses.sorted() == [200, 409]
-    expect answer(tom, offer, "decline").text_at("error") == "offer_accepted"
+    expect_refused(answer(tom, offer, "decline"), 409, "offer_accepted")
   })
 }
 
@@ -47,35 +47,36 @@ test "an expired offer can't be accepted, even before the job has moved on" {
     _ = break_down(member("ann"))
     offer = offer_to(tom)
     move_clock(60s)
-    expect answer(tom, offer, "accept").text_at("error") == "offer_expired"
+    expect_refused(answer(tom, offer, "accept"), 409, "offer_expired")
     expect not has_offer(tom)
 
     // Once the expiry is saved, setting the clock back doesn't undo it.
     wait(5s)
     move_clock(-1h)
-    expect answer(tom, offer, "accept").text_at("error") == "offer_expired"
+    expect_refused(answer(tom, offer, "accept"), 409, "offer_expired")
   })
 }
 
 test "when a late reply races with the next driver's, the next driver wins" {
   with_server(() => {
-    (tom, uma) = (crew("tom", north: 1), crew("uma", north: 2))
+    (tom, una) = (crew("tom", north: 1), crew("una", north: 2))
     job = break_down(member("ann"))
     late = offer_to(tom)
     wait(62s)
-    next = offer_to(uma)
-    (toms, umas) = simulate(
+    next = offer_to(una)
+    (toms, unas) = simulate(
       only: [],
-      () => tasks.all(() => answer(tom, late, "accept"), () => answer(uma, next, "accept")),
+      () => tasks.all(() => answer(tom, late, "accept"), () => answer(una, next, "accept")),
     )
-    expect toms.text_at("error") == "offer_expired" and umas.status() == 200
+    expect_refused(toms, 409, "offer_expired")
+    expect unas.status() == 200
     expect outcomes(job) == ["expired", "accepted"]
   })
 }
 
 test "a reply at the last moment either wins, or leaves the job to the next driver" {
   with_server(() => {
-    (tom, uma) = (crew("tom", north: 1), crew("uma", north: 2))
+    (tom, una) = (crew("tom", north: 1), crew("una", north: 2))
     job = break_down(member("ann"))
     seen = tom.client.get("/me/offer")
     expires_at = time.parse(seen.text_at("offer.expires_at")) else panic("it's a time")
@@ -84,7 +85,7 @@ test "a reply at the last moment either wins, or leaves the job to the next driv
     has_won =
       simulate(only: [], () => answer(tom, seen.text_at("offer.id"), "accept").status() == 200)
     wait(5s)
-    expect has_offer(uma) == not has_won
+    expect has_offer(una) == not has_won
     expect outcomes(job) == [if has_won { "accepted" } else { "expired" }]
   })
 }

@@ -61,10 +61,10 @@ test "no sequence of requests breaks a rule, panics or gets a 500" (seed: reques
 
 test "another member, or a driver who isn't asked, can't tell that Ann has broken down" {
   two_worlds.run(with_server, worlds => {
-    (ann, bo, van) = (member("ann"), member("bo"), crew("van", north: 1, equipment: "tire_kit"))
+    (ann, bob, van) = (member("ann"), member("bob"), crew("van", north: 1, equipment: "tire_kit"))
     _ = worlds.secretly(
       owner: ann.client,
-      outsiders: [bo.client, van.client, anonymous()],
+      outsiders: [bob.client, van.client, anonymous()],
       () => report(ann),
     )
   })

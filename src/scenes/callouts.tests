@@ -3,24 +3,24 @@ import json
 import tasks
 import server/scenarios { Reply }
 import ./club {
-  Crew, Person, report, accept, break_down, crew, dispatcher, driver, member, set_clock, status_of,
-  step, used_by, with_server,
+  Crew, Person, expect_refused, report, accept, break_down, crew, dispatcher, driver, member,
+  set_clock, status_of, step, used_by, with_server,
 }
 
 with scenarios
 
 test "a callout is used when the truck arrives, and completing the job frees the truck" {
   with_server(() => {
-    (tom, uma, ann) = (crew("tom", north: 1), driver("uma"), member("ann"))
-    (job, next) = (break_down(ann), break_down(member("bo")))
+    (tom, una, ann) = (crew("tom", north: 1), driver("una"), member("ann"))
+    (job, next) = (break_down(ann), break_down(member("bob")))
     expect step(tom.client, job, "arrive").status() == 404
     expect accept(tom).status() == 200 and used_by(ann) == 0
-    expect step(tom.client, job, "complete").text_at("error") == "job_accepted"
-    expect [ann.client, dispatcher(), uma.client].map(other => step(other, job, "arrive").status())
+    expect_refused(step(tom.client, job, "complete"), 409, "job_accepted")
+    expect [ann.client, dispatcher(), una.client].map(other => step(other, job, "arrive").status())
       == [403, 403, 404]
 
     expect step(tom.client, job, "arrive").text_at("status") == "arrived" and used_by(ann) == 1
-    expect step(ann.client, job, "cancel").text_at("error") == "job_arrived"
+    expect_refused(step(ann.client, job, "cancel"), 409, "job_arrived")
     expect step(ann.client, job, "complete").status() == 403 and status_of(next) == "waiting"
 
     expect step(each(tom.client, dispatcher()), job, "complete").text_at("status") == "completed"
@@ -70,7 +70,7 @@ test "a member with no callouts left is refused, until a dispatcher raises their
   with_server(() => {
     (tom, ann) = (crew("tom", north: 1), member("ann", allowance: 2))
     for _ in 0..2 { finish(tom, break_down(ann)) }
-    expect report(ann).text_at("error") == "allowance_used_up"
+    expect_refused(report(ann), 409, "allowance_used_up")
 
     expect set_allowance(ann, 1).int_at("remaining") == 0
     expect set_allowance(ann, 3).int_at("remaining") == 1
@@ -82,7 +82,7 @@ test "an allowance can't be lowered from under a job until its truck has arrived
   with_server(() => {
     (tom, ann) = (crew("tom", north: 1), member("ann"))
     job = break_down(ann)
-    expect set_allowance(ann, 0).text_at("error") == "callout_needed"
+    expect_refused(set_allowance(ann, 0), 409, "callout_needed")
     expect set_allowance(ann, 1).status() == 200
     expect accept(tom).status() == 200 and step(tom.client, job, "arrive").status() == 200
     expect set_allowance(ann, 0).status() == 200
@@ -92,16 +92,16 @@ test "an allowance can't be lowered from under a job until its truck has arrived
 test "the allowance starts again on 1 January, and a job counts in the year of its report" {
   with_server(() => {
     tom = crew("tom", north: 1)
-    (ann, bo) = (member("ann", allowance: 1), member("bo", allowance: 1))
+    (ann, bob) = (member("ann", allowance: 1), member("bob", allowance: 1))
     finish(tom, break_down(ann))
 
     set_clock("2027-12-31T23:59:40Z")
-    expect report(ann).text_at("error") == "allowance_used_up"
-    late = break_down(bo)
+    expect_refused(report(ann), 409, "allowance_used_up")
+    late = break_down(bob)
 
     set_clock("2028-01-01T00:00:00Z")
     finish(tom, late)
-    for person in [ann, bo] {
+    for person in [ann, bob] {
       own = person.client.get("/me/membership")
       expect (own.int_at("year"), own.int_at("used"), own.int_at("remaining")) == (2028, 0, 1)
       expect report(person).status() == 201

@@ -112,7 +112,7 @@ test "nobody else can correct a job, and nor can its member once it's canceled" 
     }
 
     canceled = step(ann.client, job, "cancel")
-    expect correct(ann.client, job, each(note, `{}`)).text_at("error") == "job_canceled"
+    expect_refused(correct(ann.client, job, each(note, `{}`)), 409, "job_canceled")
     expect ann.client.get("/jobs/{job}").body == canceled.body
     expect canceled.text_at("note") == "by the bridge"
   })
@@ -180,12 +180,11 @@ test "the winner can't correct a job, and nobody can once the truck has arrived"
     expect others.map(other => correct(other, job, note).status()) == [403, 404, 404]
 
     _ = step(tom.client, job, "arrive")
-    too_late = correct(ann.client, job, note)
-    expect too_late.status() == 409 and too_late.text_at("error") == "job_arrived"
+    expect_refused(correct(ann.client, job, note), 409, "job_arrived")
     expect others.map(other => correct(other, job, note).status()) == [403, 404, 404]
 
     _ = step(tom.client, job, "complete")
-    expect correct(dispatcher(), job, note).text_at("error") == "job_completed"
+    expect_refused(correct(dispatcher(), job, note), 409, "job_completed")
     expect ann.client.get("/jobs/{job}").text_at("note") == "by the bridge"
   })
 }
@@ -204,7 +203,7 @@ test "a release copies the corrected report, and the replacement can be correcte
     expect copied.text_at("reported_at") == won.text_at("reported_at")
 
     red_door = field("note", "red door")
-    expect correct(ann.client, first, red_door).text_at("error") == "job_released"
+    expect_refused(correct(ann.client, first, red_door), 409, "job_released")
     expect correct(ann.client, second, red_door).status() == 200
     expect ann.client.get("/jobs/{second}").text_at("note") == "red door"
     expect tom.client.get("/jobs/{first}").text_at("note") == "blue door" and not has_offer(tom)
@@ -245,8 +244,7 @@ test "one that it can't do is refused whole, until the job is released" {
       `{"note":"new","problem":"stuck"}`,
       `{"note":"new","vehicle":{"description":"a van","weight_kg":3501}}`,
     )
-    refused = correct(client, job, changes)
-    expect refused.status() == 409 and refused.text_at("error") == "truck_unsuitable"
+    expect_refused(correct(client, job, changes), 409, "truck_unsuitable")
     expect tom.client.get("/jobs/{job}").body == won.body
 
     _ = release(tom.client, job)
@@ -332,7 +330,7 @@ test "an offer that no longer suits is withdrawn, and the job and the truck both
     changes =
       each(`{"problem":"collision"}`, `{"vehicle":{"description":"a van","weight_kg":3001}}`)
     expect correct(each(ann.client, dispatcher()), anns, changes).text_at("status") == "offered"
-    expect answer(tom, offer, "accept").text_at("error") == "offer_withdrawn"
+    expect_refused(answer(tom, offer, "accept"), 409, "offer_withdrawn")
     expect outcomes(anns) == ["withdrawn"]
     expect accept(una).text_at("id") == anns and accept(tom).text_at("id") == bobs
   })
@@ -374,12 +372,13 @@ test "a member who keeps correcting a job back and forth withdraws five offers, 
     (tom, ann) = (flatbed("tom"), member("ann"))
     job = break_down(ann)
     use_up_withdrawals(ann, job)
-    expect correct(ann.client, job, field("problem", "stuck")).status() == 429
+    expect_refused(correct(ann.client, job, field("problem", "stuck")), 429, "too_many_corrections")
     expect outcomes(job) == List.filled(5, "withdrawn")
 
     _ = decline(tom)
     expect step(dispatcher(), job, "retry").status() == 200
-    expect correct(ann.client, job, field("problem", "stuck")).status() == 429 and has_offer(tom)
+    expect_refused(correct(ann.client, job, field("problem", "stuck")), 429, "too_many_corrections")
+    expect has_offer(tom)
   })
 }
 
@@ -417,7 +416,11 @@ test "a replacement starts with five withdrawals of its own" {
     _ = release(tom.client, first)
 
     use_up_withdrawals(ann, latest_job(ann))
-    expect correct(ann.client, latest_job(ann), field("problem", "stuck")).status() == 429
+    expect_refused(
+      correct(ann.client, latest_job(ann), field("problem", "stuck")),
+      429,
+      "too_many_corrections",
+    )
   })
 }
 
@@ -444,10 +447,11 @@ test "when an acceptance races with a correction that its truck can't do, just o
     )
     problem = ann.client.get("/jobs/{job}").text_at("problem")
     if accepted.status() == 200 {
-      expect corrected.text_at("error") == "truck_unsuitable"
+      expect_refused(corrected, 409, "truck_unsuitable")
       expect (status_of(job), problem) == ("accepted", "breakdown")
     } else {
-      expect corrected.status() == 200 and accepted.text_at("error") == "offer_withdrawn"
+      expect corrected.status() == 200
+      expect_refused(accepted, 409, "offer_withdrawn")
       expect (status_of(job), problem) == ("waiting", "stuck")
     }
   })
@@ -497,7 +501,10 @@ test "a correction that races with an arrival or a release is kept only if it ca
     )
 
     is_kept = corrected.status() == 200
-    expect is_kept or corrected.text_at("error") == "job_{stepped.text_at("status")}"
+    if not is_kept {
+      expect_refused(corrected, 409, "job_{stepped.text_at("status")}")
+    }
+
     for seen in [stepped, ann.client.get("/jobs/{latest_job(ann)}")] {
       expect seen.text_at("note") == if is_kept { "new" } else { "by the bridge" }
     }

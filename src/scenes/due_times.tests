@@ -1,8 +1,8 @@
 // When a truck is due, and what a dispatcher sees once it's late.
 import server/scenarios { Reply, kill, move_clock, start, wait }
 import ./club {
-  Crew, accept, accept_with, assign, break_down, crew, dispatcher, eta, listed_ids, member,
-  moment_at, now, set_clock, set_due, step, offer_to, outcomes, time_given, with_server,
+  Crew, accept, accept_with, assign, break_down, crew, dispatcher, eta, expect_refused, listed_ids,
+  member, moment_at, now, set_clock, set_due, step, offer_to, outcomes, time_given, with_server,
 }
 
 with scenarios
@@ -100,7 +100,7 @@ test "only a dispatcher sets a due time, and only while the job is accepted" {
   with_server(() => {
     (dee, tom, ann) = (dispatcher(), crew("tom", north: 1), member("ann"))
     job = break_down(ann)
-    expect set_due(dee, job, 10).text_at("error") == "job_offered"
+    expect_refused(set_due(dee, job, 10), 409, "job_offered")
     expect set_due(dee, "unknown", 10).status() == 404
 
     due = moment_at(accept(tom), "winner.due_at")
@@ -113,6 +113,7 @@ test "only a dispatcher sets a due time, and only while the job is accepted" {
     }
 
     _ = step(tom.client, job, "arrive")
-    expect set_due(dee, job, 10).text_at("error") == "job_arrived" and due_at(job) == due
+    expect_refused(set_due(dee, job, 10), 409, "job_arrived")
+    expect due_at(job) == due
   })
 }

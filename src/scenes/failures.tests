@@ -29,7 +29,7 @@ test "whatever fails, a report that's sent again under its key makes one job" {
 
 test "whatever fails, a driver who was told that they won has the job, and nobody else does" {
   with_server(() => {
-    (tom, _) = (crew("tom", north: 1), crew("uma", north: 2))
+    (tom, _) = (crew("tom", north: 1), crew("una", north: 2))
     job = break_down(member("ann"))
     offer = offer_to(tom)
     reply = simulate(() => answer(tom, offer, "accept"))
@@ -80,7 +80,7 @@ test "whatever fails, a release that's sent again leaves one open job, in the sa
 
 test "whatever fails, a correction and the offers that it leads to are saved together" {
   with_server(() => {
-    (_, _, ann) = (crew("tom", north: 1), crew("uma", north: 2, equipment: "winch"), member("ann"))
+    (_, _, ann) = (crew("tom", north: 1), crew("una", north: 2, equipment: "winch"), member("ann"))
     job = break_down(ann)
     reply = simulate(() => correct(ann.client, job, field("problem", "stuck")))
     wait(3m)

@@ -21,7 +21,7 @@ test "a token that a dispatcher sends in place of its holder's id isn't logged" 
 test "no route logs what a caller puts in its path, unless that names a record" {
   with_server(() => {
     token = dispatcher().post("/members", `{"name":"Ann","phone":"555-0100"}`).text_at("token")
-    callers = [dispatcher(), member("bo").client, crew("tom", north: 1).client]
+    callers = [dispatcher(), member("bob").client, crew("tom", north: 1).client]
     for (method, pattern) in served_routes() {
       for text in [token, "alone-at-home"] {
         path =

@@ -2,8 +2,8 @@
 import tasks
 import server/scenarios { becomes_true, kill, move_clock, set_disk_fault, start, wait }
 import ./club {
-  answer, assign, break_down, decline, offer_to, outcomes, change_truck, crew, has_offer, member,
-  report, status_of, step, with_server,
+  answer, assign, break_down, decline, expect_refused, offer_to, outcomes, change_truck, crew,
+  has_offer, member, report, status_of, step, with_server,
 }
 
 with scenarios
@@ -31,7 +31,7 @@ test "a job is offered only to the nearest truck that's on duty and can do it" {
 test "an offer goes by the place and the vehicle that the member sent" {
   with_server(() => {
     at_equator = crew("tom", north: 0, equipment: "flatbed")
-    (wrecker, flatbed) = (crew("uma", north: 51), crew("vic", north: 48, equipment: "flatbed"))
+    (wrecker, flatbed) = (crew("una", north: 51), crew("vic", north: 48, equipment: "flatbed"))
     place = `{"lat":51.5,"lon":-0.12}`
     vehicle = `{"description":"a motorcycle","weight_kg":200,"flatbed_only":true}`
     reported = member("ann").client
@@ -47,8 +47,8 @@ test "an offer goes by the place and the vehicle that the member sent" {
 
 test "jobs that are reported together don't share a truck" {
   with_server(() => {
-    crews = [crew("tom", north: 1), crew("uma", north: 2)]
-    members = [member("ann"), member("bo"), member("cy")]
+    crews = [crew("tom", north: 1), crew("una", north: 2)]
+    members = [member("ann"), member("bob"), member("cy")]
     statuses =
       simulate(only: [], () => tasks.map_index(3, i => report(members[i]).text_at("status")))
     expect statuses.sorted() == ["offered", "offered", "waiting"]
@@ -61,7 +61,7 @@ test "a truck that comes free is offered the oldest waiting job that it can do" 
     _ = crew("tom", north: 1)
     ann = member("ann")
     first = break_down(ann)
-    too_heavy = report(member("bo"), weight_kg: 9000).text_at("id")
+    too_heavy = report(member("bob"), weight_kg: 9000).text_at("id")
     (older, newer) = (break_down(member("cy")), break_down(member("di")))
 
     expect step(ann.client, first, "cancel").status() == 200
@@ -71,7 +71,7 @@ test "a truck that comes free is offered the oldest waiting job that it can do" 
 
 test "a job moves on when a driver declines or the offer expires, and then waits" {
   with_server(() => {
-    (third, first, second) = (crew("vic", north: 3), crew("tom", north: 1), crew("uma", north: 2))
+    (third, first, second) = (crew("vic", north: 3), crew("tom", north: 1), crew("una", north: 2))
     job = break_down(member("ann"))
     expect decline(first).status() == 204
     expect [first, second, third].map(has_offer) == [false, true, false]
@@ -89,7 +89,7 @@ test "a job moves on when a driver declines or the offer expires, and then waits
 test "a truck that declines one job is offered the one that was waiting" {
   with_server(() => {
     tom = crew("tom", north: 1)
-    (first, second) = (break_down(member("ann")), break_down(member("bo")))
+    (first, second) = (break_down(member("ann")), break_down(member("bob")))
     expect decline(tom).status() == 204
     expect (status_of(first), status_of(second)) == ("waiting", "offered")
   })
@@ -97,40 +97,40 @@ test "a truck that declines one job is offered the one that was waiting" {
 
 test "an offer that expires while the server is down moves on when it's back" {
   with_server(() => {
-    (_, uma) = (crew("tom", north: 1), crew("uma", north: 2))
+    (_, una) = (crew("tom", north: 1), crew("una", north: 2))
     job = break_down(member("ann"))
     kill()
     wait(1h)
     start([])
     wait(50s)
-    expect has_offer(uma) and outcomes(job) == ["expired"]
+    expect has_offer(una) and outcomes(job) == ["expired"]
   })
 }
 
 test "an offer that expires while the disk is full moves on when there's room" {
   with_server(() => {
-    (tom, uma) = (crew("tom", north: 1), crew("uma", north: 2))
+    (tom, una) = (crew("tom", north: 1), crew("una", north: 2))
     job = break_down(member("ann"))
     set_disk_fault(:full)
     wait(10m)
     expect not has_offer(tom)
 
     set_disk_fault(:ok)
-    expect becomes_true(2m, () => has_offer(uma)) and outcomes(job) == ["expired"]
+    expect becomes_true(2m, () => has_offer(una)) and outcomes(job) == ["expired"]
   })
 }
 
 test "only its own driver can decline an offer, and only while it's open" {
   with_server(() => {
-    (tom, uma, ann) = (crew("tom", north: 1), crew("uma", north: 2), member("ann"))
+    (tom, una, ann) = (crew("tom", north: 1), crew("una", north: 2), member("ann"))
     job = break_down(ann)
     offer = offer_to(tom)
-    expect answer(uma, offer, "decline").status() == 404
+    expect answer(una, offer, "decline").status() == 404
     expect ann.client.post("/offers/{offer}/decline", "").status() == 403
 
     expect step(ann.client, job, "cancel").status() == 200
-    expect answer(tom, offer, "decline").text_at("error") == "offer_withdrawn"
-    expect answer(uma, offer, "decline").status() == 404
+    expect_refused(answer(tom, offer, "decline"), 409, "offer_withdrawn")
+    expect answer(una, offer, "decline").status() == 404
   })
 }
 
@@ -149,8 +149,8 @@ test "an offer that's past its deadline ends as expired, even if a request gets 
     }
 
     expect reply.status() == 200 and outcomes(job) == ["expired"]
-    expect answer(tom, offer, "accept").text_at("error")
-      == if request == "assign" { "job_yours" } else { "offer_expired" }
+    code = if request == "assign" { "job_yours" } else { "offer_expired" }
+    expect_refused(answer(tom, offer, "accept"), 409, code)
 
     // Tom's truck is barred.
     expect change_truck(tom, `{"on_duty":true}`).status() == 200 and not has_offer(tom)

@@ -44,7 +44,7 @@ test "a member sees their own record, and only a dispatcher changes it" {
 
 test "members are listed in pages" {
   with_server(() => {
-    for name in ["ann", "bo", "cy"] { _ = member(name) }
+    for name in ["ann", "bob", "cy"] { _ = member(name) }
     first = dispatcher().get("/members?limit=2")
     expect first.int_at("items.size") == 2
 

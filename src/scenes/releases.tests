@@ -2,9 +2,9 @@
 import tasks
 import server/scenarios { Reply, kill, move_clock, start }
 import ./club {
-  accept, assign, break_down, crew, decline, dispatcher, flatbed, has_offer, latest_job, listed_ids,
-  member, moment_at, outcomes, release, report, set_clock, set_due, status_of, statuses_of, step,
-  used_by, with_server,
+  accept, assign, break_down, crew, decline, dispatcher, expect_refused, flatbed, has_offer,
+  latest_job, listed_ids, member, moment_at, outcomes, release, report, set_clock, set_due,
+  status_of, statuses_of, step, used_by, with_server,
 }
 
 with scenarios
@@ -28,11 +28,12 @@ test "a released job is replaced, and the truck that arrives uses the one callou
     }
 
     expect outcomes(first) == ["declined", "accepted"] and outcomes(second) == []
-    expect used_by(ann) == 0 and report(ann).status() == 409
+    expect used_by(ann) == 0
+    expect_refused(report(ann), 409, "job_open")
 
     _ = accept(vic)
     expect step(vic.client, second, "arrive").status() == 200 and used_by(ann) == 1
-    expect step(una.client, first, "arrive").text_at("error") == "job_released"
+    expect_refused(step(una.client, first, "arrive"), 409, "job_released")
     expect step(una.client, second, "arrive").status() == 404
   })
 }
@@ -41,7 +42,7 @@ test "only the winner or a dispatcher releases a job, and only while it's accept
   with_server(() => {
     (tom, una, ann) = (crew("tom", north: 1), crew("una", north: 2), member("ann"))
     job = break_down(ann)
-    expect release(dispatcher(), job).text_at("error") == "job_offered"
+    expect_refused(release(dispatcher(), job), 409, "job_offered")
     expect release(tom.client, job).status() == 404
 
     _ = accept(tom)
@@ -50,7 +51,7 @@ test "only the winner or a dispatcher releases a job, and only while it's accept
     expect step(tom.client, job, "release").status() == 400
 
     _ = step(tom.client, job, "arrive")
-    expect release(tom.client, job).text_at("error") == "job_arrived"
+    expect_refused(release(tom.client, job), 409, "job_arrived")
     expect statuses_of(ann) == ["arrived"]
   })
 }
@@ -74,9 +75,7 @@ test "every step on a released job is refused" {
       set_due(dee, job, 10),
       release(dee, job),
     ]
-    for refusal in refusals {
-      expect refusal.status() == 409 and refusal.text_at("error") == "job_released"
-    }
+    for refusal in refusals { expect_refused(refusal, 409, "job_released") }
 
     expect step(tom.client, job, "cancel").status() == 403
     for client in [dee, tom.client, ann.client] {
@@ -175,7 +174,7 @@ test "a replacement isn't one of the day's 50 reports, and doesn't hide one" {
       expect step(ann.client, latest_job(ann), "cancel").status() == 200
     }
 
-    expect report(ann).text_at("error") == "too_many_reports"
+    expect_refused(report(ann), 429, "too_many_reports")
   })
 }
 
@@ -244,7 +243,7 @@ test "a released truck is only offered the replacement after a retry, and may be
     seen = [first, second, third].map(job => ann.client.get("/jobs/{job}"))
     expect links(seen[1]) == [first, third, none] and links(seen[2]) == [second, none, none]
     expect seen[2].text_at("reported_at") == seen[0].text_at("reported_at")
-    expect step(ann.client, first, "cancel").text_at("error") == "job_released"
+    expect_refused(step(ann.client, first, "cancel"), 409, "job_released")
     expect step(ann.client, third, "cancel").status() == 200 and used_by(ann) == 0
   })
 }
@@ -289,10 +288,11 @@ test "when an arrival races with a release, just one succeeds" {
       () => tasks.all(() => step(tom.client, job, "arrive"), () => release(dispatcher(), job)),
     )
     if arrived.status() == 200 {
-      expect released.text_at("error") == "job_arrived"
+      expect_refused(released, 409, "job_arrived")
       expect statuses_of(ann) == ["arrived"] and used_by(ann) == 1
     } else {
-      expect released.status() == 200 and arrived.text_at("error") == "job_released"
+      expect released.status() == 200
+      expect_refused(arrived, 409, "job_released")
       expect statuses_of(ann) == ["waiting", "released"] and used_by(ann) == 0
     }
   })
@@ -326,9 +326,10 @@ test "when a cancel races with a release, the member is told which one happened"
       () => tasks.all(() => step(ann.client, job, "cancel"), () => release(tom.client, job)),
     )
     if canceled.status() == 200 {
-      expect released.text_at("error") == "job_canceled" and statuses_of(ann) == ["canceled"]
+      expect_refused(released, 409, "job_canceled")
+      expect statuses_of(ann) == ["canceled"]
     } else {
-      expect canceled.text_at("error") == "job_released"
+      expect_refused(canceled, 409, "job_released")
       expect statuses_of(ann) == ["waiting", "released"]
     }
   })

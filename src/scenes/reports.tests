@@ -1,27 +1,29 @@
 // Reporting, reading and canceling jobs.
 import tasks
 import server/scenarios { move_clock, wait }
-import ./club { break_down, dispatcher, driver, member, report, status_of, step, with_server }
+import ./club {
+  break_down, dispatcher, driver, expect_refused, member, report, status_of, step, with_server,
+}
 
 with scenarios
 
 test "a member reports a job, which only they and the dispatchers can see or cancel" {
   with_server(() => {
-    (ann, bo) = (member("ann"), member("bo"))
+    (ann, bob) = (member("ann"), member("bob"))
     reported = report(ann, "stuck", weight_kg: 2200)
     job = reported.text_at("id")
     expect reported.status() == 201 and reported.text_at("status") == "waiting"
     expect reported.json_at("needs") == `{"equipment":"winch","capacity_kg":2200}`
     expect ann.client.get("/jobs/{job}").body == reported.body
 
-    for other in [bo, driver("tom")] {
+    for other in [bob, driver("tom")] {
       expect other.client.get("/jobs/{job}").status() == 404
       expect other.client.get("/jobs").int_at("items.size") == 0
       expect step(other.client, job, "cancel").status() == 404
     }
 
     expect step(dispatcher(), job, "cancel").text_at("status") == "canceled"
-    expect step(ann.client, job, "cancel").text_at("error") == "job_canceled"
+    expect_refused(step(ann.client, job, "cancel"), 409, "job_canceled")
   })
 }
 
@@ -65,7 +67,7 @@ test "a member may report 50 jobs in a day" {
       expect step(ann.client, break_down(ann), "cancel").status() == 200
     }
 
-    expect report(ann).text_at("error") == "too_many_reports"
+    expect_refused(report(ann), 429, "too_many_reports")
 
     move_clock(24h)
     expect report(ann).status() == 201

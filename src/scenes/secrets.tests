@@ -47,12 +47,12 @@ test "a driver who has an offer can't tell whose job it is, or read its note" {
   two_worlds.run(
     with_server,
     worlds => {
-      (tom, ann, bo) = (crew("tom", north: 1), member("ann"), member("bo"))
+      (tom, ann, bob) = (crew("tom", north: 1), member("ann"), member("bob"))
       reported = worlds.secretly_either(
         dispatcher(),
         [tom.client],
         () => report(ann),
-        () => report(bo, note: "alone"),
+        () => report(bob, note: "alone"),
       )
       pry(tom.client, reported.text_at("id"), "unknown")
     },
@@ -64,12 +64,12 @@ test "nor can a driver who has lost the offer" {
   set_time_limit(5m)
   loss = each(Loss.all)
   two_worlds.run(with_server, worlds => {
-    (tom, ann, bo) = (crew("tom", north: 1), member("ann"), member("bo"))
+    (tom, ann, bob) = (crew("tom", north: 1), member("ann"), member("bob"))
     reported = worlds.secretly_either(
       dispatcher(),
       [tom.client],
       () => report(ann),
-      () => report(bo, note: "alone"),
+      () => report(bob, note: "alone"),
     )
     offer = offer_to(tom)
     lose_offer(tom, loss)
@@ -81,14 +81,14 @@ test "a driver who has lost an offer can't tell what became of the job" {
   set_time_limit(5m)
   loss = each(Loss.all)
   two_worlds.run(with_server, worlds => {
-    (tom, uma, ann) = (crew("tom", north: 1), crew("uma", north: 2), member("ann"))
+    (tom, una, ann) = (crew("tom", north: 1), crew("una", north: 2), member("ann"))
     job = break_down(ann)
     offer = offer_to(tom)
     lose_offer(tom, loss)
     _ = worlds.secretly_either(
       ann.client,
       [tom.client],
-      () => accept(uma),
+      () => accept(una),
       () => step(ann.client, job, "cancel"),
     )
     pry(tom.client, job, offer)
@@ -98,13 +98,13 @@ test "a driver who has lost an offer can't tell what became of the job" {
 test "a driver can't tell whether their offer's job was assigned to another, or canceled" {
   set_time_limit(5m)
   two_worlds.run(with_server, worlds => {
-    (tom, uma, ann) = (crew("tom", north: 1), crew("uma", north: 2), member("ann"))
+    (tom, una, ann) = (crew("tom", north: 1), crew("una", north: 2), member("ann"))
     job = break_down(ann)
     offer = offer_to(tom)
     _ = worlds.secretly_either(
       ann.client,
       [tom.client],
-      () => assign(job, uma),
+      () => assign(job, una),
       () => step(ann.client, job, "cancel"),
     )
     pry(tom.client, job, offer)
@@ -178,7 +178,7 @@ test "once a job has ended, neither side can tell that the other has a new numbe
 test "a released driver can't tell what became of the replacement" {
   set_time_limit(5m)
   two_worlds.run(with_server, worlds => {
-    (tom, uma, ann) = (crew("tom", north: 1), crew("uma", north: 2), member("ann"))
+    (tom, una, ann) = (crew("tom", north: 1), crew("una", north: 2), member("ann"))
     first = break_down(ann)
     offer = offer_to(tom)
     _ = accept(tom)
@@ -187,7 +187,7 @@ test "a released driver can't tell what became of the replacement" {
     _ = worlds.secretly_either(
       ann.client,
       [tom.client],
-      () => accept(uma),
+      () => accept(una),
       () => step(ann.client, second, "cancel"),
     )
     for job in [first, second] { pry(tom.client, job, offer) }
@@ -197,14 +197,14 @@ test "a released driver can't tell what became of the replacement" {
 test "a replacement's winner can't tell who had the job before" {
   set_time_limit(5m)
   two_worlds.run(with_server, worlds => {
-    (tom, uma, ann) = (crew("tom", north: 1), crew("uma", north: 2), member("ann"))
+    (tom, una, ann) = (crew("tom", north: 1), crew("una", north: 2), member("ann"))
     vic = crew("vic", north: 3)
     first = break_down(ann)
     _ = worlds.secretly_either(
       ann.client,
       [vic.client],
       () => assign(first, tom),
-      () => assign(first, uma),
+      () => assign(first, una),
     )
     expect release(dispatcher(), first).status() == 200
     expect assign(latest_job(ann), vic).status() == 200
@@ -215,17 +215,17 @@ test "a replacement's winner can't tell who had the job before" {
 test "only a dispatcher can tell why a job was released" {
   set_time_limit(5m)
   two_worlds.run(with_server, worlds => {
-    (tom, uma, ann) = (crew("tom", north: 1), crew("uma", north: 2), member("ann"))
+    (tom, una, ann) = (crew("tom", north: 1), crew("una", north: 2), member("ann"))
     job = break_down(ann)
     _ = accept(tom)
     _ = worlds.secretly_either(
       dispatcher(),
-      [ann.client, tom.client, uma.client],
+      [ann.client, tom.client, una.client],
       () => release(dispatcher(), job, "not answering"),
       () => release(dispatcher(), job, "seems to be drunk"),
     )
-    expect accept(uma).status() == 200
-    for client in [ann.client, tom.client, uma.client] { pry(client, job, "unknown") }
+    expect accept(una).status() == 200
+    for client in [ann.client, tom.client, una.client] { pry(client, job, "unknown") }
   })
 }
 
@@ -234,18 +234,18 @@ test "a driver who has an offer, or was released, can't tell how a note was corr
   two_worlds.run(
     with_server,
     worlds => {
-      (tom, uma, ann) = (crew("tom", north: 1), crew("uma", north: 2), member("ann"))
+      (tom, una, ann) = (crew("tom", north: 1), crew("una", north: 2), member("ann"))
       first = break_down(ann)
       _ = accept(tom)
       _ = release(tom.client, first)
       second = latest_job(ann)
       _ = worlds.secretly_either(
         ann.client,
-        [tom.client, uma.client],
+        [tom.client, una.client],
         () => correct(ann.client, second, field("note", "gate code 4411")),
         () => correct(ann.client, second, field("note", "alone")),
       )
-      for client in [tom.client, uma.client] { pry(client, second, "unknown") }
+      for client in [tom.client, una.client] { pry(client, second, "unknown") }
     },
     except: ["POST /offers/:id/accept"],
   )

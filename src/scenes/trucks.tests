@@ -1,8 +1,9 @@
 // Keeping trucks' records.
 import server/scenarios
 import ./club {
-  accept, add_truck, answer, break_down, decline, flatbed, has_offer, offer_to, outcomes, report,
-  status_of, step, change_truck, crew, dispatcher, driver, field, member, with_server,
+  accept, add_truck, answer, break_down, decline, expect_refused, flatbed, has_offer, offer_to,
+  outcomes, report, status_of, step, change_truck, crew, dispatcher, driver, field, member,
+  with_server,
 }
 
 with scenarios
@@ -27,15 +28,15 @@ test "a dispatcher changes some of a truck's record, and the rest stays" {
 
 test "a driver has one truck at most, and a truck on duty has a driver" {
   with_server(() => {
-    (tom, uma) = (crew("tom", north: 1), crew("uma", north: 2))
-    expect change_truck(tom, field("driver", uma.driver)).text_at("error") == "driver_taken"
-    expect change_truck(tom, field("driver", member("ann").id)).text_at("error") == "unknown_driver"
-    expect change_truck(tom, `{"driver":null}`).text_at("error") == "no_driver"
+    (tom, una) = (crew("tom", north: 1), crew("una", north: 2))
+    expect_refused(change_truck(tom, field("driver", una.driver)), 409, "driver_taken")
+    expect_refused(change_truck(tom, field("driver", member("ann").id)), 400, "unknown_driver")
+    expect_refused(change_truck(tom, `{"driver":null}`), 409, "no_driver")
 
     expect change_truck(tom, `{"driver":null,"on_duty":false}`).status() == 200
     expect tom.client.get("/me/truck").status() == 404
-    expect change_truck(uma, field("driver", tom.driver)).status() == 200
-    expect tom.client.get("/me/truck").text_at("id") == uma.truck
+    expect change_truck(una, field("driver", tom.driver)).status() == 200
+    expect tom.client.get("/me/truck").text_at("id") == una.truck
   })
 }
 
@@ -46,7 +47,7 @@ test "a driver sets their own truck's place and duty, and nothing else" {
     expect moved.int_at("location.lon") == 3 and moved.json_at("on_duty") == "false"
     expect tom.client.patch("/me/truck", `{"capacity_kg":9000}`).status() == 400
     expect tom.client.patch("/trucks/{tom.truck}", `{"capacity_kg":9000}`).status() == 403
-    expect driver("uma").client.patch("/me/truck", `{"on_duty":true}`).status() == 404
+    expect driver("una").client.patch("/me/truck", `{"on_duty":true}`).status() == 404
   })
 }
 
@@ -55,44 +56,44 @@ test "revoking a driver's token takes their truck off duty" {
     tom = crew("tom", north: 1)
     expect dispatcher().delete("/tokens/{tom.driver}").status() == 204
     expect dispatcher().get("/trucks/{tom.truck}").json_at("on_duty") == "false"
-    expect change_truck(tom, `{"on_duty":true}`).text_at("error") == "no_driver"
+    expect_refused(change_truck(tom, `{"on_duty":true}`), 409, "no_driver")
   })
 }
 
 test "a waiting job is offered as soon as a truck is added, or changed so that it can take it" {
   with_server(() => {
-    (first, second) = (break_down(member("ann")), break_down(member("bo")))
+    (first, second) = (break_down(member("ann")), break_down(member("bob")))
     tom = crew("tom", north: 1)
     expect dispatcher().get("/trucks/{tom.truck}").text_at("job") == first
 
-    uma = crew("uma", north: 2, capacity_kg: 100)
-    expect uma.client.patch("/me/truck", `{"on_duty":false}`).status() == 200
-    expect change_truck(uma, `{"capacity_kg":1500}`).json_at("job") == "null"
-    expect uma.client.patch("/me/truck", `{"on_duty":true}`).text_at("job") == second
+    una = crew("una", north: 2, capacity_kg: 100)
+    expect una.client.patch("/me/truck", `{"on_duty":false}`).status() == 200
+    expect change_truck(una, `{"capacity_kg":1500}`).json_at("job") == "null"
+    expect una.client.patch("/me/truck", `{"on_duty":true}`).text_at("job") == second
   })
 }
 
 test "an offer is withdrawn if its truck can no longer take it" {
   with_server(() => {
-    (tom, uma) = (crew("tom", north: 1), crew("uma", north: 2))
+    (tom, una) = (crew("tom", north: 1), crew("una", north: 2))
     job = break_down(member("ann"))
     offer = offer_to(tom)
     expect change_truck(tom, `{"name":"Old Faithful","location":{"lat":9}}`).text_at("job") == job
 
     patch = each(`{"equipment":[]}`, `{"capacity_kg":1499}`, `{"on_duty":false}`)
     expect change_truck(tom, patch).status() == 200
-    expect answer(tom, offer, "accept").text_at("error") == "offer_withdrawn"
-    expect has_offer(uma) and outcomes(job) == ["withdrawn"]
+    expect_refused(answer(tom, offer, "accept"), 409, "offer_withdrawn")
+    expect has_offer(una) and outcomes(job) == ["withdrawn"]
   })
 }
 
 test "a truck's new driver gets an offer of their own" {
   with_server(() => {
-    (tom, relief) = (crew("tom", north: 1), driver("uma"))
+    (tom, relief) = (crew("tom", north: 1), driver("una"))
     _ = break_down(member("ann"))
     offer = offer_to(tom)
     expect change_truck(tom, field("driver", relief.id)).status() == 200
-    expect answer(tom, offer, "accept").text_at("error") == "offer_withdrawn"
+    expect_refused(answer(tom, offer, "accept"), 409, "offer_withdrawn")
     expect relief.client.get("/me/offer").text_at("offer.id") != offer
   })
 }
@@ -102,12 +103,12 @@ test "a truck that has won a job keeps what the job needs, but may go off duty" 
     tom = crew("tom", north: 1)
     job = break_down(member("ann"))
     _ = accept(tom)
-    for patch in [`{"equipment":[]}`, `{"capacity_kg":1499}`, field("driver", driver("uma").id)] {
-      expect change_truck(tom, patch).text_at("error") == "truck_on_job"
+    for patch in [`{"equipment":[]}`, `{"capacity_kg":1499}`, field("driver", driver("una").id)] {
+      expect_refused(change_truck(tom, patch), 409, "truck_on_job")
     }
 
     expect tom.client.patch("/me/truck", `{"on_duty":false}`).status() == 200
-    next = break_down(member("bo"))
+    next = break_down(member("bob"))
     for name in ["arrive", "complete"] { expect step(tom.client, job, name).status() == 200 }
     expect status_of(next) == "waiting"
   })
@@ -115,10 +116,10 @@ test "a truck that has won a job keeps what the job needs, but may go off duty" 
 
 test "revoking a driver's token moves their offer on" {
   with_server(() => {
-    (tom, uma) = (crew("tom", north: 1), crew("uma", north: 2))
+    (tom, una) = (crew("tom", north: 1), crew("una", north: 2))
     _ = break_down(member("ann"))
     expect dispatcher().delete("/tokens/{tom.driver}").status() == 204
-    expect has_offer(uma)
+    expect has_offer(una)
   })
 }
 
