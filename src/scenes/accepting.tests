@@ -1,10 +1,9 @@
 // Accepting an offer, and the races to do so.
 import tasks
-import time
-import server/scenarios { checkpoint, move_clock, wait }
+import server/scenarios { move_clock, wait }
 import ./club {
-  accept, answer, break_down, crew, expect_refused, has_offer, member, offer_to, outcomes,
-  status_of, step, with_server,
+  accept, answer, break_down, crew, expect_refused, has_offer, member, moment_at, now, offer_to,
+  outcomes, status_of, step, with_server,
 }
 
 with scenarios
@@ -79,8 +78,7 @@ test "a reply at the last moment either wins, or leaves the job to the next driv
     (tom, una) = (crew("tom", north: 1), crew("una", north: 2))
     job = break_down(member("ann"))
     seen = tom.client.get("/me/offer")
-    expires_at = time.parse(seen.text_at("offer.expires_at")) else panic("it's a time")
-    wait(expires_at - Moment.from_ms(checkpoint().at) - each(0ms, 1ms, 5ms, 50ms))
+    wait(moment_at(seen, "offer.expires_at") - now() - each(0ms, 1ms, 5ms, 50ms))
 
     has_won =
       simulate(only: [], () => answer(tom, seen.text_at("offer.id"), "accept").status() == 200)

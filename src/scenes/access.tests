@@ -4,8 +4,8 @@ import server/request_search
 import server/scenarios { anonymous }
 import server/two_worlds
 import ./club {
-  accept, assign, break_down, correct, crew, decline, dispatcher, field, latest_job, member,
-  release, report, set_due, step, with_server,
+  accept, correct, crew, decline, dispatcher, field, latest_job, member, release, report, set_due,
+  step, with_server,
 }
 
 with scenarios

@@ -3,7 +3,7 @@ import json
 import tasks
 import server/scenarios { Reply }
 import ./club {
-  Crew, Person, expect_refused, report, accept, break_down, crew, dispatcher, driver, member,
+  Person, accept, break_down, crew, dispatcher, driver, expect_refused, finish, member, report,
   set_clock, status_of, step, used_by, with_server,
 }
 
@@ -57,11 +57,6 @@ test "two arrivals that race with a cancellation use one callout, or none if it 
   })
 }
 
-fn finish(crew: Crew, job: Str) {
-  expect accept(crew).status() == 200
-  for name in ["arrive", "complete"] { expect step(crew.client, job, name).status() == 200 }
-}
-
 fn set_allowance(member: Person, allowance: Int) -> Reply {
   dispatcher().patch("/members/{member.id}", json.object().put("allowance", allowance).finish())
 }
@@ -69,7 +64,7 @@ fn set_allowance(member: Person, allowance: Int) -> Reply {
 test "a member with no callouts left is refused, until a dispatcher raises their allowance" {
   with_server(() => {
     (tom, ann) = (crew("tom", north: 1), member("ann", allowance: 2))
-    for _ in 0..2 { finish(tom, break_down(ann)) }
+    for _ in 0..2 { _ = finish(tom, break_down(ann)) }
     expect_refused(report(ann), 409, "allowance_used_up")
 
     expect set_allowance(ann, 1).int_at("remaining") == 0
@@ -93,14 +88,14 @@ test "the allowance starts again on 1 January, and a job counts in the year of i
   with_server(() => {
     tom = crew("tom", north: 1)
     (ann, bob) = (member("ann", allowance: 1), member("bob", allowance: 1))
-    finish(tom, break_down(ann))
+    _ = finish(tom, break_down(ann))
 
     set_clock("2027-12-31T23:59:40Z")
     expect_refused(report(ann), 409, "allowance_used_up")
     late = break_down(bob)
 
     set_clock("2028-01-01T00:00:00Z")
-    finish(tom, late)
+    _ = finish(tom, late)
     for person in [ann, bob] {
       own = person.client.get("/me/membership")
       expect (own.int_at("year"), own.int_at("used"), own.int_at("remaining")) == (2028, 0, 1)

@@ -117,6 +117,14 @@ pub fn answer(crew: Crew, offer: Str, word: Str) -> Reply {
 pub fn accept(crew: Crew) -> Reply { answer(crew, offer_to(crew), "accept") }
 pub fn decline(crew: Crew) -> Reply { answer(crew, offer_to(crew), "decline") }
 
+// Has the crew accept its offer of this job, and take it to its end.
+pub fn finish(crew: Crew, job: Str) -> Reply {
+  expect accept(crew).status() == 200 and step(crew.client, job, "arrive").status() == 200
+  completed = step(crew.client, job, "complete")
+  expect completed.status() == 200
+  completed
+}
+
 // How each of the job's past offers ended, in order.
 pub fn outcomes(job: Str) -> List<Text> {
   past = dispatcher().get("/jobs/{job}/offers")
@@ -128,6 +136,11 @@ pub fn used_by(member: Person) -> Int { member.client.get("/me/membership").int_
 
 pub fn assign(job: Str, crew: Crew) -> Reply {
   dispatcher().post("/jobs/{job}/assign", field("truck", crew.truck))
+}
+
+// `minutes` is JSON, so that a test can send a bad value.
+pub fn assign_with(job: Str, crew: Crew, minutes: Str) -> Reply {
+  dispatcher().post("/jobs/{job}/assign", "\{\"truck\":\"{crew.truck}\",\"eta_minutes\":{minutes}}")
 }
 
 pub fn moment_at(reply: Reply, path: Str) -> Moment {

@@ -2,8 +2,8 @@
 import tasks
 import server/scenarios { kill, start, wait }
 import ./club {
-  Crew, Person, accept, accept_with, answer, break_down, correct, crew, decline, dispatcher, driver,
-  eta, expect_refused, field, flatbed, has_offer, latest_job, listed_ids, member, moment_at, now,
+  Person, accept, accept_with, answer, break_down, correct, crew, decline, dispatcher, driver, eta,
+  expect_refused, field, flatbed, has_offer, latest_job, listed_ids, member, moment_at, now,
   offer_to, outcomes, release, report, set_clock, status_of, statuses_of, step, used_by, weighing,
   with_server,
 }

@@ -3,7 +3,7 @@ import tasks
 import server/scenarios
 import ./club {
   accept, answer, assign, break_down, change_truck, crew, decline, dispatcher, expect_refused,
-  field, has_offer, member, offer_to, outcomes, report, status_of, step, used_by, with_server,
+  field, member, offer_to, outcomes, report, step, used_by, with_server,
 }
 
 with scenarios

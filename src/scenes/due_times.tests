@@ -1,15 +1,12 @@
 // When a truck is due, and what a dispatcher sees once it's late.
-import server/scenarios { Reply, kill, move_clock, start, wait }
+import server/scenarios { kill, move_clock, start, wait }
 import ./club {
-  Crew, accept, accept_with, assign, break_down, crew, dispatcher, eta, expect_refused, listed_ids,
-  member, moment_at, now, set_clock, set_due, step, offer_to, outcomes, time_given, with_server,
+  accept, accept_with, assign, assign_with, break_down, crew, dispatcher, eta, expect_refused,
+  listed_ids, member, moment_at, now, offer_to, outcomes, set_clock, set_due, step, time_given,
+  with_server,
 }
 
 with scenarios
-
-fn assign_with(job: Str, crew: Crew, minutes: Str) -> Reply {
-  dispatcher().post("/jobs/{job}/assign", "\{\"truck\":\"{crew.truck}\",\"eta_minutes\":{minutes}}")
-}
 
 test "a driver who accepts is due when they say, or else in 45 minutes" {
   (body, given) = each(("", 45m), (`{}`, 45m), (eta(1), 1m), (eta(240), 4h))

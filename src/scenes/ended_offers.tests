@@ -1,9 +1,8 @@
 // What a driver is told when they answer an offer that has ended.
-import json
 import server/scenarios { wait }
 import ./club {
-  accept, answer, assign, break_down, change_truck, correct, crew, decline, dispatcher, eta,
-  expect_refused, field, has_offer, latest_job, member, offer_to, outcomes, release, step,
+  accept, answer, assign, assign_with, break_down, change_truck, correct, crew, decline, dispatcher,
+  eta, expect_refused, field, has_offer, latest_job, member, offer_to, outcomes, release, step,
   with_server,
 }
 
@@ -14,10 +13,7 @@ test "a driver who was assigned the job that they'd been offered is told that it
     (tom, ann) = (crew("tom", north: 1), member("ann"))
     job = break_down(ann)
     offer = offer_to(tom)
-    assigned = dispatcher().post(
-      "/jobs/{job}/assign",
-      json.object().put("truck", tom.truck).put("eta_minutes", 30).finish(),
-    )
+    assigned = assign_with(job, tom, "30")
     record = dispatcher().get("/jobs/{job}/offers")
     for (word, body) in [("accept", eta(5)), ("decline", Text())] {
       reply = tom.client.post("/offers/{offer}/{word}", body)

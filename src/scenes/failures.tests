@@ -4,9 +4,8 @@
 import tasks
 import server/scenarios { power_loss, start, wait }
 import ./club {
-  Person, accept, answer, break_down, correct, crew, dispatcher, field, has_offer, latest_job,
-  listed_ids, member, offer_to, outcomes, release, report, status_of, statuses_of, step, used_by,
-  with_server,
+  Person, accept, answer, break_down, correct, crew, dispatcher, field, latest_job, listed_ids,
+  member, offer_to, outcomes, release, report, status_of, statuses_of, step, used_by, with_server,
 }
 
 with scenarios

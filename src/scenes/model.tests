@@ -1,11 +1,10 @@
 // Runs generated actions on the server and on a plain model, and compares them after each one. The
 // model is written from the spec and NOTES.md, and calls nothing of the server's.
 import json
-import time
 import server/scenarios { Reply, TestClient, kill, start, wait }
 import ./club {
-  Person, add_truck, correct, dispatcher, driver, field, listed_ids, member, release, report,
-  set_due, signed_in, step, with_server,
+  Person, add_truck, correct, dispatcher, driver, field, listed_ids, member, moment_at, release,
+  report, set_due, signed_in, step, with_server,
 }
 
 // A member, a driver and a truck. A run starts with three trucks, so that jobs often have to wait.
@@ -484,8 +483,7 @@ fn Real.expire(self, edit model: Model) {
   var due = List<(Moment, Int)>()
   for at, job in model.jobs {
     if job.status == "offered" and job.driver is some(who) {
-      expires_at = @drivers[who].client.get("/me/offer").text_at("offer.expires_at")
-      due.push((time.parse(expires_at) else panic("it's a time"), at))
+      due.push((moment_at(@drivers[who].client.get("/me/offer"), "offer.expires_at"), at))
     }
   }
 

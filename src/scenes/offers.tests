@@ -2,8 +2,8 @@
 import tasks
 import server/scenarios { becomes_true, kill, move_clock, set_disk_fault, start, wait }
 import ./club {
-  answer, assign, break_down, decline, expect_refused, offer_to, outcomes, change_truck, crew,
-  has_offer, member, report, status_of, step, with_server,
+  answer, assign, break_down, change_truck, crew, decline, expect_refused, has_offer, member,
+  offer_to, outcomes, report, status_of, step, with_server,
 }
 
 with scenarios

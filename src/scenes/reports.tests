@@ -1,9 +1,7 @@
 // Reporting, reading and canceling jobs.
 import tasks
-import server/scenarios { move_clock, wait }
-import ./club {
-  break_down, dispatcher, driver, expect_refused, member, report, status_of, step, with_server,
-}
+import server/scenarios { move_clock }
+import ./club { break_down, dispatcher, driver, expect_refused, member, report, step, with_server }
 
 with scenarios
 

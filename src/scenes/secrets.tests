@@ -1,11 +1,10 @@
 // What a driver can learn about a job that isn't theirs, or no longer is. Each scene is played in
 // two worlds, and fails if any route sends an outsider anything different in them.
-import server/scenarios { Reply, TestClient, wait }
+import server/scenarios { TestClient, wait }
 import server/two_worlds
 import ./club {
-  Crew, Person, accept, answer, assign, break_down, change_truck, correct, crew, decline,
-  dispatcher, driver, field, latest_job, member, offer_to, release, report, set_due, step,
-  with_server,
+  Crew, Person, accept, assign, break_down, change_truck, correct, crew, decline, dispatcher,
+  driver, field, finish, latest_job, member, offer_to, release, report, set_due, step, with_server,
 }
 
 with scenarios
@@ -111,20 +110,13 @@ test "a driver can't tell whether their offer's job was assigned to another, or 
   })
 }
 
-// Has the crew accept its offer, and take that job to its end.
-fn finish(crew: Crew) -> Reply {
-  job = accept(crew).text_at("id")
-  expect step(crew.client, job, "arrive").status() == 200
-  step(crew.client, job, "complete")
-}
-
 test "a driver who has left a truck can't tell that it's serving their old member again" {
   set_time_limit(5m)
   two_worlds.run(with_server, worlds => {
     (tom, ann) = (crew("tom", north: 1), member("ann"))
-    _ = break_down(ann)
+    job = break_down(ann)
     offer = offer_to(tom)
-    _ = finish(tom)
+    _ = finish(tom, job)
     relief = relieve(tom)
     won = worlds.secretly(relief.client, [tom.client], () => {
       _ = break_down(ann)
@@ -139,10 +131,7 @@ test "a truck's new driver can't tell what it did before" {
   set_time_limit(5m)
   two_worlds.run(with_server, worlds => {
     (tom, ann, relief) = (crew("tom", north: 1), member("ann"), driver("relief"))
-    done = worlds.secretly(tom.client, [relief.client], () => {
-      _ = break_down(ann)
-      finish(tom)
-    })
+    done = worlds.secretly(tom.client, [relief.client], () => finish(tom, break_down(ann)))
 
     expect change_truck(tom, field("driver", relief.id)).status() == 200
     pry(relief.client, done.text_at("id"), "unknown")
@@ -157,7 +146,7 @@ test "once a job has ended, neither side can tell that the other has a new numbe
     job = break_down(ann)
     offer = offer_to(tom)
     if not is_completed { _ = accept(tom) }
-    ended = if is_completed { finish(tom) } else { step(ann.client, job, "cancel") }
+    ended = if is_completed { finish(tom, job) } else { step(ann.client, job, "cancel") }
     expect ended.status() == 200
 
     (path, other) = if is_members {

@@ -1,8 +1,8 @@
 // Keeping trucks' records.
 import server/scenarios
 import ./club {
-  accept, add_truck, answer, break_down, decline, expect_refused, flatbed, has_offer, offer_to,
-  outcomes, report, status_of, step, change_truck, crew, dispatcher, driver, field, member,
+  accept, add_truck, answer, break_down, change_truck, crew, decline, dispatcher, driver,
+  expect_refused, field, flatbed, has_offer, member, offer_to, outcomes, report, status_of, step,
   with_server,
 }
 
