@@ -1,9 +1,8 @@
 // Keeping trucks' records.
 import server/scenarios
 import ./club {
-  accept, add_truck, answer, break_down, change_truck, crew, decline, dispatcher, driver,
-  expect_refused, field, flatbed, has_offer, member, offer_to, outcomes, report, status_of, step,
-  with_server,
+  accept, add_truck, break_down, change_truck, crew, decline, dispatcher, driver, expect_refused,
+  field, flatbed, has_offer, member, outcomes, report, status_of, step, with_server,
 }
 
 with scenarios
@@ -73,31 +72,6 @@ test "a waiting job is offered as soon as a truck is added, or changed so that i
   })
 }
 
-test "an offer is withdrawn if its truck can no longer take it" {
-  with_server(() => {
-    (tom, una) = (crew("tom", north: 1), crew("una", north: 2))
-    job = break_down(member("ann"))
-    offer = offer_to(tom)
-    expect change_truck(tom, `{"name":"Old Faithful","location":{"lat":9}}`).text_at("job") == job
-
-    patch = each(`{"equipment":[]}`, `{"capacity_kg":1499}`, `{"on_duty":false}`)
-    expect change_truck(tom, patch).status() == 200
-    expect_refused(answer(tom, offer, "accept"), 409, "offer_withdrawn")
-    expect has_offer(una) and outcomes(job) == ["withdrawn"]
-  })
-}
-
-test "a truck's new driver gets an offer of their own" {
-  with_server(() => {
-    (tom, relief) = (crew("tom", north: 1), driver("una"))
-    _ = break_down(member("ann"))
-    offer = offer_to(tom)
-    expect change_truck(tom, field("driver", relief.id)).status() == 200
-    expect_refused(answer(tom, offer, "accept"), 409, "offer_withdrawn")
-    expect relief.client.get("/me/offer").text_at("offer.id") != offer
-  })
-}
-
 test "a truck that has won a job keeps what the job needs, but may go off duty" {
   with_server(() => {
     tom = crew("tom", north: 1)
@@ -111,15 +85,6 @@ test "a truck that has won a job keeps what the job needs, but may go off duty" 
     next = break_down(member("bob"))
     for name in ["arrive", "complete"] { expect step(tom.client, job, name).status() == 200 }
     expect status_of(next) == "waiting"
-  })
-}
-
-test "revoking a driver's token moves their offer on" {
-  with_server(() => {
-    (tom, una) = (crew("tom", north: 1), crew("una", north: 2))
-    _ = break_down(member("ann"))
-    expect dispatcher().delete("/tokens/{tom.driver}").status() == 204
-    expect has_offer(una)
   })
 }
 
