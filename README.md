@@ -1,29 +1,19 @@
 # Tow offer dispatch
 
-An auto club's HTTP service. A member reports a breakdown, and the service offers the job to one suitable truck at a time, nearest first, until a driver accepts. One of the member's yearly callouts is used when the truck arrives.
-
-- A driver has **60 seconds** to answer an offer.
-- A truck that wins a job is **due in 45 minutes**, unless it's given another time. If it doesn't come, the job is **released**, and another truck is sent.
-- A report can be **corrected** until a truck arrives, without losing its place in line.
-- **Distance** is the straight line over the Earth's surface, and not by road.
-- The **allowance year** is the calendar year in UTC. A member has 4 callouts unless a dispatcher sets another number.
-- A member with **none left** is refused until the new year, or until a dispatcher raises their allowance.
-
-NOTES.md has the finer rules.
+This is an HTTP service for an auto club. A member reports a breakdown, and the service offers the job to one suitable truck at a time, nearest first, until a driver accepts. One of the member's yearly callouts is used when the truck arrives. Dispatchers enroll members and drivers, keep the trucks' records and handle the jobs that nobody takes.
 
 ## Running it
+
+You need `stet`, and these examples also use `curl`, `openssl` and `python3`. Run them in order, in one bash shell. This builds the server, starts it with a dispatcher named Dee, and waits until it's ready:
 
     stet build
     DEE=$(openssl rand -hex 24)
     DISPATCHER_TOKENS="dee:$DEE" tmp/main &
+    curl -s --retry 10 --retry-connrefused 127.0.0.1:8080/healthz
 
-`DISPATCHER_TOKENS` lists the dispatchers, as `name:token,name:token`. The server listens on `HOST` and `PORT` (127.0.0.1 and 8080), and keeps its data in the folder `DATA` (./data). If it's called by a domain name, list that in `HOSTS`. It speaks plain HTTP, so put it behind a proxy that has TLS.
+Dee enrolls a member named Ann, a driver named Tom, and Tom's truck:
 
-Data that older builds saved still loads, and a job that was won before there were due times is due 45 minutes after its win. If an older build left an offer open after its job's place, vehicle or problem was corrected, the server ends that offer as it starts. Back up `DATA` before an upgrade, since an older build may refuse what this one saves.
-
-Once it says that it's listening, this takes one job from report to arrival:
-
-    call() { curl -s -H "Authorization: Bearer $1" "127.0.0.1:8080$2" ${3:+--json "$3"}; }
+    call() { curl -s -H "Authorization: Bearer $1" "127.0.0.1:8080$2" ${3:+--json "$3"} "${@:4}"; echo; }
     pick() { python3 -c "import json, sys; print(json.load(sys.stdin)$1)"; }
 
     ANN=$(call $DEE /members '{"name": "Ann", "phone": "555-0100"}' | pick '["token"]')
@@ -33,12 +23,29 @@ Once it says that it's listening, this takes one job from report to arrival:
       "location": {"lat": 51.5, "lon": -0.12}, "on_duty": true,
       "driver": "'$(echo "$DRIVER" | pick '["id"]')'"}'
 
-    JOB=$(call $ANN /jobs '{"location": {"lat": 51.52, "lon": -0.1}, "problem": "breakdown",
-      "vehicle": {"description": "red Golf, AB12 CDE", "weight_kg": 1400}}' | pick '["id"]')
+Ann reports a breakdown. Tom accepts the offer, arrives and completes the job, which uses one of her callouts:
+
+    REPORT='{"location": {"lat": 51.52, "lon": -0.1}, "problem": "breakdown",
+      "vehicle": {"description": "red Golf, AB12 CDE", "weight_kg": 1400}}'
+    JOB=$(call $ANN /jobs "$REPORT" | pick '["id"]')
     OFFER=$(call $TOM /me/offer | pick '["offer"]["id"]')
     call $TOM /offers/$OFFER/accept '{}'
     call $TOM /jobs/$JOB/arrive '{}'
+    call $TOM /jobs/$JOB/complete '{}'
     call $ANN /me/membership    # "used":1,"remaining":3
+
+The examples further down use the same server. Stop it with `kill $!` when you're done.
+
+## How a job is dispatched
+
+- A driver has **60 seconds** to answer an offer. A truck whose driver declines it or lets it expire is **barred** from that job, and isn't offered it again unless a dispatcher retries the job.
+- **Distance** is the straight line over the Earth's surface, and not by road.
+- A job that no truck can be offered waits in the **queue**. Waiting jobs are offered as soon as a truck can take them, oldest report first, and that order is a job's **place in line**.
+- A report can be **corrected** until a truck arrives, without losing its place in line. An offer that no longer fits is **withdrawn**, which doesn't bar its truck.
+- A truck that wins a job is **due in 45 minutes**, unless it's given another time. If it doesn't come, its driver or a dispatcher **releases** the job, and another truck is sent.
+- The **allowance year** is the calendar year in UTC. A member has 4 callouts unless a dispatcher sets another number. A member with none left is refused until the new year, or until a dispatcher raises their allowance.
+
+NOTES.md has the finer rules.
 
 ## The API
 
@@ -60,7 +67,7 @@ Once it says that it's listening, this takes one job from report to arrival:
 | Dispatcher | `POST /jobs/:id/due` | Makes an accepted job due `eta_minutes` from now |
 | Dispatcher | `GET /jobs/:id/offers` | A job's past offers, and how each ended |
 | Dispatcher | `POST /jobs/:id/retry` | Offers a waiting job again, and lifts its bars |
-| Dispatcher | `POST /jobs/:id/assign` | Gives a job that nobody has won to a suitable, available `truck`, with an optional `eta_minutes` |
+| Dispatcher | `POST /jobs/:id/assign` | Gives a job that nobody has won to a suitable, available `truck`, even a barred one, with an optional `eta_minutes` |
 | Dispatcher | `POST`, `GET /members`; `GET`, `PATCH /members/:id` | `name`, `phone` and `allowance` |
 | Dispatcher | `POST`, `GET /drivers`; `GET`, `PATCH /drivers/:id` | `name` and `phone` |
 | Dispatcher | `POST`, `GET /trucks`; `GET`, `PATCH /trucks/:id` | `name`, `equipment`, `capacity_kg`, `location`, `driver` and `on_duty` |
@@ -85,24 +92,15 @@ A job's `status` is `waiting` or `offered`, and then `accepted`, `arrived` and `
 
 ### Repeating a write
 
-A write that repeats an `idempotency-key` header within a day isn't done twice. Each caller has **5,000 keys in a day**. Beyond that, a write under a new key gets 429 `too_many` and changes nothing, while repeats and writes without a key still work. So leave the key off a truck's frequent `location` updates.
-
-A key keeps its whole reply for that day. These were measured over 20,000 keys:
-
-| The reply | Its size | Memory for a key | For 5,000 keys |
-|-|-|-|-|
-| A truck | 0.2 KB | 0.9 KB | 5 MB |
-| An ordinary job | 0.7 KB | 1.5 KB | 8 MB |
-| A job with a note of 2,000 emoji | 9 KB | 11 KB | 54 MB |
-| At worst, a job whose note, description, names and phone numbers are full of characters that JSON escapes | 18 KB | 21 KB | 106 MB |
-
-On disk a key took about 1 KB ordinarily, and about 20 KB in the last two cases. That varies, so allow twice its memory.
+A write that repeats an `idempotency-key` header within a day isn't done twice. Each caller, even a dispatcher, has **5,000 keys in a day**. Beyond that, a write under a new key gets 429 `too_many` and changes nothing, while repeats and writes without a key still work. So leave the key off a truck's frequent `location` updates.
 
 ### Correcting a report
 
-A job's member or a dispatcher may correct it while it's `waiting`, `offered` or `accepted`. That includes a replacement, and a later release copies the report as corrected.
+A job's member or a dispatcher may correct it while it's `waiting`, `offered` or `accepted`. That includes a replacement, and a later release copies the report as corrected. Here Ann reports another breakdown, adds a note and then cancels the job:
 
-    curl -s -X PATCH -H "Authorization: Bearer $ANN" 127.0.0.1:8080/jobs/$JOB --json '{"note": "gate code 4411"}'
+    JOB=$(call $ANN /jobs "$REPORT" | pick '["id"]')
+    call $ANN /jobs/$JOB '{"note": "gate code 4411"}' -X PATCH
+    call $ANN /jobs/$JOB/cancel '{}'
 
 Send any of `location`, `vehicle`, `problem` and `note`, as in a report. Each replaces the old one whole, so a `vehicle` without `flatbed_only` makes that false. A field that's left out stays as it is, an empty `note` clears the note, and `{}` changes nothing. The reply is the corrected job, with the `needs` that follow. It keeps its id, its `reported_at`, its place in line and any `due_at`. A correction uses no callout, and isn't one of the day's 50 reports.
 
@@ -130,16 +128,20 @@ A correction that's refused changes nothing:
 
 ### When a truck doesn't come
 
-`eta_minutes` is a whole number from 1 to 240. An acceptance or an assignment that leaves it out gets 45, and the job's `winner` shows the resulting `due_at`. Being late changes nothing by itself, and a late truck may still arrive. A dispatcher watches `GET /late`, and either gives the truck more time or releases the job:
+`eta_minutes` is a whole number from 1 to 240. An acceptance or an assignment that leaves it out gets 45, and the job's `winner` shows the resulting `due_at`. Being late changes nothing by itself, and a late truck may still arrive. A dispatcher watches `GET /late`, and either gives the truck more time or releases the job. Here Tom accepts another of Ann's jobs, and Dee does both:
 
-    call $DEE /late
+    JOB=$(call $ANN /jobs "$REPORT" | pick '["id"]')
+    OFFER=$(call $TOM /me/offer | pick '["offer"]["id"]')
+    call $TOM /offers/$OFFER/accept '{"eta_minutes": 5}'
+    call $DEE /late     # empty until those 5 minutes are up
     call $DEE /jobs/$JOB/due '{"eta_minutes": 10}'
     call $DEE /jobs/$JOB/release '{"reason": "not answering"}'
+    call $DEE /queue    # the replacement, which waits since Tom's is the only truck
 
 The job's winner may release it too. That's only possible while it's `accepted`, and takes a `reason` of 1 to 200 characters. The job ends as `released`, and any later step on it gets 409 `job_released`. In the same change the member gets a **replacement**, with the same place, vehicle, problem, note and `reported_at`. It's an ordinary job, with an id and a list of offers of its own, and may be released too. But:
 
 - It keeps the first report's place in line, and is offered onward before the freed truck gets another job. In `GET /jobs` it's the newest.
-- It isn't offered to the released truck, or to one that was barred from the job it replaces. A retry lifts those bars, and a dispatcher may assign any of those trucks.
+- The released truck is barred from it, and so is any that was barred from the job it replaces. A retry lifts those bars, and a dispatcher may assign any of those trucks.
 - It's made even if the member's token is revoked, and doesn't count toward their 50 reports a day.
 - A release costs nothing. The truck that does arrive uses one callout, in the year of the first report.
 
@@ -149,72 +151,52 @@ The job's winner may release it too. That's only possible while it's `accepted`,
 | `replaces` | The id of the job that a replacement replaces | Its member and dispatchers |
 | `release_reason` | Why it was released | Dispatchers |
 
-Those are null for anyone else, and where they don't apply. A released job hides phone numbers as any ended job does. The released driver is told nothing about the replacement, unless it's later offered or assigned to them, and the new winner is told nothing about the earlier driver.
+Those are null for every driver, even one who won both jobs or gave the reason, and where they don't apply. A released job hides phone numbers as any ended job does. The released driver is told nothing about the replacement, unless it's later offered or assigned to them, and the new winner is told nothing about the earlier driver.
 
 ## What's proved, and what's tested
 
-These are **proved** of what every route and the expiry timer can save. The proofs trust the server library's store and clock, and take the caller's id and role as given. They start from an empty store, and nothing checks rows that an older build saved.
+`stet prove` checks the proofs, and `stet test --scripts` runs the tests. The numbers below are those of the rules in NOTES.md. Each statement is **proved** unless it says otherwise.
 
-Offers:
+1. A job is only offered to or held by a truck that can do it, even after a correction or a change to the truck.
+2. Each offer lasts 60 seconds, and goes to the nearest available, suitable truck that isn't barred, unless an earlier report takes the truck that a withdrawal has just freed. The distance formula and the expiry timer's promptness are only tested.
+3. No job waits while a truck could be offered it. That a freed truck gets the oldest job is only tested, though after a withdrawal it's also checked on every write.
+4. Only a decline, an expiry or a release bars a truck, and only a dispatcher lifts a bar. Only a dispatcher or a correction can have a truck asked twice, and a member's corrections withdraw at most five offers of a job. That nothing but a retry lifts a bar is only tested.
+5. An open offer never changes, and nor do its job's place, vehicle and problem. Its end is recorded once, as it happened. That an ended offer's id is never reused is only checked on every write.
+6. A job is won only by accepting its offer in time, or by a dispatcher's assignment. Its winner never changes, and nothing changes a released job.
+7. No truck holds two jobs.
+8. A release leaves the member with exactly one open job, for the same report. That the queue shows it in the same place in line is only tested.
+9. Only a job's member or a dispatcher corrects it, and only before the arrival. That sets just the given fields, and uses no callout. Its place in the queue is only tested.
+10. An arrival uses exactly one callout, and nothing else adds or removes one. No breakdown uses two, and no arrival exceeds the allowance.
+11. A report is dated when it's made, keeps that date and is charged to that year. That a year begins on 1 January is only tested.
+12. Only those whom the API's table names can take each step on a job. A job is shown only to its member, its winner or a dispatcher, and anyone else gets the same refusal as if it didn't exist. Its phone numbers, links and release reason are shown only as these documents say, and a driver is shown only their own offer. No GET tells a member or a driver another person's name, phone number or allowance, unless one has won the other's job. Who may change people's and trucks' records is only checked on every write.
 
-- A job is only offered to or held by a truck that has the equipment and the capacity for it, even after the truck's record changes or the report is corrected. A truck that has an offer is on duty, and its driver has a token.
-- No truck holds two jobs, and no member has two that are open.
-- A truck is **barred** from a job only by declining it or letting its offer expire, and never by a withdrawal. A replacement starts with the earlier job's bars, and bars the released truck too. Only a dispatcher lifts a bar.
-- Each offer goes to the available, suitable truck that's nearest when it's made, and isn't barred. A tie goes to the truck that was added first. If that would be the truck whose offer of the job was just withdrawn, only an earlier report can take it first.
-- No job is left waiting while there's such a truck.
-- A truck is offered a job only once, unless a dispatcher retries the job, or the offer is withdrawn by a correction or by a dispatcher's change to the truck or its driver's token.
-- A member's corrections withdraw at most five offers of a job. Its count starts at zero, and nothing else changes it.
-- An offer's deadline is 60 seconds after it's made. It never changes, and nor do its job's place, vehicle and problem while it's open. So a driver who accepts it wins the job that it showed.
-- Each offer's end is recorded once, and for good. It's `expired` exactly when it ends at or after its deadline. Before then, only its own driver accepts or declines it, and going off duty counts as declining. It's only `withdrawn` if the job was canceled or assigned, its place, vehicle or problem was corrected, or the truck can no longer take it.
+**The proofs trust** the server library's store and clock, and take the caller's id and role as given. They start from an empty store, so they don't cover rows that an older build saved. The proof that a truck isn't asked twice relies on the check of a driver's changes to their truck. Those about replies trust each handler to pass its real caller and to send what it gets back. They don't cover a new route that builds its own reply, a reply that's repeated under an idempotency key, timing, or what the time in an id gives away.
 
-Winners and releases:
+**Everything else is at most tested,** apart from a few smaller claims that `stet prove --list-claims` lists. No proof sees a request, so that includes signing in, which roles may call each route, that a route does what it names, and that a request which should succeed does. It also includes the order of lists, the limits on reports and keys, the log and loading older data. The tests compare the whole server with a plain model, look for leaks through every route, and simulate races, crashes, power losses and disk faults.
 
-- A job is won only by the driver who has its offer, before the deadline, or by a dispatcher's assignment. Its winner never changes, and no other offer of it is ever recorded as accepted.
-- A due time is 1 to 240 minutes after it was set. Only a dispatcher changes it, and only while the job is accepted.
-- Only a job's winner or a dispatcher releases it, and only while it's accepted. After that, nobody can change it.
-- A release leaves the member with exactly one open job: a replacement, with the same report, for the same breakdown. Nothing else makes a replacement.
+## Operating it
 
-Reports and callouts:
+`DISPATCHER_TOKENS` lists the dispatchers, as `name:token,name:token`. The server listens on `HOST` and `PORT` (127.0.0.1 and 8080), and keeps its data in the folder `DATA` (./data). If it's called by a domain name, list that in `HOSTS`. It speaks plain HTTP, so put it behind a proxy that has TLS.
 
-- Only a job's member or a dispatcher corrects or cancels it, and only before the arrival. Only its winner can say that they've arrived, and their word is taken for it.
-- A correction sets the fields that it was given, keeps the others and leaves the job open. It uses no callout, and never changes the job's member, its winner, its due time or the year that pays.
-- A correction or a release never changes which report the job counts as in the line. That the line follows that order is only tested. A later report can still be served first, by a truck that's barred from the earlier one.
-- A report, a win, an arrival and an end each carry the time when they were made. A replacement keeps the time of the first report.
-- An arrival uses exactly one of the member's callouts, in the year of the report. Nothing else adds, changes or removes one. However many trucks are sent, no two callouts are for the same breakdown.
-- No arrival takes a member over their allowance.
+### Upgrades
 
-These are **proved** of the functions that make the replies. They trust each handler to pass its real caller and to send what it gets back. They don't cover a new route that builds a reply of its own, or timing, or what the time in an id gives away.
+Data that older builds saved still loads, and a job that was won before there were due times is due 45 minutes after its win. If an older build left an offer open after its job's place, vehicle or problem was corrected, the server ends that offer as it starts. Back up `DATA` before an upgrade, since an older build may refuse what this one saves.
 
-- A job is shown only to its member, its winner or a dispatcher, whether alone, in a list or in the reply to a write. Only a dispatcher gets the queue, the late list or a job's past offers.
-- `replaces`, `replaced_by` and `release_reason` hold the right value for those who may see them, and are null for the rest.
-- A job shows its member and its winner the phone numbers until it ends, and not afterward. But a write that's repeated under its `idempotency-key` gets the reply that was saved, with any number that was in it.
-- A driver is only shown an offer that's their own and hasn't expired. Of the report, it has just the place, the vehicle and the problem.
-- No GET's reply to a member or a driver depends on another person's phone number or allowance, unless one of the two has won the other's job and it's still open. Nor does it depend on their name, unless one has ever won the other's job.
-- A member or a driver who asks for, corrects, cancels, releases, arrives at or completes someone else's job, or answers someone else's offer, gets the very same refusal as if it didn't exist.
+### Time and memory
 
-**Checked on every write:** only a dispatcher changes people's records and tokens, a driver changes only their own truck's place and duty, a new offer never has the id of one that has ended, and a truck whose offer is withdrawn isn't offered a later report while an earlier one that it could take waits. The proof that a truck is asked only once relies on the check of a driver's changes.
+All records stay in memory as well as on disk, and none is ever removed. Each offer looks at every truck, which took about 12 ms with 10,000 trucks. It takes longer as more trucks are barred from the job, and took about 70 ms once 4,500 of 5,000 were. A withdrawal also looks through the waiting jobs, which took 20 to 40 ms with 20,000 that its truck couldn't take.
 
-**Only tested:**
+An idempotency key keeps its whole reply for a day. These were measured over 20,000 keys:
 
-- That the timer ends an offer when it's due, and that a truck which comes free gets the oldest waiting job.
-- That the queue, and a truck that comes free, put a replacement in its first job's place. That it's offered before the freed truck gets another job, and isn't counted or refused by the limit of 50 reports.
-- That the queue shows a corrected job in the same place, that a correction isn't counted or refused by the limit of 50 reports, and that one which is refused saves nothing.
-- That a due time is the one that was asked for, and that older data loads.
-- That the server starts by ending any offer from an older build that no longer shows its job.
-- Which refusal an ended offer gets, including `job_yours`, and the limit of 5,000 keys.
-- That a request which should succeed does, that a list leaves nothing out and is in order, and that a driver is shown the offer that they have. Runs of the whole server are compared with a plain model, while trucks are added and equipment, drivers, tokens and allowances change, and jobs are corrected, run late and are released.
-- That a token signs in its own holder, in their own role, and stops working when it's revoked.
-- That a route does the thing that it names, with the values that were sent. No proof sees a request.
-- That a job is only assigned to a truck that's on duty.
-- That a dispatcher lifts bars only by asking for a retry. The proof allows any change of theirs that does nothing but restart waiting jobs.
-- Which roles may call each route, and the rest of what each reply holds.
-- That the log has nothing from a request's path but the id of a record that was written.
-- That no route at all tells a driver whose job they were offered, or what became of one that they declined or lost, or what their truck did before they had it or after they left it. Nor does any tell a released driver what became of the replacement, its winner who came before, or anyone but a dispatcher the reason.
-- The distance formula, and that the year begins on 1 January.
-- Races, crashes, power losses and disk faults, in simulation. test/run.stet also races and kills the built server, with 1,000 trucks.
+| The reply | Its size | Memory for a key | For 5,000 keys |
+|-|-|-|-|
+| A truck | 0.2 KB | 0.9 KB | 5 MB |
+| An ordinary job | 0.7 KB | 1.5 KB | 8 MB |
+| A job with a note of 2,000 emoji | 9 KB | 11 KB | 54 MB |
+| At worst, a job whose note, description, names and phone numbers are full of characters that JSON escapes | 18 KB | 21 KB | 106 MB |
 
-All records stay in memory as well as on disk, and none is ever removed. Each offer looks at every truck, which took about 12 ms with 10,000 trucks. It takes longer as more trucks are barred from the job: about 70 ms once 4,500 of 5,000 were. A withdrawal also looks through the waiting jobs: 20 to 40 ms with 20,000 that its truck couldn't take.
+On disk a key took about 1 KB ordinarily, and about 20 KB in the last two cases. That varies, so allow twice its memory.
 
 ## The code
 
-src/routes/ has the HTTP API, and src/access.stet says who may do what. src/state.stet and its parts have the data: start at jobs.stet, matching.stet, answers.stet, releases.stet and corrections.stet. src/invariants.stet lists the rules that every change has to pass, with their details in a file for each subject, such as offer_rules.stet. src/privacy.stet proves what replies keep hidden. The tests in src/scenes/ run the whole server.
+src/routes/ has the HTTP API, and src/access.stet says who may do what. src/state.stet and its parts have the data, and the best ones to start with are jobs.stet, matching.stet, answers.stet, releases.stet and corrections.stet. src/invariants.stet lists the rules that every change has to pass, and says which are proved. src/privacy.stet proves what replies keep hidden. The tests in src/scenes/ run the whole server, and test/run.stet races and kills the built one.
